@@ -1,0 +1,57 @@
+fn period(text: Str) -> Period { Period.parse(text) else panic("that's a period") }
+
+// Returns a total as a fraction of pesos.
+fn total(csv_text: Str, months: Str, measure: Str? = none) -> Text {
+  results = Results.parse(csv_text)
+  "{results.total(results.measure(measure), period(months))}/{results.units_per_peso}"
+}
+
+fn refusal(csv_text: Str, measure: Str? = none) -> Text {
+  total(csv_text, "2026-11", measure) catch e { "{e.line else 0}: {e.message}" }
+}
+
+test "totals keep every decimal, over cities and months in any order" {
+  text = "city,month,sales\nA,2026-11,0.1\nB,2026-10,-7\nA,2026-10,1000\nB,2026-11,0.20005\n"
+  expect total(text, "2026-11") == "30005/100000"
+  expect total(text, "2026-10..2026-11") == "99330005/100000"
+}
+
+test "totals don't overflow" {
+  text = "city,month,sales\nA,2026-11,9223372036854775807\nB,2026-11,1\n"
+  expect total(text, "2026-11") == "9223372036854775808/1"
+}
+
+test "a Spanish spreadsheet has semicolons and decimal commas" {
+  text = "\u{feff}Ciudad;Mes;Comisión;Nota\r\nMérida; 2026-11 ;12,5;ajuste\r\n;;;\r\n"
+  expect total(text, "2026-11", "comision") == "125/10"
+  expect Results.parse(text).city("MERIDA").name == "Mérida"
+}
+
+test "a table that could give a wrong total is refused" {
+  start = "city,month,sales\nLeón,2026-11,1\n"
+  expect refusal(start + "leon,2026-11,2") == "3: leon already has a row for 2026-11, on line 2"
+  expect refusal(start + "Total,2026-11,1")
+    == "3: remove this total, or its cities will count twice"
+  expect refusal(start + "B,nov-26,1") == `3: "nov-26" isn't a month such as 2026-11`
+  expect refusal(start + ",2026-11,1") == `3: "" can't be a city's name`
+  expect refusal(start + "</fig>,2026-11,1") == `3: "</fig>" can't be a city's name`
+  expect refusal(start + "B,2026-11,1,234").starts_with("3: ")
+  expect refusal("city,month,sales\n") == "0: the table has no rows"
+  expect refusal("") == "0: the table needs a column called city or ciudad"
+}
+
+test "a missing row or number isn't zero" {
+  start = "city,month,sales\nA,2026-11,1\n"
+  expect refusal(start + "B,2026-10,1")
+    == "0: the results have no row for B in 2026-11; add one, even if it's 0"
+  expect refusal(start + "B,2026-11," + each("", "-", "1.", "$5", `"1,234"`, "1E+3"))
+    == "0: sales on line 3 of the results isn't a number like 1234.56"
+}
+
+test "a measure has to be named if there are several" {
+  text = "city,month,sales,orders\nA,2026-11,1,2\n"
+  expect total(text, "2026-11", "Orders") == "2/1"
+  expect refusal(text) == "0: this needs measure=, with one of: sales, orders"
+  expect refusal(text, "tips")
+    == `0: the results have no measure called "tips", only: sales, orders`
+}
