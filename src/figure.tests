@@ -1,0 +1,63 @@
+fn notation(marks: Marks) -> Notation {
+  Notation {
+    marks,
+    units: [
+      Unit { singular: "%", plural: "%", is_percent: true },
+      Unit { singular: "mil", plural: "mil", scale: 1000 },
+      Unit { singular: "M", plural: "M", scale: 1_000_000 },
+      Unit { singular: "millón", plural: "millones", scale: 1_000_000 },
+      Unit { singular: "mil millones", plural: "mil millones", scale: 1_000_000_000 },
+    ],
+    labels: ["$", "MX$", "₱", "MXN", "de", "pesos", "by"],
+  }
+}
+
+fn rewrite(example: Str, centavos: Int, marks: Marks = :point) -> Text {
+  value = Fraction { numerator: Integer.from_int(centavos), denominator: Integer.from_int(100) }
+  Format.parse(example, notation(marks)).write(value)
+}
+
+test "symbols, marks and decimals follow the example" {
+  expect rewrite("$1,000.00", 1234567_89) == "$1,234,567.89"
+  expect rewrite("MX$950", 1234567_89) == "MX$1,234,568"
+  expect rewrite("₱1000.0", 1234567_89) == "₱1234567.9"
+  expect rewrite("1\u{a0}000 MXN", 1234567_89) == "1\u{a0}234\u{a0}568 MXN"
+  expect rewrite("$ 1.000", 1234567_89, :comma) == "$ 1.234.568"
+  expect rewrite("12,5 %", 5, :comma) == "0,1 %"
+}
+
+test "a scale is kept, and its word agrees with the number" {
+  expect rewrite("$9.9M", 1250000_00) == "$1.3M"
+  expect rewrite("$9.9M", 1249999_99) == "$1.2M"
+  expect rewrite("2 millones de pesos", 1200000_00) == "1 millón de pesos"
+  expect rewrite("1 millón de pesos", 1500000_00) == "2 millones de pesos"
+  expect rewrite("$3.0 mil\nmillones", 4500000000_00) == "$4.5 mil millones"
+  expect rewrite("$3 mil", 4500000_00) == "$4,500 mil"
+}
+
+test "signs follow the example" {
+  expect rewrite("by $5", -700) == "by -$7"
+  expect rewrite("$ 5", -700) == "-$ 7"
+  expect rewrite("MXN 5", -700) == "MXN -7"
+  expect rewrite("$−5", -700) == "$−7"
+  expect rewrite("-$5", 700) == "$7"
+  expect rewrite("+5%", 700) == "+7%"
+  expect rewrite("+5%", 0) == "0%"
+  expect rewrite("+5.0%", -1) == "-0.0%"
+  expect rewrite("($5 mil)", -7000_00) == "($7 mil)"
+  expect rewrite("$(5) mil", -7000_00) == "$(7) mil"
+  expect rewrite("($5 mil)", 7000_00) == "$7 mil"
+}
+
+test "an example that could be misread is refused" {
+  expect rewrite(each("$1.2 mill.", "$5 MM", "US$5", "$5 mil M"), 0) fails Problem { .. }
+  expect rewrite(each("$1.250", "12,5%", "1.234,50", "0,125%", "1,23,456"), 0) fails Problem { .. }
+  expect rewrite(each("$1,250", "12.5%"), 0, :comma) fails Problem { .. }
+  expect rewrite(each("", "$", "($5", "$5)", "5 de 6", "5-"), 0) fails Problem { .. }
+}
+
+test "a figure with centavos loses nothing, and can be the next example" (centavos: Int) {
+  text = rewrite("$1,000.00", centavos)
+  expect text.replace("$", "").replace(",", "").replace(".", "").to_int() == centavos
+  expect rewrite(text, centavos) == text
+}
