@@ -1,0 +1,181 @@
+// Reads the writer's word list. It has [sections] of rows, whose cells are separated by bars.
+import unicode
+import ./figure { Marks, Notation, Scale, Unit }
+import ./phrases { DirectionWords, NoPercentage, NoRateWords, RankWords, TieWords, key }
+import ./problem { Problem }
+import ./ranking { End }
+
+// Each Map leads from a phrase's key to the first set of words that has that phrase.
+pub data WordList {
+  notation: Notation,
+  conjunction: Text,
+  tie_note: Text,
+  flag: Text,
+  no_rate: NoRateWords,
+  directions: Map<Text, DirectionWords>,
+  ties: Map<Text, TieWords>,
+  ranks: Map<Text, RankWords>,
+}
+
+table Heading      | text: Str {
+  settings         | "[settings]"
+  percent          | "[percent]"
+  units            | "[units]"
+  labels           | "[labels]"
+  direction        | "[direction]"
+  tie              | "[tie]"
+  rank_from_top    | "[rank from top]"
+  rank_from_bottom | "[rank from bottom]"
+}
+
+type Row { line: Int, cells: List<Text> }
+type Section { heading: Heading, rows: List<Row> = [] }
+
+fn Row.problem(self, message: Str) -> Problem { Problem(message).at(@line) }
+
+pub fn WordList.parse(text: Str) -> WordList {
+  sections = read_sections(text)
+  settings = rows_under(sections, :settings)
+  WordList {
+    notation: Notation {
+      marks: read_marks(settings),
+      units: read_units(sections),
+      labels: cells_under(sections, :labels),
+    },
+    conjunction: setting(settings, "and").cells[1],
+    tie_note: setting(settings, "tied").cells[1],
+    flag: setting(settings, "flag").cells[1],
+    no_rate: NoRateWords {
+      from_zero: read_no_rate(settings, "from zero"),
+      still_zero: read_no_rate(settings, "still zero"),
+      from_negative: read_no_rate(settings, "from negative"),
+    },
+    directions: read_directions(rows_under(sections, :direction)),
+    ties: read_ties(rows_under(sections, :tie)),
+    ranks: read_ranks(sections),
+  }
+}
+
+fn read_sections(text: Str) -> List<Section> {
+  var sections = List<Section>()
+  for index, untrimmed in text.trim_prefix("\u{feff}").lines() {
+    line = unicode.trim(untrimmed)
+    if line.is_empty() or line.starts_with("#") { continue }
+
+    row = Row { line: index + 1, cells: line.split('|').map(cell => copy unicode.trim(cell)) }
+    if line.starts_with("[") {
+      heading = Heading.all.first_where(known => known.text == line)
+        else fail row.problem("there's no section called {line}")
+      sections.push(Section { heading })
+      continue
+    }
+
+    // Words are written into the commentary and its tags, where these have a meaning.
+    if line.has('<') or line.has('>') or line.has('"') {
+      fail row.problem(`a word can't contain <, > or "`)
+    }
+
+    if row.cells.has("") { fail row.problem("a word is missing") }
+    if sections.is_empty() { fail row.problem("this comes before the first [section]") }
+    sections[sections.size - 1].rows.push(row)
+  }
+
+  sections
+}
+
+fn rows_under(sections: [Section], heading: Heading) -> List<Row> {
+  sections.filter(section => section.heading == heading).flat_map(section => section.rows)
+}
+
+fn cells_under(sections: [Section], heading: Heading) -> List<Text> {
+  rows_under(sections, heading).flat_map(row => row.cells)
+}
+
+fn setting(settings: [Row], name: Str) -> Row {
+  [row] = settings.filter(each => each.cells[0] == name)
+    else fail Problem("[settings] needs exactly one row for \"{name}\"")
+  if row.cells.size != 2 { fail row.problem("expected: name | value") }
+  row
+}
+
+fn read_marks(settings: [Row]) -> Marks {
+  row = setting(settings, "decimal mark")
+  Marks.from_name(row.cells[1]) else fail row.problem("the decimal mark is point or comma")
+}
+
+fn read_no_rate(settings: [Row], name: Str) -> NoPercentage {
+  row = setting(settings, name)
+  NoPercentage.of(row.cells[1]) else fail row.problem("this can't have a digit or a percent sign")
+}
+
+fn read_units(sections: [Section]) -> List<Unit> {
+  var units = cells_under(sections, :percent)
+    .map(name => { Unit { singular: name, plural: name, is_percent: true } })
+  for row in rows_under(sections, :units) {
+    [size, singular, plural] =
+      row.cells else fail row.problem("expected: pesos | singular | plural")
+    pesos = size.to_int() else fail row.problem("\"{size}\" isn't a whole number")
+    scale = Scale.of(pesos) else fail row.problem("a unit is at least 1 peso")
+    for name in [singular, plural] {
+      if units.any(unit => unit.singular == name or unit.plural == name) {
+        fail row.problem("\"{name}\" is already a unit")
+      }
+    }
+
+    units.push(Unit { singular, plural, scale })
+  }
+
+  units
+}
+
+// A phrase means what its column says, and in a ranking its end and place count too.
+data Meaning { column: Size, rank: (End, Size)? }
+
+type Index<W> { words: Map<Text, W> = Map(), meanings: Map<Text, Meaning> = Map() }
+
+// A phrase may be in several rows, but only with one meaning, or it could be swapped for a word
+// that says the opposite.
+fn Index.add<W: Copy + Owned>(edit self, row: Row, words: W, rank: (End, Size)? = none) {
+  for column, phrase in row.cells {
+    meaning = Meaning { column, rank }
+    if @meanings.get_or_insert(key(phrase), meaning) != meaning {
+      fail row.problem("\"{phrase}\" is listed with two meanings")
+    }
+
+    if not @words.has(key(phrase)) { @words[key(phrase)] = words }
+  }
+}
+
+fn read_directions(rows: [Row]) -> Map<Text, DirectionWords> {
+  var index = Index<DirectionWords> {}
+  for row in rows {
+    [up, down, flat] = row.cells else fail row.problem("expected: up | down | unchanged")
+    index.add(row, DirectionWords { up, down, flat })
+  }
+
+  index.words
+}
+
+fn Row.tie_words(self) -> TieWords {
+  [sole, tied] = @cells else fail @problem("expected: alone | tied")
+  if sole == tied { fail @problem("a tie needs words of its own") }
+  TieWords { sole, tied }
+}
+
+fn read_ties(rows: [Row]) -> Map<Text, TieWords> {
+  var index = Index<TieWords> {}
+  for row in rows { index.add(row, row.tie_words()) }
+  index.words
+}
+
+fn read_ranks(sections: [Section]) -> Map<Text, RankWords> {
+  var index = Index<RankWords> {}
+  for section in sections {
+    if section.heading is not :rank_from_top | :rank_from_bottom { continue }
+    end: End = if section.heading is :rank_from_top { :top } else { :bottom }
+    words = RankWords { end, places: section.rows.map(row => row.tie_words()) }
+    for place, row in section.rows { index.add(row, words, rank: (end, place)) }
+  }
+
+  index.words
+}

@@ -1,0 +1,50 @@
+const english: Str = embed "../words/en.txt"
+const spanish: Str = embed "../words/es.txt"
+
+// Returns the message for the English list with these lines put before it.
+fn refusal(lines: Str) -> Text {
+  _ = WordList.parse("{lines}\n{english}") catch e { return "{e.line else 0}: {e.message}" }
+  "accepted"
+}
+
+test "any word of a row leads to the whole row" {
+  words = WordList.parse("\u{feff}" + english.replace("\n", "\r\n"))
+  expect words.directions.get(key(each("Rose", "fell", "was\nflat")))?.down == "fell"
+  expect words.ties.get("were")?.sole == "was"
+  expect words.ranks.get("joint third largest")?.end == :top
+  expect words.ranks.get("smallest")?.end == :bottom
+}
+
+test "a word that's in several rows leads to the first" {
+  expect WordList.parse(spanish).directions.get("se mantuvo")?.up == "subió"
+}
+
+test "a word can't have two meanings" {
+  expect refusal("[direction]\nbetter | worse | same\nWorse | better | same")
+    == `3: "Worse" is listed with two meanings`
+  expect refusal("[direction]\nmoved | moved | same") == `2: "moved" is listed with two meanings`
+  expect refusal("[rank from top]\na | b\n[rank from bottom]\na | b")
+    == `4: "a" is listed with two meanings`
+  expect refusal("[rank from top]\na | b\nc | b") == `3: "b" is listed with two meanings`
+  expect refusal("[rank from top]\nbest | best") == "2: a tie needs words of its own"
+  expect refusal("[tie]\nwon | Won") == `2: "Won" is listed with two meanings`
+  expect refusal("[units]\n1000 | MM | MM\n1000000 | MM | MM") == `3: "MM" is already a unit`
+}
+
+test "growth from zero can't be worded as a percentage" {
+  text = english.replace("| from zero", each("| 100", "| n/a %"))
+  expect WordList.parse(text) fails Problem {
+    message: "this can't have a digit or a percent sign",
+    ..,
+  }
+}
+
+test "a malformed list is refused" {
+  expect refusal("rose") == "1: this comes before the first [section]"
+  expect refusal("[verbs]") == "1: there's no section called [verbs]"
+  expect refusal("[direction]\na | b") == "2: expected: up | down | unchanged"
+  expect refusal("[direction]\na | b |") == "2: a word is missing"
+  expect refusal("[labels]\n</fig>") == `2: a word can't contain <, > or "`
+  expect refusal("[units]\n0 | a | b") == "2: a unit is at least 1 peso"
+  expect refusal("[settings]\nand | &") == `0: [settings] needs exactly one row for "and"`
+}

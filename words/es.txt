@@ -1,0 +1,97 @@
+# Una lista de palabras en español, para copiar y adaptar.
+
+[settings]
+# El separador decimal es point para 1,234.56, o comma para 1.234,56.
+decimal mark  | point
+and           | y
+tied          | (en empate)
+flag          | [REVISAR]
+from zero     | desde cero
+still zero    | en cero
+from negative | desde una base negativa
+
+[percent]
+% | por ciento
+
+[units]
+# pesos | singular | plural
+1             | peso         | pesos
+1000          | mil          | mil
+1000000       | millón       | millones
+1000000       | M            | M
+1000000       | mdp          | mdp
+1000000000    | mil millones | mil millones
+1000000000    | mmdp         | mmdp
+1000000000000 | billón       | billones
+
+[labels]
+# Palabras sueltas y símbolos que pueden acompañar a una cifra sin cambiar su valor.
+$ | MX$ | COL$ | MXN | COP | ARS | CLP | M.N. | de | pesos | un | en
+
+[direction]
+# sube | baja | sin cambio
+subió      | bajó         | se mantuvo
+subieron   | bajaron      | se mantuvieron
+creció     | cayó         | se mantuvo
+crecieron  | cayeron      | se mantuvieron
+aumentó    | disminuyó    | se mantuvo
+aumentaron | disminuyeron | se mantuvieron
+por encima | por debajo   | al nivel
+un aumento | una caída    | una variación nula
+
+[tie]
+# una ciudad | varias ciudades
+fue    | fueron
+es     | son
+tuvo   | tuvieron
+lideró | compartieron el liderazgo
+
+# Cada clasificación tiene una fila por lugar, en orden: sin empate | con empate
+
+[rank from top]
+el mayor         | (en empate) el mayor
+el segundo mayor | (en empate) el segundo mayor
+el tercer mayor  | (en empate) el tercer mayor
+el cuarto mayor  | (en empate) el cuarto mayor
+el quinto mayor  | (en empate) el quinto mayor
+el sexto mayor   | (en empate) el sexto mayor
+el séptimo mayor | (en empate) el séptimo mayor
+el octavo mayor  | (en empate) el octavo mayor
+el noveno mayor  | (en empate) el noveno mayor
+el décimo mayor  | (en empate) el décimo mayor
+
+[rank from top]
+la mayor         | (en empate) la mayor
+la segunda mayor | (en empate) la segunda mayor
+la tercera mayor | (en empate) la tercera mayor
+la cuarta mayor  | (en empate) la cuarta mayor
+la quinta mayor  | (en empate) la quinta mayor
+la sexta mayor   | (en empate) la sexta mayor
+la séptima mayor | (en empate) la séptima mayor
+la octava mayor  | (en empate) la octava mayor
+la novena mayor  | (en empate) la novena mayor
+la décima mayor  | (en empate) la décima mayor
+
+[rank from bottom]
+el menor         | (en empate) el menor
+el segundo menor | (en empate) el segundo menor
+el tercer menor  | (en empate) el tercer menor
+el cuarto menor  | (en empate) el cuarto menor
+el quinto menor  | (en empate) el quinto menor
+el sexto menor   | (en empate) el sexto menor
+el séptimo menor | (en empate) el séptimo menor
+el octavo menor  | (en empate) el octavo menor
+el noveno menor  | (en empate) el noveno menor
+el décimo menor  | (en empate) el décimo menor
+
+[rank from bottom]
+la menor         | (en empate) la menor
+la segunda menor | (en empate) la segunda menor
+la tercera menor | (en empate) la tercera menor
+la cuarta menor  | (en empate) la cuarta menor
+la quinta menor  | (en empate) la quinta menor
+la sexta menor   | (en empate) la sexta menor
+la séptima menor | (en empate) la séptima menor
+la octava menor  | (en empate) la octava menor
+la novena menor  | (en empate) la novena menor
+la décima menor  | (en empate) la décima menor
