@@ -1,0 +1,29 @@
+fn refusal(text: Str) -> Text {
+  _ = Document.parse(text) catch e { return "{e.line else 0}: {e.message}" }
+  "accepted"
+}
+
+test "only fig tags are tags" {
+  document = Document.parse("\u{feff}<figure>ñ\r\n<fig\ntotal>$5</fig> < 6 <fig a></fig>")
+  expect document.prose == ["\u{feff}<figure>ñ\r\n", " < 6 ", ""]
+  expect document.tags == [
+    Tag { line: 2, attributes: "\ntotal", body: "$5" },
+    Tag { line: 3, attributes: " a", body: "" },
+  ]
+}
+
+test "a broken tag never swallows prose, and is never skipped" {
+  expect refusal("\n<fig total>$5 and prose") == "2: this tag has no </fig>"
+  expect refusal("<fig total>$5 and prose <fig total>$6</fig>")
+    == "1: this tag needs its </fig> before the next tag starts"
+  expect refusal("<fig total $5</fig>") == "1: this tag has no >"
+  expect refusal("\n" + each("<fgi total>$5</fig>", "<FIG total>$5</FIG>", "<fig>$5</fig>"))
+    == "2: this </fig> closes no <fig …>"
+}
+
+test "any prose comes back as it was" (before: Text, after: Text) {
+  if (before + after).lower_ascii().contains("fig") { return }
+  document = Document.parse("{before}<fig a>old</fig>{after}")
+  expect document.with_tags([Tag { line: 1, attributes: " b", body: "new" }])
+    == "{before}<fig b>new</fig>{after}"
+}
