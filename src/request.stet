@@ -1,0 +1,74 @@
+// What a tag asks for, as in <fig total city="San Luis Potosí" month=2026-11>.
+import scan
+import ./problem { Problem }
+
+// `accepts` lists the attributes that a kind of tag may have.
+pub table Kind | accepts: Str {
+  defaults     | "measure month"
+  total        | "measure month city like"
+}
+
+// `without_like` is the tag's attributes as they were written, apart from any like=.
+pub data Request { kind: Kind, values: Map<Text, Text>, without_like: Text }
+
+const spaces = ascii_set_where(c => c.is_space())
+const name_ends = ascii_set_where(c => c.is_space() or c == '=')
+
+pub fn Request.parse(attributes: Str) -> Request {
+  var scanner = scan.new(attributes)
+  scanner.skip_while(spaces)
+  word = scanner.eat_until_one_of(spaces)
+  kind = Kind.from_name(word) else {
+    kinds = Kind.all.map(known => known.name).join(" ")
+    fail Problem("there's no tag called \"{word}\", only: {kinds}")
+  }
+
+  var request = Request { kind, values: Map(), without_like: scanner.text_since(0) }
+  while not scanner.is_at_end() {
+    start = scanner.offset()
+    scanner.skip_while(spaces)
+    if not scanner.is_at_end() {
+      name = scanner.eat_until_one_of(name_ends)
+      request.set(name, read_value(edit scanner))
+      if name == "like" { continue }
+    }
+
+    request.without_like.add(scanner.text_since(start))
+  }
+
+  request
+}
+
+fn read_value(edit scanner: scan.Scanner) -> Text? {
+  if not scanner.eat("=") { return none }
+  for quote in ["\"", "'"] {
+    if not scanner.eat(quote) { continue }
+    value = scanner.eat_until_text(quote)
+    if not scanner.eat(quote) { fail Problem("a quote isn't closed") }
+    return value
+  }
+
+  scanner.eat_until_one_of(spaces)
+}
+
+fn Request.set(edit self, name: Str, take value: Text?) {
+  if not @kind.accepts.words().has(name) {
+    fail Problem("a {@kind.name} tag can't have \"{name}\", only: {@kind.accepts}")
+  }
+
+  if @values.has(name) { fail Problem("this tag has {name} twice") }
+  @values[name] = value else fail Problem("{name} needs = and a value")
+}
+
+pub fn Request.get(self, name: Str) -> Str? {
+  from self
+
+  @values.get(name)
+}
+
+// Fills in whatever the tag doesn't say for itself.
+pub fn Request.inherit(edit self, defaults: Map<Text, Text>) {
+  for name, value in defaults {
+    if not @values.has(name) { @values[name] = value }
+  }
+}
