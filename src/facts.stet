@@ -1,6 +1,7 @@
 // Finds the unrounded numbers that a tag is about.
 import big { Integer }
 import ./fraction { Fraction }
+import ./movement { Movement }
 import ./period { Period }
 import ./problem { Problem }
 import ./request { Request }
@@ -28,4 +29,20 @@ fn in_pesos(take amount: Integer, results: Results) -> Fraction {
 
 pub fn total(request: Request, results: Results) -> Fraction {
   in_pesos(total_in(current_period(request), request, results), results)
+}
+
+fn earlier_period(request: Request) -> Period {
+  if request.get("vs") is some(text) { return parse_period(text) }
+  current_period(request).previous() else fail Problem("no period comes before this one")
+}
+
+pub fn movement_of(request: Request, results: Results) -> Movement {
+  Movement {
+    current: total_in(current_period(request), request, results),
+    earlier: total_in(earlier_period(request), request, results),
+  }
+}
+
+pub fn change(request: Request, results: Results) -> Fraction {
+  in_pesos(movement_of(request, results).change(), results)
 }

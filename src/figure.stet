@@ -138,6 +138,7 @@ fn strip_words(text: Str, phrase: Str) -> Text? {
   rest
 }
 
+pub fn Format.shows_plus(self) -> Bool { @head.shows_plus }
 pub fn Format.is_percent(self) -> Bool { @tail.unit.is_percent }
 
 // Returns the size of a value as a count of the last digit that's shown. Halves round away from

@@ -7,6 +7,8 @@ pub fn Fraction.whole(take number: Integer) -> Fraction {
   Fraction { numerator: number, denominator: Integer.from_int(1) }
 }
 
+pub fn Fraction.abs(self) -> Fraction { Fraction { ..self, numerator: @numerator.abs() } }
+
 pub spec fn exceeds(a: Fraction, b: Fraction) -> Bool {
   a.numerator.value() * b.denominator.value() > b.numerator.value() * a.denominator.value()
 }

@@ -51,6 +51,10 @@ pub data NoRateWords {
   from_negative: NoPercentage,
 }
 
+pub fn NoRateWords.has(self, phrase: Str) -> Bool {
+  NoRate.all.any(reason => key(@pick(reason)) == key(phrase))
+}
+
 pub fn NoRateWords.pick(self, reason: NoRate) -> NoPercentage {
   match reason {
     :from_zero => @from_zero

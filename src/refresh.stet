@@ -62,8 +62,12 @@ fn update_tag(
 }
 
 fn word(request: Request, example: Str, results: Results, words: WordList) -> wording.Wording {
+  is_unsigned = request.is_unsigned()
   match request.kind {
     :defaults => wording.Wording { text: example }
-    :total => wording.amount(facts.total(request, results), example, words)
+    :total => wording.amount(facts.total(request, results), is_unsigned, example, words)
+    :change => wording.amount(facts.change(request, results), is_unsigned, example, words)
+    :growth => wording.growth(facts.movement_of(request, results), is_unsigned, example, words)
+    :direction => wording.direction(facts.movement_of(request, results), example, words)
   }
 }

@@ -1,4 +1,5 @@
 const english: Str = embed "../words/en.txt"
+const spanish: Str = embed "../words/es.txt"
 const defaults = "<fig defaults month=2026-11></fig>"
 
 // Each row gives a city's sales in October and in November, as in "A 100 110".
@@ -18,6 +19,11 @@ fn refreshed(text: Str, rows: [Str], word_list: Str = english) -> Text {
   once = commentary(defaults + text, results, words).text
   expect commentary(once, results, words).text == once
   once.trim_prefix(defaults)
+}
+
+// Returns what a reader sees.
+fn visible(text: Str) -> Text {
+  text.split('<').map(part => part.cut('>').1 else part).join("")
 }
 
 fn refusals(text: Str, rows: [Str] = ["A 1 2"]) -> List<Text> {
@@ -56,4 +62,51 @@ test "every tag that can't be refreshed is reported" {
       `2: this tag is for pesos, but "1%" is a percentage`,
       `3: "11" isn't like 2026-11 or 2026-01..2026-11`,
     ]
+}
+
+const revenue_rose = "Revenue <fig direction>rose</fig> <fig growth unsigned>by 2.0%</fig>"
+
+test "the direction word and the growth follow the unrounded data" {
+  expect visible(refreshed(revenue_rose, ["A 200 150"])) == "Revenue fell by 25.0%"
+  expect visible(refreshed(revenue_rose, ["A 200 199.9999999"])) == "Revenue fell by 0.0%"
+  expect visible(refreshed(revenue_rose, ["A 0.1 0.3", "B 0.2 0"])) == "Revenue was flat by 0.0%"
+}
+
+test "a figure has a sign unless it's marked unsigned" {
+  text = "<fig growth>2%</fig> <fig change>$2</fig> <fig change unsigned>$2</fig>"
+  expect visible(refreshed(text, ["A 200 150"])) == "-25% -$50 $50"
+}
+
+test "vs= chooses the period to compare with" {
+  expect visible(refreshed("<fig growth month=2026-10 vs=2026-11>0%</fig>", ["A 300 100"]))
+    == "200%"
+}
+
+test "growth from zero is given in words, and the percentage comes back with the base" {
+  expect visible(refreshed(revenue_rose, ["A 0 150"])) == "Revenue rose from zero"
+  expect visible(refreshed(revenue_rose, ["A 5 0", "B -5 0"])) == "Revenue was flat at zero"
+  expect visible(refreshed(revenue_rose, ["A -10 -5"])) == "Revenue rose from a negative base"
+  expect refreshed(refreshed(revenue_rose, ["A 0 102"]), ["A 100 102"]) == revenue_rose
+}
+
+test "her own 'from zero' needs a format only once there's a percentage" {
+  text = "<fig growth>from zero</fig>"
+  expect refreshed(text, ["A 0 1"]) == text
+  expect refusals(text) == [`1: this is a percentage now, so add a format such as like="1.0%"`]
+}
+
+test "a Spanish verb keeps its number and its capital, even by way of a shared word" {
+  text = "<fig direction>Crecieron</fig>"
+  flat = refreshed(text, ["A 5 5"], spanish)
+  expect visible(flat) == "Se mantuvieron"
+  expect refreshed(flat, ["A 5 4"], spanish) == "<fig direction>Cayeron</fig>"
+}
+
+test "a movement that can't be worded truthfully is refused" {
+  expect refusals("<fig direction>soared</fig>")
+    == [`1: "soared" isn't in the word list under [direction]`]
+  expect refusals("<fig growth>$5</fig>") == [`1: "$5" isn't a percentage`]
+  expect refusals("<fig growth unsigned>+5%</fig>")
+    == ["1: an unsigned figure can't have a plus sign"]
+  expect refusals("<fig growth unsigned=no>5%</fig>") == ["1: unsigned takes no value"]
 }

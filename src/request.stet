@@ -6,6 +6,9 @@ import ./problem { Problem }
 pub table Kind | accepts: Str {
   defaults     | "measure month"
   total        | "measure month city like"
+  change       | "measure month city vs unsigned like"
+  growth       | "measure month city vs unsigned like"
+  direction    | "measure month city vs like"
 }
 
 // `without_like` is the tag's attributes as they were written, apart from any like=.
@@ -57,7 +60,12 @@ fn Request.set(edit self, name: Str, take value: Text?) {
   }
 
   if @values.has(name) { fail Problem("this tag has {name} twice") }
-  @values[name] = value else fail Problem("{name} needs = and a value")
+  if name == "unsigned" {
+    if value is not none { fail Problem("unsigned takes no value") }
+    @values[name] = ""
+  } else {
+    @values[name] = value else fail Problem("{name} needs = and a value")
+  }
 }
 
 pub fn Request.get(self, name: Str) -> Str? {
@@ -65,6 +73,8 @@ pub fn Request.get(self, name: Str) -> Str? {
 
   @values.get(name)
 }
+
+pub fn Request.is_unsigned(self) -> Bool { @values.has("unsigned") }
 
 // Fills in whatever the tag doesn't say for itself.
 pub fn Request.inherit(edit self, defaults: Map<Text, Text>) {
