@@ -1,11 +1,12 @@
 // Finds the unrounded numbers that a tag is about.
 import big { Integer }
 import ./fraction { Fraction }
-import ./movement { Movement }
+import ./movement { Direction, Movement }
 import ./period { Period }
 import ./problem { Problem }
+import ./ranking { End, Entry, Place }
 import ./request { Request }
-import ./results { Results }
+import ./results { City, Measure, Results }
 
 fn parse_period(text: Str) -> Period {
   Period.parse(text) else fail Problem("\"{text}\" isn't like 2026-11 or 2026-01..2026-11")
@@ -45,4 +46,82 @@ pub fn movement_of(request: Request, results: Results) -> Movement {
 
 pub fn change(request: Request, results: Results) -> Fraction {
   in_pesos(movement_of(request, results).change(), results)
+}
+
+// What cities are ranked by. With a direction, only those that moved that way take part.
+type Basis = total | change(Direction?) | growth(Direction?)
+
+fn basis(request: Request) -> Basis {
+  match request.get("by") else "total" {
+    "change" => :change(among(request))
+    "growth" => :growth(among(request))
+    "total" if request.get("among") is none and request.get("vs") is none => :total
+    "total" => fail Problem("among= and vs= need by=change or by=growth")
+    else => fail Problem("by= is total, change or growth")
+  }
+}
+
+// This has no default, since a city that only fell least mustn't be called the fastest-growing.
+fn among(request: Request) -> Direction? {
+  match request.get("among") {
+    some("up") => :up
+    some("down") => :down
+    some("all") => none
+    else => fail Problem("this ranking needs among=up, among=down or among=all")
+  }
+}
+
+// Among cities that moved the same way, the size of the move counts, so the largest fall is top.
+fn score_among(wanted: Direction?, moved: Movement, score: Fraction) -> Fraction? {
+  if wanted is none { score } else if wanted == moved.direction() { score.abs() } else { none }
+}
+
+fn city_movement(city: City, measure: Measure, request: Request) -> Movement {
+  Movement {
+    current: city.total(measure, current_period(request)),
+    earlier: city.total(measure, earlier_period(request)),
+  }
+}
+
+fn score_of(city: City, measure: Measure, request: Request) -> Fraction? {
+  match basis(request) {
+    :total => Fraction.whole(city.total(measure, current_period(request)))
+    :change(wanted) => {
+      moved = city_movement(city, measure, request)
+      score_among(wanted, moved, Fraction.whole(moved.change()))
+    }
+    :growth(wanted) => {
+      moved = city_movement(city, measure, request)
+      :percent(rate) = moved.growth() else return none
+      score_among(wanted, moved, rate)
+    }
+  }
+}
+
+// Returns the cities that take part in a tag's ranking, in the table's order.
+pub fn entries(request: Request, results: Results) -> List<Entry> {
+  measure = results.measure(request.get("measure"))
+  var ranked = List<Entry>()
+  for _, city in results.cities {
+    if score_of(city, measure, request) is some(score) {
+      ranked.push(Entry { city: city.name, score })
+    }
+  }
+
+  ranked
+}
+
+// Returns where the tag's city is among the entries, or none if it takes no part in that ranking.
+pub fn find_city(ranked: [Entry], request: Request, results: Results) -> Size? {
+  name = request.get("city") else fail Problem("this needs city=")
+  city = results.city(name)
+  ranked.find_where(entry => entry.city == city.name)
+}
+
+// Returns the names of the cities at the place that a tag asks for.
+pub fn holders(request: Request, results: Results) -> List<Text> {
+  end = End.from_name(request.get("from") else "top") else fail Problem("from= is top or bottom")
+  number = (request.get("place") else "1").to_int() else fail Problem("place= is a number")
+  place = Place.of(number) else fail Problem("place= starts at 1")
+  ranking.holders(entries(request, results), place, end).map(entry => entry.city)
 }

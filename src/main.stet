@@ -71,17 +71,24 @@ fn run(options: Options) -> Refreshed {
 
 fn on_one_line(text: Str) -> Text { printf.replace_control_chars(unicode.words(text).join(" ")) }
 
-// Prints what changed, and returns the exit code.
+// Prints what changed and what's flagged, and returns the exit code.
 fn report(refreshed: Refreshed, is_check: Bool) -> u8 {
-  changes = refreshed.updates.filter(update => update.before.body != update.after.body)
-  for change in changes {
-    Console.print(
-      on_one_line("line {change.before.line}: {change.before.body} → {change.after.body}")
-    )
+  var changed = 0, flagged = 0
+  for update in refreshed.updates {
+    line = update.before.line
+    if update.before.body != update.after.body {
+      Console.print(on_one_line("line {line}: {update.before.body} → {update.after.body}"))
+      changed += 1
+    }
+
+    if update.flag is some(reason) {
+      Console.print(on_one_line("line {line}: FLAG: {reason}"))
+      flagged += 1
+    }
   }
 
-  Console.print("{changes.size} {if is_check { "out of date" } else { "updated" }}")
-  if is_check and not changes.is_empty() { needs_attention } else { 0 }
+  Console.print("{changed} {if is_check { "out of date" } else { "updated" }}, {flagged} flagged")
+  if flagged > 0 or (is_check and changed > 0) { needs_attention } else { 0 }
 }
 
 fn report_problems(input: BadInput) -> u8 {

@@ -23,13 +23,18 @@ fn with_tool(scene: fn()) {
 
 test "a check reports what a refresh then changes" with scenarios {
   with_tool(() => {
-    expect run_command("{command} --check")
-      == CommandResult { exit_code: 1, stdout: "line 2: $1,000 → $1,250\n1 out of date\n" }
+    expect run_command("{command} --check") == CommandResult {
+      exit_code: 1,
+      stdout: "line 2: $1,000 → $1,250\n1 out of date, 0 flagged\n",
+    }
+
     expect read_file("note.md") == stale
 
-    expect run_command(command) == CommandResult { stdout: "line 2: $1,000 → $1,250\n1 updated\n" }
+    expect run_command(command)
+      == CommandResult { stdout: "line 2: $1,000 → $1,250\n1 updated, 0 flagged\n" }
     expect read_file("note.md") == stale.replace("1,000", "1,250")
-    expect run_command("{command} --check") == CommandResult { stdout: "0 out of date\n" }
+    expect run_command("{command} --check")
+      == CommandResult { stdout: "0 out of date, 0 flagged\n" }
   })
 }
 

@@ -7,7 +7,7 @@ import ./results { Results }
 import ./word_list { WordList }
 import ./wording
 
-pub data Update { before: Tag, after: Tag }
+pub data Update { before: Tag, after: Tag, flag: Text? }
 pub data Refreshed { text: Text, updates: List<Update> }
 
 // All the tags that couldn't be refreshed, so that they can be mended in one go.
@@ -58,7 +58,7 @@ fn update_tag(
   // The tag remembers the writer's style for as long as the visible text can't show it.
   like = if worded.loses_style { " like=\"{example}\"" } else { "" }
   after = Tag { line: tag.line, attributes: request.without_like + like, body: worded.text }
-  Update { before: tag, after }
+  Update { before: tag, after, flag: worded.flag }
 }
 
 fn word(request: Request, example: Str, results: Results, words: WordList) -> wording.Wording {
@@ -69,5 +69,11 @@ fn word(request: Request, example: Str, results: Results, words: WordList) -> wo
     :change => wording.amount(facts.change(request, results), is_unsigned, example, words)
     :growth => wording.growth(facts.movement_of(request, results), is_unsigned, example, words)
     :direction => wording.direction(facts.movement_of(request, results), example, words)
+    :rank => {
+      entries = facts.entries(request, results)
+      wording.rank(entries, facts.find_city(entries, request, results), example, words)
+    }
+    :cities => wording.cities(facts.holders(request, results), example, words)
+    :tie => wording.tie(facts.holders(request, results), example, words)
   }
 }

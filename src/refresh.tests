@@ -110,3 +110,55 @@ test "a movement that can't be worded truthfully is refused" {
     == ["1: an unsigned figure can't have a plus sign"]
   expect refusals("<fig growth unsigned=no>5%</fig>") == ["1: unsigned takes no value"]
 }
+
+test "a rank word follows its city, and says when it's tied" {
+  text = "<fig rank city=A>largest</fig>, <fig rank city=A>smallest</fig>"
+  expect visible(refreshed(text, ["A 0 5.000001", "B 0 5", "C 0 1"])) == "largest, third smallest"
+  expect visible(refreshed(text, ["A 0 5", "B 0 5", "C 0 1"]))
+    == "joint largest, joint second smallest"
+  expect visible(refreshed(text, ["A 0 1", "B 0 5", "C 0 5"])) == "third largest, smallest"
+}
+
+test "all the leaders are named, and the verb agrees" {
+  text = "<fig cities>león</fig> <fig tie>lideró</fig>"
+  expect visible(refreshed(text, ["León 0 5", "Irapuato 0 4"], spanish)) == "león lideró"
+  expect visible(refreshed(text, ["León 0 5", "Irapuato 0 6"], spanish)) == "Irapuato lideró"
+  expect visible(refreshed(text, ["León 0 5", "Irapuato 0 5"], spanish))
+    == "León e Irapuato (en empate) compartieron el liderazgo"
+  expect visible(refreshed(text, ["A 0 5", "B 0 5", "Hierro 0 5"], spanish))
+    == "A, B y Hierro (en empate) compartieron el liderazgo"
+}
+
+test "a ranking by growth leaves out a launch, and one by change doesn't" {
+  rows = ["A 0 900", "B 10 20", "C 100 150", "D 100 99", "E 100 40"]
+  expect visible(refreshed("<fig cities by=growth among=up></fig>", rows)) == "B"
+  expect visible(refreshed("<fig cities by=change among=up></fig>", rows)) == "A"
+  expect visible(refreshed("<fig cities by=change among=down></fig>", rows)) == "E"
+  expect visible(refreshed("<fig cities by=growth among=all from=bottom place=2></fig>", rows))
+    == "D"
+}
+
+test "a ranking that nothing makes true is flagged, until something does" {
+  fastest = "<fig rank city=A by=growth among=up>fastest-growing</fig>"
+  flagged = refreshed(fastest, ["A 10 9", "B 10 5"])
+  expect visible(flagged) == "[CHECK]"
+  expect refreshed(flagged, ["A 10 11", "B 10 5"]) == fastest
+
+  second = "<fig cities place=2>B</fig> <fig tie place=2>was</fig>"
+  expect visible(refreshed(second, ["A 0 5", "B 0 5", "C 0 1"])) == "[CHECK] [CHECK]"
+
+  short_list = "{english}\n[rank from top]\nbest | joint best"
+  expect visible(refreshed("<fig rank city=A>best</fig>", ["A 0 1", "B 0 2"], short_list))
+    == "[CHECK]"
+}
+
+test "a ranking that's unclear is refused" {
+  expect refusals("<fig rank>largest</fig>") == ["1: this needs city="]
+  expect refusals("<fig cities by=growth></fig>")
+    == ["1: this ranking needs among=up, among=down or among=all"]
+  expect refusals("<fig cities among=up></fig>")
+    == ["1: among= and vs= need by=change or by=growth"]
+  expect refusals("<fig cities by=size></fig>") == ["1: by= is total, change or growth"]
+  expect refusals("<fig cities place=0></fig>") == ["1: place= starts at 1"]
+  expect refusals("<fig cities from=end></fig>") == ["1: from= is top or bottom"]
+}

@@ -9,6 +9,9 @@ pub table Kind | accepts: Str {
   change       | "measure month city vs unsigned like"
   growth       | "measure month city vs unsigned like"
   direction    | "measure month city vs like"
+  rank         | "measure month city vs by among like"
+  cities       | "measure month vs by among place from"
+  tie          | "measure month vs by among place from like"
 }
 
 // `without_like` is the tag's attributes as they were written, apart from any like=.

@@ -1,14 +1,17 @@
 // Writes what each kind of tag should say. `example` is text of the writer's that shows her style.
+import text_search
 import ./figure { Format }
 import ./fraction { Fraction }
 import ./movement { Movement }
 import ./phrases { in_case_of, key }
 import ./problem { Problem }
+import ./ranking { Entry }
+import ./results { name_key }
 import ./word_list { WordList }
 
 // `loses_style` means that the text doesn't show all that the example did, as -3% doesn't show
-// that a rise is written with a plus sign.
-pub data Wording { text: Text, loses_style: Bool = false }
+// that a rise is written with a plus sign. `flag` says why the writer has to look at it.
+pub data Wording { text: Text, loses_style: Bool = false, flag: Text? = none }
 
 fn in_format(value: Fraction, is_unsigned: Bool, format: Format, words: WordList) -> Wording {
   if is_unsigned and format.shows_plus() {
@@ -67,4 +70,54 @@ pub fn direction(movement: Movement, example: Str, words: WordList) -> Wording {
     text: in_case_of(example, phrase),
     loses_style: words.directions.get(key(phrase)) != choices,
   }
+}
+
+// `index` is the city's entry, or none if it takes no part in the ranking.
+pub fn rank(entries: [Entry], index: Size?, example: Str, words: WordList) -> Wording {
+  choices = words.ranks.get(key(example)) else fail not_listed(example, "any ranking")
+  at = index else return unwritable("this city takes no part in that ranking", words)
+  phrase = choices.pick(entries, at) else {
+    place = ranking.standing(entries, at, choices.end).place
+    return unwritable("this city is in place {place}, which the word list doesn't reach", words)
+  }
+
+  Wording {
+    text: in_case_of(example, phrase),
+    loses_style: words.ranks.get(key(phrase)) != choices,
+  }
+}
+
+// No phrase would be true, so the flag takes the place of the stale one.
+fn unwritable(reason: Str, words: WordList) -> Wording {
+  Wording { text: words.flag, loses_style: true, flag: reason }
+}
+
+const vacant_place = "no city holds that place, as a tie has used it up or too few take part"
+
+// Writes a word that has to agree with how many cities hold a place, such as "was" or "were".
+pub fn tie(holders: [Text], example: Str, words: WordList) -> Wording {
+  choices = words.ties.get(key(example)) else fail not_listed(example, "[tie]")
+  if holders.is_empty() { return unwritable(vacant_place, words) }
+  phrase = choices.pick(holders.size > 1)
+  Wording { text: in_case_of(example, phrase), loses_style: words.ties.get(key(phrase)) != choices }
+}
+
+pub fn cities(holders: [Text], example: Str, words: WordList) -> Wording {
+  // A tie is spelled out, whatever the untagged words around it say.
+  claim if holders.size > 1 { result.text.ends_with(words.tie_note) }
+
+  last = holders.last() else return Wording { text: words.flag, flag: vacant_place }
+  if holders.size == 1 {
+    return Wording { text: if name_key(example) == name_key(last) { example } else { last } }
+  }
+
+  others = holders[..holders.size - 1].join(", ")
+  Wording { text: "{others} {conjunction_before(last, words)} {last} {words.tie_note}" }
+}
+
+// Spanish turns "y" into "e" before the sound of an i, as in "León e Irapuato".
+fn conjunction_before(name: Str, words: WordList) -> Text {
+  sound = text_search.fold(name).trim_prefix("h").char_list()
+  starts_with_i = sound is ['i', ..] and sound is not ['i', 'a' | 'e' | 'o' | 'u', ..]
+  if words.conjunction == "y" and starts_with_i { "e" } else { words.conjunction }
 }
