@@ -38,6 +38,20 @@ test "a check reports what a refresh then changes" with scenarios {
   })
 }
 
+test "a flag is reported on every run until it's dealt with" with scenarios {
+  with_tool(() => {
+    write_file("note.md", "<fig why assumes=up month=2026-11>thanks to ads</fig>")
+    flag = "line 1: FLAG: this explanation assumes up, but the result is down\n"
+    expect run_command(command) == CommandResult {
+      exit_code: 1,
+      stdout: "line 1: thanks to ads → [CHECK] thanks to ads\n{flag}1 updated, 1 flagged\n",
+    }
+
+    expect run_command(command)
+      == CommandResult { exit_code: 1, stdout: "{flag}0 updated, 1 flagged\n" }
+  })
+}
+
 test "one bad tag leaves the whole commentary as it was" with scenarios {
   with_tool(() => {
     text = "{stale}\n<fig total>$1</fig>"

@@ -1,6 +1,7 @@
 // Brings every tag of a commentary up to date.
 import ./document { Document, Tag, interleaved }
 import ./facts
+import ./premise
 import ./problem { Problem }
 import ./request { Request }
 import ./results { Results }
@@ -75,5 +76,6 @@ fn word(request: Request, example: Str, results: Results, words: WordList) -> wo
     }
     :cities => wording.cities(facts.holders(request, results), example, words)
     :tie => wording.tie(facts.holders(request, results), example, words)
+    :why => wording.explanation(premise.objection(request, results), example, words)
   }
 }

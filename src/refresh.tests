@@ -162,3 +162,29 @@ test "a ranking that's unclear is refused" {
   expect refusals("<fig cities place=0></fig>") == ["1: place= starts at 1"]
   expect refusals("<fig cities from=end></fig>") == ["1: from= is top or bottom"]
 }
+
+test "an explanation is flagged for as long as its premise fails" {
+  text = "<fig why assumes=up>thanks  to the promo</fig>"
+  expect refreshed(text, ["A 5 6"]) == text
+
+  flagged = refreshed(text, [each("A 5 4", "A 5 5")])
+  expect visible(flagged) == "[CHECK] thanks  to the promo"
+  expect refreshed(flagged, ["A 5 6"]) == text
+}
+
+test "changing the premise clears the flag" {
+  expect visible(refreshed("<fig why assumes=down>[CHECK] rain</fig>", ["A 5 4"])) == "rain"
+}
+
+test "an explanation of a lead is flagged by a tie too" {
+  text = "<fig why assumes=top city=A>as ever</fig>"
+  expect refreshed(text, ["A 0 5", "B 0 4"]) == text
+  expect visible(refreshed(text, ["A 0 5", each("B 0 5", "B 0 6")])) == "[CHECK] as ever"
+}
+
+test "an explanation needs a clear premise" {
+  expect refusals(each("<fig why>x</fig>", "<fig why assumes=rose>x</fig>"))
+    == ["1: this needs assumes=, with up, down, flat, top or bottom"]
+  expect refusals("<fig why assumes=up by=growth>x</fig>")
+    == ["1: by= and among= need assumes=top or assumes=bottom"]
+}

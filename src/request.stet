@@ -12,6 +12,7 @@ pub table Kind | accepts: Str {
   rank         | "measure month city vs by among like"
   cities       | "measure month vs by among place from"
   tie          | "measure month vs by among place from like"
+  why          | "measure month city vs by among assumes"
 }
 
 // `without_like` is the tag's attributes as they were written, apart from any like=.

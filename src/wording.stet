@@ -121,3 +121,14 @@ fn conjunction_before(name: Str, words: WordList) -> Text {
   starts_with_i = sound is ['i', ..] and sound is not ['i', 'a' | 'e' | 'o' | 'u', ..]
   if words.conjunction == "y" and starts_with_i { "e" } else { words.conjunction }
 }
+
+// Puts the flag before an explanation, or takes it away, and leaves her own words alone.
+pub fn explanation(objection: Text?, body: Str, words: WordList) -> Wording {
+  claim if objection is not none {
+    result.flag is not none and result.text.starts_with(words.flag)
+  }
+
+  mark = "{words.flag} "
+  own_words = body.trim_prefix(mark)
+  Wording { text: if objection is none { own_words } else { mark + own_words }, flag: objection }
+}

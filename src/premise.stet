@@ -1,0 +1,58 @@
+// Tests what an explanation takes for granted. Each test returns why that's no longer true, or none
+// if it still is.
+import ./facts
+import ./movement { Direction, Movement }
+import ./problem { Problem }
+import ./ranking { End, Entry, beats }
+import ./request { Request }
+import ./results { Results }
+
+fn direction_objection(assumed: Direction, moved: Movement) -> Text? {
+  spec change = moved.current.value() - moved.earlier.value()
+  claim (result is none) == match assumed {
+    :up => change > 0
+    :down => change < 0
+    :flat => change == 0
+  }
+
+  actual = moved.direction()
+  if actual == assumed { none } else { "the result is {actual.name}" }
+}
+
+// `index` is the city's entry, or none if it takes no part in the ranking.
+fn lead_objection(entries: [Entry], index: Size?, end: End) -> Text? {
+  // An explanation of a lead goes unflagged only if its city is strictly ahead of all the others.
+  claim if result is none {
+    index is some(leader)
+      and every at, other in entries { at == leader or beats(entries[leader], other, end) }
+  }
+
+  city = index else return "the city takes no part in that ranking"
+  standing = ranking.standing(entries, city, end)
+  if standing.place > 1 {
+    return "the city is in place {standing.place} from the {end.name}"
+  }
+
+  if standing.is_tied { "the city is tied" } else { none }
+}
+
+pub fn objection(request: Request, results: Results) -> Text? {
+  assumed = request.get("assumes") else fail unknown_premise()
+  reason = if Direction.from_name(assumed) is some(direction) {
+    if request.get("by") is not none or request.get("among") is not none {
+      fail Problem("by= and among= need assumes=top or assumes=bottom")
+    }
+
+    direction_objection(direction, facts.movement_of(request, results))
+  } else {
+    end = End.from_name(assumed) else fail unknown_premise()
+    entries = facts.entries(request, results)
+    lead_objection(entries, facts.find_city(entries, request, results), end)
+  }
+
+  "this explanation assumes {assumed}, but {try reason}"
+}
+
+fn unknown_premise() -> Problem {
+  Problem("this needs assumes=, with up, down, flat, top or bottom")
+}
