@@ -188,3 +188,24 @@ test "an explanation needs a clear premise" {
   expect refusals("<fig why assumes=up by=growth>x</fig>")
     == ["1: by= and among= need assumes=top or assumes=bottom"]
 }
+
+// Replaces one byte of a text, or cuts the text there.
+fn damaged(text: Str, position: u16, replacement: u8?) -> Text {
+  var bytes = copy text.bytes
+  at = Int(position) % bytes.size
+  if replacement is some(byte) { bytes[at] = byte } else { bytes.truncate(at) }
+  bytes.utf8_lossy()
+}
+
+test "a damaged commentary is refused, or settles in one refresh" (position: u16, byte: u8?) {
+  text = revenue_rose
+    + `<fig change city="A" like='($1,200.5 k)'>$1</fig> ñ <fig rank city=B>largest</fig>`
+    + `<fig cities place=2>B</fig> <fig tie>was</fig> <fig why assumes=down>so</fig>`
+  _ = refusals(damaged(text, position, byte), ["A 0 5", "B 0 5"])
+}
+
+test "a damaged table doesn't crash the program" (position: u16, byte: u8?) {
+  text = "city,month,sales\n\"León\",2026-10,-1.50\nLeón,2026-11,20\n"
+  results = Results.parse(damaged(text, position, byte)) catch _ { return }
+  _ = commentary(defaults + revenue_rose, results, WordList.parse(english)) catch _ { return }
+}
