@@ -1,9 +1,34 @@
 #!/bin/sh
-# Refreshes a real file with the built program, $PROGRAM. It runs in an empty folder.
+# Refreshes the examples with the built program, $PROGRAM. It runs in an empty folder.
 set -eu
 project=$(dirname "$0")/..
 
-printf 'city,month,sales\nA,2026-11,1250\n' > results.csv
-printf 'Sales were <fig total month=2026-11>$1,000</fig>.' > note.md
-"$PROGRAM" note.md results.csv "$project/words/en.txt"
-printf 'Sales were <fig total month=2026-11>$1,250</fig>.' | cmp - note.md
+# Refreshes a copy of an example, and compares what a reader then sees with standard input.
+expect_refreshed() {
+  cp "$project/example/$1" .
+  code=0
+  "$PROGRAM" "$1" "$project/example/results.csv" "$project/words/$2" > report || code=$?
+  test "$code" = 1  # Each example has an explanation to flag.
+  sed 's/<[^>]*>//g' "$1" | grep . > visible
+  diff - visible
+}
+
+expect_refreshed commentary.md en.txt <<'END'
+# November results
+Revenue rose by 5.1% to MX$90.2 million.
+Ciudad de México led, followed by Guadalajara.
+Monterrey, our third largest market,
+shrank by $512,480,
+[CHECK] thanks to the new grocery partners.
+Mérida grew from zero.
+Refunds were highest in Ciudad de México and Monterrey (tied).
+END
+
+expect_refreshed comentario.md es.txt <<'END'
+# Resultados de noviembre
+Los ingresos subieron un 5.1% y sumaron 90.2 millones de pesos.
+Monterrey, el tercer mayor mercado,
+cayó $512 mil,
+[REVISAR] gracias a los nuevos supermercados.
+Ciudad de México y Monterrey (en empate) tuvieron más reembolsos.
+END

@@ -1,0 +1,20 @@
+#!/bin/sh
+# Refreshes 300 tags from ten years of results for 500 cities, which is far beyond a real month's.
+set -eu
+
+awk 'BEGIN {
+  print "city,month,revenue"
+  for (city = 1; city <= 500; city++)
+    for (month = 0; month < 120; month++)
+      printf "City %d,%d-%02d,%d.25\n", city, 2017 + month / 12, 1 + month % 12, 1000 * city + month
+}' > results.csv
+
+{
+  echo '<fig defaults month=2026-01..2026-12></fig>'
+  for _ in $(seq 100); do
+    echo '<fig total>$1</fig> <fig direction>fell</fig> <fig cities by=growth among=up></fig>'
+  done
+} > note.md
+
+"$PROGRAM" note.md results.csv "$(dirname "$0")/../words/en.txt" > report
+test "$(sed 's/<[^>]*>//g' note.md | grep -cxF '$1,503,682,500 rose City 1')" = 100
