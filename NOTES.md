@@ -13,3 +13,16 @@
 5. A figure is the exact result, rounded once, in the format that I gave it.
 6. An explanation whose premise no longer holds is flagged.
 7. My commentary is never left half refreshed, and a check never changes it.
+
+## Other rules
+- Halves round away from zero. A sign follows the unrounded value, so a tiny fall is -0.0%.
+- A figure keeps its scale: thousands never become millions.
+- Tied cities share a place and use up the next ones (1, 1, 3). They're named in the table's order.
+- If no words would be true, a ranking tag shows the flag instead: nobody holds the place, the city takes no part in the ranking, or the word list doesn't reach its place.
+- A premise of up or down also fails on a flat result, and one of top or bottom fails on a tie.
+- If any tag is wrong, nothing is written. That includes a word or a scale that isn't in the word list, and a peso figure with exactly three decimals, which suggests the wrong decimal mark.
+- A table is refused if it repeats a city and month, or has a row called Total. A missing row or number is an error only if a tag needs it.
+- Cities and measures match whatever their case and accents. Words match whatever their case, and units and labels have to match exactly.
+- A word that's in several rows of the word list belongs to the first, and has to mean the same in each.
+- Tags don't nest, and those in code blocks and comments are refreshed like any other.
+- A Spanish "y" between tied cities becomes "e" before the sound of an i.
