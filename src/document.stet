@@ -62,6 +62,7 @@ pub fn Document.parse(text: Str) -> Document {
 
   var prose = List<Text>(), tags = List<Tag>(), rest = text, line = 1
   while cut_opening(rest) is some((before, opened)) {
+    // What has been split off, followed by what remains, is always the whole text.
     invariant prose.size == tags.size and text == through_tags(prose, tags) + rest
 
     check_prose(before, line)

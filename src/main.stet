@@ -101,6 +101,8 @@ fn report_problems(input: BadInput) -> u8 {
 }
 
 fn main() -> u8 {
+  claim never uses files except [run]
+
   options = cli.read<Options>("refresh") catch e { return cli.report(e) }
   refreshed = run(options) catch e {
     return match e {
