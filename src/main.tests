@@ -52,6 +52,30 @@ test "a flag is reported on every run until it's dealt with" with scenarios {
   })
 }
 
+test "a ranking that has no true words is reported, with the reason" with scenarios {
+  vacant = "no city holds that place, as a tie has used it up or too few take part"
+  (attributes, word, reason) = each(
+    ("rank city=A by=change among=up", "largest", "this city takes no part in that ranking"),
+    ("rank city=A", "best", "this city is in place 2, which the word list doesn't reach"),
+    ("cities place=3", "A", vacant),
+    ("tie place=3", "was", vacant),
+  )
+
+  with_tool(() => {
+    write_file("words.txt", "{english}\n[rank from top]\nbest | joint best")
+    write_file("results.csv", "{read_file("results.csv") else ""}B,2026-10,1\nB,2026-11,9999\n")
+    write_file("note.md", "<fig {attributes} month=2026-11>{word}</fig>")
+    flag = "line 1: FLAG: {reason}\n"
+    expect run_command(command) == CommandResult {
+      exit_code: 1,
+      stdout: "line 1: {word} → [CHECK]\n{flag}1 updated, 1 flagged\n",
+    }
+
+    expect run_command("{command} --check")
+      == CommandResult { exit_code: 1, stdout: "{flag}0 out of date, 1 flagged\n" }
+  })
+}
+
 test "one bad tag leaves the whole commentary as it was" with scenarios {
   with_tool(() => {
     text = "{stale}\n<fig total>$1</fig>"

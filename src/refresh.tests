@@ -138,6 +138,16 @@ test "a ranking by growth leaves out a launch, and one by change doesn't" {
     == "D"
 }
 
+test "a ranking uses all of its period, and the period that it's compared with" {
+  rows = ["A 50 1", "B 1 10"]
+  expect visible(refreshed("<fig cities></fig>", rows)) == "B"
+  expect visible(refreshed("<fig cities month=2026-10..2026-11></fig>", rows)) == "A"
+
+  ranking = "by={each("change", "growth")} among=up"
+  expect visible(refreshed("<fig cities {ranking}></fig>", rows)) == "B"
+  expect visible(refreshed("<fig cities {ranking} month=2026-10 vs=2026-11></fig>", rows)) == "A"
+}
+
 test "a ranking that nothing makes true is flagged, until something does" {
   fastest = "<fig rank city=A by=growth among=up>fastest-growing</fig>"
   flagged = refreshed(fastest, ["A 10 9", "B 10 5"])
