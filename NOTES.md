@@ -18,7 +18,8 @@
 - Halves round away from zero. A sign follows the unrounded value, so a tiny fall is -0.0%.
 - A figure keeps its scale: thousands never become millions.
 - Tied cities share a place and use up the next ones (1, 1, 3). They're named in the table's order.
-- If no words would be true, a ranking tag shows the flag instead: nobody holds the place, the city takes no part in the ranking, or the word list doesn't reach its place.
+- If no words would be true, a ranking tag shows the flag instead: nobody holds the place, the city takes no part in the ranking or didn't move as its words assume, or the word list doesn't reach its place.
+- In words/en.txt, "weakest" is refused with `among=down`, where it would mean the smallest fall.
 - A premise of up or down also fails on a flat result, and one of top or bottom fails on a tie.
 - If any tag is wrong, nothing is written. That includes a word or a scale that isn't in the word list, and a peso figure with exactly three decimals, which suggests the wrong decimal mark.
 - A table is refused if it repeats a city and month, or has a row called Total. A missing row or number is an error only if a tag needs it.

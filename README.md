@@ -51,6 +51,13 @@ The results are a CSV file with columns `city` and `month` (or `ciudad` and `mes
 
 Copy words/en.txt or words/es.txt, and add your own verbs, rankings, currency labels and scales. If you write 1.234,56, set its `decimal mark` to `comma`.
 
+If a ranking's words say what it's by, give its section a `needs` row, and a `rank` tag that ranks by anything else is refused. If they say which way the city moved, add an `assumes` row, and a city that didn't move that way gets the flag. Without those rows, the words suit any ranking, as "largest" does. So if your list has "fastest-growing", it should have these:
+
+    [rank from top]
+    needs   | by=growth among=up | by=growth among=all
+    assumes | up
+    fastest-growing | joint fastest-growing
+
 ## How sure it is
 Proved, for any totals:
 - From a row of direction words, the one that's picked agrees with the unrounded totals.

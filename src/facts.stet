@@ -4,7 +4,7 @@ import ./fraction { Fraction }
 import ./movement { Direction, Movement }
 import ./period { Period }
 import ./problem { Problem }
-import ./ranking { End, Entry, Place }
+import ./ranking { Basis, End, Entry, Place }
 import ./request { Request }
 import ./results { City, Measure, Results }
 
@@ -48,10 +48,7 @@ pub fn change(request: Request, results: Results) -> Fraction {
   in_pesos(movement_of(request, results).change(), results)
 }
 
-// What cities are ranked by. With a direction, only those that moved that way take part.
-type Basis = total | change(Direction?) | growth(Direction?)
-
-fn basis(request: Request) -> Basis {
+pub fn basis(request: Request) -> Basis {
   match request.get("by") else "total" {
     "change" => :change(among(request))
     "growth" => :growth(among(request))

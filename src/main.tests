@@ -57,6 +57,11 @@ test "a ranking that has no true words is reported, with the reason" with scenar
   (attributes, word, reason) = each(
     ("rank city=A by=change among=up", "largest", "this city takes no part in that ranking"),
     ("rank city=A", "best", "this city is in place 2, which the word list doesn't reach"),
+    (
+      "rank city=A by=growth among=all",
+      "fastest-growing",
+      `"fastest-growing" assumes up, but the result is down`,
+    ),
     ("cities place=3", "A", vacant),
     ("tie place=3", "was", vacant),
   )

@@ -1,7 +1,7 @@
 // Sets of phrases, of which the data picks one.
 import unicode
-import ./movement { Movement, NoRate }
-import ./ranking { End, Entry, ties, true_place }
+import ./movement { Direction, Movement, NoRate }
+import ./ranking { Basis, End, Entry, ties, true_place }
 
 // Phrases match whatever their case and spacing. Accents count, since bajo isn't bajó.
 pub fn key(phrase: Str) -> Text { unicode.name_key(unicode.words(phrase).join(" ")) }
@@ -26,8 +26,12 @@ pub fn TieWords.pick(self, is_tied: Bool) -> Text {
   if is_tied { @tied } else { @sole }
 }
 
+// What a ranking's words say besides a place. "Largest" suits any ranking, but "fastest-growing"
+// needs one by growth, and assumes that the city grew.
+pub data Sense { needs: List<Basis> = ranking.bases, assumes: Direction? = none }
+
 // The words for each place in turn, such as largest, second largest and third largest.
-pub data RankWords { end: End, places: List<TieWords> }
+pub data RankWords { end: End, places: List<TieWords>, sense: Sense = Sense {} }
 
 // Returns none if there are no words for a place so far along.
 pub fn RankWords.pick(self, entries: [Entry], index: Size) -> Text? {

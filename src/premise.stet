@@ -7,7 +7,7 @@ import ./ranking { End, Entry, beats }
 import ./request { Request }
 import ./results { Results }
 
-fn direction_objection(assumed: Direction, moved: Movement) -> Text? {
+pub fn direction_objection(assumed: Direction, moved: Movement) -> Text? {
   spec change = moved.current.value() - moved.earlier.value()
   claim (result is none) == match assumed {
     :up => change > 0

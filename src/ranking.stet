@@ -1,5 +1,28 @@
 // Ranks cities by exact scores. Tied cities share a place, and use up the next ones: 1, 1, 3.
 import ./fraction { Fraction, exceeds }
+import ./movement { Direction }
+
+// What cities are ranked by. With a direction, only those that moved that way take part.
+pub type Basis = total | change(Direction?) | growth(Direction?)
+
+pub const bases: List<Basis> = [
+  :total,
+  :change(:up),
+  :change(:down),
+  :change(none),
+  :growth(:up),
+  :growth(:down),
+  :growth(none),
+]
+
+// Returns the attributes that ask for this ranking.
+pub fn Basis.attributes(self) -> Text {
+  match self {
+    :total => "by=total"
+    :change(among) => "by=change among={among?.name else "all"}"
+    :growth(among) => "by=growth among={among?.name else "all"}"
+  }
+}
 
 pub data Entry { city: Text, score: Fraction }
 

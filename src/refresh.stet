@@ -70,12 +70,23 @@ fn word(request: Request, example: Str, results: Results, words: WordList) -> wo
     :change => wording.amount(facts.change(request, results), is_unsigned, example, words)
     :growth => wording.growth(facts.movement_of(request, results), is_unsigned, example, words)
     :direction => wording.direction(facts.movement_of(request, results), example, words)
-    :rank => {
-      entries = facts.entries(request, results)
-      wording.rank(entries, facts.find_city(entries, request, results), example, words)
-    }
+    :rank => word_rank(request, example, results, words)
     :cities => wording.cities(facts.holders(request, results), example, words)
     :tie => wording.tie(facts.holders(request, results), example, words)
     :why => wording.explanation(premise.objection(request, results), example, words)
   }
+}
+
+fn word_rank(request: Request, example: Str, results: Results, words: WordList) -> wording.Wording {
+  entries = facts.entries(request, results)
+  index = facts.find_city(entries, request, results)
+  choices = wording.rank_words(facts.basis(request), example, words)
+  if index is not none
+      and choices.sense.assumes is some(assumed)
+      and premise.direction_objection(assumed, facts.movement_of(request, results))
+        is some(reason) {
+    return wording.unwritable("\"{example}\" assumes {assumed.name}, but {reason}", words)
+  }
+
+  wording.rank(entries, index, choices, example, words)
 }

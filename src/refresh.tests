@@ -162,6 +162,27 @@ test "a ranking that nothing makes true is flagged, until something does" {
     == "[CHECK]"
 }
 
+test "a ranking's words are refused if it ranks by something else" {
+  rows = ["A 100 110", "B 100 2", "C 5 5"]
+  wrong = each("", "by=change among=up", "by=change among=all", "by=growth among=down")
+  expect refusals("<fig rank city=B {wrong}>fastest-growing</fig>", rows)
+    == [`1: "fastest-growing" needs by=growth among=up, or by=growth among=all`]
+}
+
+test "the city that fell least isn't called the weakest" {
+  [problem] = refusals("<fig rank city=A by=growth among=down>weakest</fig>", ["A 9 8", "B 9 1"])
+    else panic("the tag is refused")
+  expect problem.starts_with(`1: "weakest" needs by=total, or `)
+}
+
+test "only a city that grew is called fastest-growing, even among all of them" {
+  text = "<fig rank city=A by=growth among=all>fastest-growing</fig>"
+  flagged = refreshed(text, [each("A 10 10", "A 10 9"), "B 10 5"])
+  expect visible(flagged) == "[CHECK]"
+  expect refreshed(flagged, ["A 10 11", "B 10 5"]) == text
+  expect visible(refreshed(flagged, ["A 10 11", "B 10 12"])) == "second fastest-growing"
+}
+
 test "a ranking that's unclear is refused" {
   expect refusals("<fig rank>largest</fig>") == ["1: this needs city="]
   expect refusals("<fig cities by=growth></fig>")

@@ -1,7 +1,7 @@
 // Checks what the word lists that we ship mean. Any phrase fits any column as far as the program
 // knows, so the meanings are written out again here. A new phrase in words/ needs a line here too.
 import ./figure { Unit }
-import ./phrases { RankWords, TieWords }
+import ./phrases { RankWords, Sense, TieWords }
 import ./ranking { End }
 import ./word_list { WordList }
 
@@ -72,11 +72,13 @@ fn expect_rankings(word_list: Str, expected: [RankWords]) {
 
 test "each English ranking counts in order from its own end, and marks its ties" {
   ordinals = "second third fourth fifth sixth seventh eighth ninth tenth"
+  growing = Sense { needs: [:growth(:up), :growth(none)], assumes: :up }
+  weak = Sense { needs: [:total, :change(:up), :change(none), :growth(:up), :growth(none)] }
   expect_rankings(english, [
     rank_words(:top, "# largest", ordinals, "joint"),
-    rank_words(:top, "# fastest-growing", ordinals, "joint"),
+    RankWords { ..rank_words(:top, "# fastest-growing", ordinals, "joint"), sense: growing },
     rank_words(:bottom, "# smallest", ordinals, "joint"),
-    rank_words(:bottom, "# weakest", ordinals, "joint"),
+    RankWords { ..rank_words(:bottom, "# weakest", ordinals, "joint"), sense: weak },
   ])
 }
 

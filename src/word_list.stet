@@ -1,9 +1,10 @@
 // Reads the writer's word list. It has [sections] of rows, whose cells are separated by bars.
 import unicode
 import ./figure { Marks, Notation, Scale, Unit }
-import ./phrases { DirectionWords, NoPercentage, NoRateWords, RankWords, TieWords, key }
+import ./movement { Direction }
+import ./phrases { DirectionWords, NoPercentage, NoRateWords, RankWords, Sense, TieWords, key }
 import ./problem { Problem }
-import ./ranking { End }
+import ./ranking { Basis, End }
 
 // Each Map leads from a phrase's key to the first set of words that has that phrase.
 pub data WordList {
@@ -128,16 +129,16 @@ fn read_units(sections: [Section]) -> List<Unit> {
   units
 }
 
-// A phrase means what its column says, and in a ranking its end and place count too.
-data Meaning { column: Size, rank: (End, Size)? }
+// A phrase means what its column says, and in a ranking its end, place and sense count too.
+data Meaning { column: Size, rank: (End, Size, Sense)? }
 
 type Index<W> { words: Map<Text, W> = Map(), meanings: Map<Text, Meaning> = Map() }
 
 // A phrase may be in several rows, but only with one meaning, or it could be swapped for a word
 // that says the opposite.
-fn Index.add<W: Copy + Owned>(edit self, row: Row, words: W, rank: (End, Size)? = none) {
+fn Index.add<W: Copy + Owned>(edit self, row: Row, words: W, rank: (End, Size, Sense)? = none) {
   for column, phrase in row.cells {
-    meaning = Meaning { column, rank }
+    meaning = Meaning { column, rank: copy rank }
     if @meanings.get_or_insert(key(phrase), meaning) != meaning {
       fail row.problem("\"{phrase}\" is listed with two meanings")
     }
@@ -168,13 +169,44 @@ fn read_ties(rows: [Row]) -> Map<Text, TieWords> {
   index.words
 }
 
+fn optional_row(rows: [Row], name: Str) -> Row? {
+  named = rows.filter(row => key(row.cells[0]) == name)
+  if named is [_, second, ..] { fail second.problem("this ranking has \"{name}\" twice") }
+  named.first()
+}
+
+fn Row.needed_bases(self) -> List<Basis> {
+  listed = @cells[1..]
+  needed = ranking.bases.filter(basis => listed.has(basis.attributes()))
+  if listed.is_empty() or needed.size != listed.size {
+    choices = ranking.bases.map(basis => basis.attributes()).join(" | ")
+    fail @problem("expected needs, and then some of: {choices}")
+  }
+
+  needed
+}
+
+fn Row.assumed_direction(self) -> Direction {
+  if @cells is [_, name] and Direction.from_name(name) is some(direction) { return direction }
+  fail @problem("expected assumes, and then up, down or flat")
+}
+
+fn read_sense(rows: [Row]) -> Sense {
+  var sense = Sense {}
+  if optional_row(rows, "needs") is some(row) { sense.needs = row.needed_bases() }
+  if optional_row(rows, "assumes") is some(row) { sense.assumes = row.assumed_direction() }
+  sense
+}
+
 fn read_ranks(sections: [Section]) -> Map<Text, RankWords> {
   var index = Index<RankWords> {}
   for section in sections {
     if section.heading is not :rank_from_top | :rank_from_bottom { continue }
     end: End = if section.heading is :rank_from_top { :top } else { :bottom }
-    words = RankWords { end, places: section.rows.map(row => row.tie_words()) }
-    for place, row in section.rows { index.add(row, words, rank: (end, place)) }
+    sense = read_sense(section.rows)
+    rows = section.rows.filter(row => key(row.cells[0]) is not "needs" | "assumes")
+    words = RankWords { end, sense, places: rows.map(row => row.tie_words()) }
+    for place, row in rows { index.add(row, words, rank: (end, place, sense)) }
   }
 
   index.words

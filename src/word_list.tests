@@ -31,6 +31,28 @@ test "a word can't have two meanings" {
   expect refusal("[units]\n1000 | MM | MM\n1000000 | MM | MM") == `3: "MM" is already a unit`
 }
 
+test "a ranking can say what it needs and assumes, and otherwise suits any tag" {
+  rows = "steepest | joint steepest\nNeeds | by=growth among=down\nassumes | down"
+  words = WordList.parse("{english}\n[rank from top]\n{rows}")
+  expect words.ranks.get("steepest") == RankWords {
+    end: :top,
+    places: [TieWords { sole: "steepest", tied: "joint steepest" }],
+    sense: Sense { needs: [:growth(:down)], assumes: :down },
+  }
+
+  expect words.ranks.get("largest")?.sense.needs.size == 7
+}
+
+test "a ranking's sense has to be clear" {
+  start = "[rank from top]\na | b\n"
+  expect refusal(start + each("needs", "needs | by=growth", "needs | by=total | size"))
+    .starts_with("3: expected needs, and then some of: by=total | by=change among=up | ")
+  expect refusal(start + each("assumes", "assumes | top", "assumes | up | flat"))
+    == "3: expected assumes, and then up, down or flat"
+  expect refusal(start + "assumes | up\nassumes | down") == `4: this ranking has "assumes" twice`
+  expect refusal(start + start + "assumes | up") == `4: "a" is listed with two meanings`
+}
+
 test "growth from zero can't be worded as a percentage" {
   text = english.replace("| from zero", each("| 100", "| n/a %"))
   expect WordList.parse(text) fails Problem {

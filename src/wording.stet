@@ -3,9 +3,9 @@ import text_search
 import ./figure { Format }
 import ./fraction { Fraction }
 import ./movement { Movement }
-import ./phrases { in_case_of, key }
+import ./phrases { RankWords, in_case_of, key }
 import ./problem { Problem }
-import ./ranking { Entry }
+import ./ranking { Basis, Entry }
 import ./results { name_key }
 import ./word_list { WordList }
 
@@ -72,9 +72,25 @@ pub fn direction(movement: Movement, example: Str, words: WordList) -> Wording {
   }
 }
 
-// `index` is the city's entry, or none if it takes no part in the ranking.
-pub fn rank(entries: [Entry], index: Size?, example: Str, words: WordList) -> Wording {
+// Finds the ranking that the example belongs to, and refuses it if it's about something else.
+pub fn rank_words(basis: Basis, example: Str, words: WordList) -> RankWords {
   choices = words.ranks.get(key(example)) else fail not_listed(example, "any ranking")
+  if not choices.sense.needs.has(basis) {
+    needed = choices.sense.needs.map(each => each.attributes()).join(", or ")
+    fail Problem("\"{example}\" needs {needed}")
+  }
+
+  choices
+}
+
+// `index` is the city's entry, or none if it takes no part in the ranking.
+pub fn rank(
+  entries: [Entry],
+  index: Size?,
+  choices: RankWords,
+  example: Str,
+  words: WordList,
+) -> Wording {
   at = index else return unwritable("this city takes no part in that ranking", words)
   phrase = choices.pick(entries, at) else {
     place = ranking.standing(entries, at, choices.end).place
@@ -88,7 +104,7 @@ pub fn rank(entries: [Entry], index: Size?, example: Str, words: WordList) -> Wo
 }
 
 // No phrase would be true, so the flag takes the place of the stale one.
-fn unwritable(reason: Str, words: WordList) -> Wording {
+pub fn unwritable(reason: Str, words: WordList) -> Wording {
   Wording { text: words.flag, loses_style: true, flag: reason }
 }
 

@@ -48,6 +48,8 @@ market | markets
 led    | shared the lead
 
 # Each ranking has a row for each place in turn: alone | tied
+# If its words only suit some tags, a "needs" row lists those. If they say which way the city
+# moved, an "assumes" row says so too.
 
 [rank from top]
 largest         | joint largest
@@ -62,6 +64,8 @@ ninth largest   | joint ninth largest
 tenth largest   | joint tenth largest
 
 [rank from top]
+needs   | by=growth among=up | by=growth among=all
+assumes | up
 fastest-growing         | joint fastest-growing
 second fastest-growing  | joint second fastest-growing
 third fastest-growing   | joint third fastest-growing
@@ -86,6 +90,8 @@ ninth smallest   | joint ninth smallest
 tenth smallest   | joint tenth smallest
 
 [rank from bottom]
+# With among=down, the bottom city is the one that fell least.
+needs | by=total | by=change among=up | by=change among=all | by=growth among=up | by=growth among=all
 weakest         | joint weakest
 second weakest  | joint second weakest
 third weakest   | joint third weakest

@@ -47,6 +47,10 @@ tuvo   | tuvieron
 lideró | compartieron el liderazgo
 
 # Cada clasificación tiene una fila por lugar, en orden: sin empate | con empate
+# Si sus palabras solo sirven para ciertas etiquetas, o dicen hacia dónde se movió la ciudad, añade
+# filas como estas, que convendrían a "la de mayor crecimiento":
+#   needs   | by=growth among=up | by=growth among=all
+#   assumes | up
 
 [rank from top]
 el mayor         | (en empate) el mayor
