@@ -203,6 +203,12 @@ test "an explanation is flagged for as long as its premise fails" {
   expect refreshed(flagged, ["A 5 6"]) == text
 }
 
+test "a flag is still found after its line is rewrapped, or if it's there twice" {
+  text = "<fig why assumes=up>[CHECK]{each("\n", "\r\n", " [CHECK] ")}rain</fig>"
+  expect refreshed(text, ["A 5 4"]) == text
+  expect refreshed(text, ["A 5 6"]) == "<fig why assumes=up>rain</fig>"
+}
+
 test "changing the premise clears the flag" {
   expect visible(refreshed("<fig why assumes=down>[CHECK] rain</fig>", ["A 5 4"])) == "rain"
 }

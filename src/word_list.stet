@@ -1,6 +1,7 @@
 // Reads the writer's word list. It has [sections] of rows, whose cells are separated by bars.
 import unicode
 import ./figure { Marks, Notation, Scale, Unit }
+import ./flag { Flag }
 import ./movement { Direction }
 import ./phrases { DirectionWords, NoPercentage, NoRateWords, RankWords, Sense, TieWords, key }
 import ./problem { Problem }
@@ -11,7 +12,7 @@ pub data WordList {
   notation: Notation,
   conjunction: Text,
   tie_note: Text,
-  flag: Text,
+  flag: Flag,
   no_rate: NoRateWords,
   directions: Map<Text, DirectionWords>,
   ties: Map<Text, TieWords>,

@@ -1,6 +1,7 @@
 // Writes what each kind of tag should say. `example` is text of the writer's that shows her style.
 import text_search
 import ./figure { Format }
+import ./flag { is_flagged, own_words }
 import ./fraction { Fraction }
 import ./movement { Movement }
 import ./phrases { RankWords, in_case_of, key }
@@ -138,13 +139,16 @@ fn conjunction_before(name: Str, words: WordList) -> Text {
   if words.conjunction == "y" and starts_with_i { "e" } else { words.conjunction }
 }
 
-// Puts the flag before an explanation, or takes it away, and leaves her own words alone.
-pub fn explanation(objection: Text?, body: Str, words: WordList) -> Wording {
-  claim if objection is not none {
-    result.flag is not none and result.text.starts_with(words.flag)
-  }
+// An explanation keeps her own words, and has the flag exactly while its premise fails.
+pub spec fn explains(worded: Wording, holds: Bool, body: Str, words: WordList) -> Bool {
+  (worded.flag is none) == holds
+    and is_flagged(worded.text, words.flag) != holds
+    and own_words(worded.text, words.flag) == own_words(body, words.flag)
+}
 
-  mark = "{words.flag} "
-  own_words = body.trim_prefix(mark)
-  Wording { text: if objection is none { own_words } else { mark + own_words }, flag: objection }
+pub fn explanation(objection: Text?, body: Str, words: WordList) -> Wording {
+  claim explains(result, objection is none, body, words)
+
+  if objection is none { return Wording { text: flag.removed(body, words.flag) } }
+  Wording { text: flag.added(body, words.flag), flag: objection }
 }
