@@ -7,6 +7,7 @@ pub data Tag { line: Int, attributes: Text, body: Text }
 // There's a run of prose, which may be empty, before each tag and after the last.
 pub type Document { pub readonly prose: List<Text>, pub readonly tags: List<Tag> }
   claim @prose.size == @tags.size + 1
+  claim is_cleanly_split(@prose, @tags)
 
 spec fn written(tag: Tag) -> [u8] { "<fig" + tag.attributes + ">" + tag.body + "</fig>" }
 
@@ -23,11 +24,32 @@ pub spec fn interleaved(prose: [Text], tags: [Tag]) -> [u8] {
   through_tags(prose[..prose.size - 1], tags) + ending
 }
 
+spec fn opens_at(text: [u8], at: Int) -> Bool {
+  0 <= at < text.size - 4 and appears_at(text, "<fig", at) and text[at + 4].is_space()
+}
+
+spec fn has_opening(text: [u8]) -> Bool {
+  any at in 0..text.size { opens_at(text, at) }
+}
+
+// Its attributes end at the first >, and its body at the first </fig>, so it holds no prose.
+spec fn ends_at_once(tag: Tag) -> Bool {
+  not tag.attributes.bytes.has('>') and not tag.body.contains("</fig>")
+}
+
+// No tag is taken for prose and left stale, and no prose is taken for part of a tag.
+pub spec fn is_cleanly_split(prose: [Text], tags: [Tag]) -> Bool {
+  (every run in prose { not has_opening(run) }) and (every tag in tags { ends_at_once(tag) })
+}
+
 // Splits the text around its first <fig. The space after that tells it from HTML's <figure>.
 fn cut_opening(text: Str) -> (Str, Str)? {
   claim if result is some((before, after)) { text == before + "<fig" + after }
+  claim if result is some((before, _)) { not has_opening(before) } else { not has_opening(text) }
 
   for at in 0..text.size - 4 {
+    invariant every earlier in 0..at { not opens_at(text, earlier) }
+
     if text.bytes[at..].starts_with("<fig") and text[at + 4].is_space() {
       return (text[..at], text[at + 4..])
     }
@@ -46,10 +68,14 @@ fn check_prose(prose: Str, line: Int) {
 // Takes the text just after <fig, and returns that tag and the text that follows it.
 fn read_tag(text: Str, line: Int) -> (Tag, Str) {
   claim if succeeds { "<fig" + text == written(result.0) + result.1 }
+  claim if succeeds { ends_at_once(result.0) }
 
   (inside, some(rest)) =
     text.cut_text("</fig>") else fail Problem("this tag has no </fig>").at(line)
-  if cut_opening(inside) is not none {
+
+  // Even a mistyped tag counts, or the prose up to some later </fig> would be written over.
+  lowered = inside.lower_ascii()
+  if lowered.contains("<fig") or lowered.contains("</fig") {
     fail Problem("this tag needs its </fig> before the next tag starts").at(line)
   }
 
@@ -64,6 +90,7 @@ pub fn Document.parse(text: Str) -> Document {
   while cut_opening(rest) is some((before, opened)) {
     // What has been split off, followed by what remains, is always the whole text.
     invariant prose.size == tags.size and text == through_tags(prose, tags) + rest
+    invariant is_cleanly_split(prose, tags)
 
     check_prose(before, line)
     (tag, after) = read_tag(opened, line + before.count("\n"))

@@ -21,6 +21,12 @@ test "a broken tag never swallows prose, and is never skipped" {
     == "2: this </fig> closes no <fig …>"
 }
 
+test "two mistyped tags don't turn the prose between them into one tag's text" {
+  (closing, opening) = each(("</FIG>", "<FIG tie>"), ("</fig >", "<fgi tie>"), ("", "<fig>"))
+  expect refusal("<fig cities>A{closing} and my prose {opening}was</fig>")
+    == "1: this tag needs its </fig> before the next tag starts"
+}
+
 test "any prose comes back as it was" (before: Text, after: Text) {
   if (before + after).lower_ascii().contains("fig") { return }
   document = Document.parse("{before}<fig a>old</fig>{after}")

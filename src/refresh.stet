@@ -1,5 +1,5 @@
 // Brings every tag of a commentary up to date.
-import ./document { Document, Tag, interleaved }
+import ./document { Document, Tag, interleaved, is_cleanly_split }
 import ./facts
 import ./premise
 import ./problem { Problem }
@@ -19,6 +19,7 @@ pub fn commentary(text: Str, results: Results, words: WordList) -> Refreshed {
   claim if succeeds {
     any prose: List<Text> {
       text == interleaved(prose, result.updates.map(update => update.before))
+        and is_cleanly_split(prose, result.updates.map(update => update.before))
         and result.text == interleaved(prose, result.updates.map(update => update.after))
     }
   }
