@@ -20,7 +20,11 @@ pub type Results {
   measures: List<Measure>,
 }
 
-const total_names: List<Text> = ["total", "totals", "totales", "grand total", "total general"]
+const total_words: List<Text> = [
+  "total", "totals", "totales", "subtotal", "subtotals", "subtotales",
+]
+
+const word_breaks = ascii_set_where(c => not c.is_letter())
 
 // Names match whatever their case, accents and spacing, so Merida is Mérida.
 pub fn name_key(name: Str) -> Text { text_search.fold(unicode.words(name).join(" ")) }
@@ -56,7 +60,7 @@ fn add_row(edit cities: Map<Text, City>, name: Str, month_text: Str, take row: R
     fail Problem("\"{name}\" can't be a city's name")
   }
 
-  if total_names.has(key) {
+  if key.split_in(word_breaks).any(word => total_words.has(word)) {
     fail Problem("remove this total, or its cities will count twice")
   }
 

@@ -40,6 +40,14 @@ test "a table that could give a wrong total is refused" {
   expect refusal("") == "0: the table needs a column called city or ciudad"
 }
 
+test "a total is refused however it's labeled, and a city with a similar name isn't" {
+  start = "city,month,sales\nLeón,2026-11,1\n"
+  label = each("TOTAL:", "Totals", "Grand total", "Total general", "Gran Total", "Subtotal (norte)")
+  expect refusal("{start}{label},2026-11,1")
+    == "3: remove this total, or its cities will count twice"
+  expect total(start + "Totalco,2026-11,1", "2026-11") == "2/1"
+}
+
 test "a missing row or number isn't zero" {
   start = "city,month,sales\nA,2026-11,1\n"
   expect refusal(start + "B,2026-10,1")
