@@ -73,11 +73,13 @@ pub fn in_case_of(example: Str, phrase: Str) -> Text {
   letters = example.char_list().filter(c => unicode.is_letter(c))
   if letters.size > 1 and letters.all(c => unicode.is_upper(c)) { return unicode.upper(phrase) }
 
-  var rest = phrase
+  (opening, words) =
+    unicode.split_prefix_where(phrase, c => not unicode.is_letter(c) and not c.is_digit())
+  var rest = words
   if letters.first() is some(initial)
       and unicode.is_upper(initial)
       and rest.next_char() is some(c) {
-    return "{unicode.title_char(c)}{rest}"
+    return "{opening}{unicode.title_char(c)}{rest}"
   }
 
   phrase
@@ -85,5 +87,7 @@ pub fn in_case_of(example: Str, phrase: Str) -> Text {
 
 expect in_case_of("rose", "was flat") == "was flat"
 expect in_case_of("Primero", "último") == "Último"
+expect in_case_of("El mayor", "(en empate) el mayor") == "(En empate) el mayor"
+expect in_case_of("Largest", "2nd largest") == "2nd largest"
 expect in_case_of("SUBIÓ", "bajó") == "BAJÓ"
 expect in_case_of("Second\nLargest", "second largest") == "Second\nLargest"

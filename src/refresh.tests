@@ -119,6 +119,12 @@ test "a rank word follows its city, and says when it's tied" {
   expect visible(refreshed(text, ["A 0 1", "B 0 5", "C 0 5"])) == "third largest, smallest"
 }
 
+test "a capital comes back after a tie" {
+  text = "<fig rank city=A>El mayor</fig>"
+  expect refreshed(refreshed(text, ["A 0 5", "B 0 5"], spanish), ["A 0 6", "B 0 5"], spanish)
+    == text
+}
+
 test "all the leaders are named, and the verb agrees" {
   text = "<fig cities>león</fig> <fig tie>lideró</fig>"
   expect visible(refreshed(text, ["León 0 5", "Irapuato 0 4"], spanish)) == "león lideró"
