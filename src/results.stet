@@ -92,8 +92,30 @@ pub fn Results.measure(self, name: Str?) -> Measure {
     else fail Problem("the results have no measure called \"{wanted}\", only: {choices}")
 }
 
+// The number in one cell of the table, if there is one.
+pub spec fn City.cell(self, measure: Measure, month: YearMonth) -> Int? {
+  row = try @rows.get(month)
+  amount = try row.amounts.get(measure.column)
+  (try amount).value()
+}
+
+pub spec fn City.has_every_cell(self, measure: Measure, period: Period) -> Bool {
+  every month in period.months() { @cell(measure, month) is not none }
+}
+
+pub spec fn City.sum(self, measure: Measure, period: Period) -> Int {
+  period.months().sum(month => @cell(measure, month) else 0)
+}
+
+pub spec fn Results.sum(self, measure: Measure, period: Period) -> Int {
+  @cities.values().sum(city => city.sum(measure, period))
+}
+
 // A missing row isn't taken for zero, since it may just not have arrived yet.
 fn City.amount(self, measure: Measure, month: YearMonth) -> Integer {
+  claim succeeds == (@cell(measure, month) is not none)
+  claim if succeeds { @cell(measure, month) == result.value() }
+
   row = @rows.get(month)
     else fail Problem("the results have no row for {@name} in {month}; add one, even if it's 0")
   row.amounts[measure.column] else {
@@ -103,12 +125,18 @@ fn City.amount(self, measure: Measure, month: YearMonth) -> Integer {
 }
 
 pub fn City.total(self, measure: Measure, period: Period) -> Integer {
+  claim succeeds == @has_every_cell(measure, period)
+  claim if succeeds { result.value() == @sum(measure, period) }
+
   var total = Integer.from_int(0)
   for month in period.months() { total = total.add(@amount(measure, month)) }
   total
 }
 
 pub fn Results.total(self, measure: Measure, period: Period) -> Integer {
+  claim succeeds == every _, city in @cities { city.has_every_cell(measure, period) }
+  claim if succeeds { result.value() == @sum(measure, period) }
+
   var total = Integer.from_int(0)
   for _, city in @cities { total = total.add(city.total(measure, period)) }
   total
