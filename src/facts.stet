@@ -7,18 +7,23 @@ import ./problem { Problem }
 import ./ranking { Basis, End, Entry, Place }
 import ./request { Request }
 import ./results { City, Measure, Results }
+import ./truth
 
 fn parse_period(text: Str) -> Period {
   Period.parse(text) else fail Problem("\"{text}\" isn't like 2026-11 or 2026-01..2026-11")
 }
 
 fn current_period(request: Request) -> Period {
+  claim if succeeds { truth.own_period(request) == result }
+
   month = request.get("month") else fail Problem("this needs month=, here or in a defaults tag")
   parse_period(month)
 }
 
 // A tag that names no city is about all of them.
 fn total_in(period: Period, request: Request, results: Results) -> Integer {
+  claim if succeeds { truth.sum_over(period, request, results) == result.value() }
+
   measure = results.measure(request.get("measure"))
   name = request.get("city") else return results.total(measure, period)
   results.city(name).total(measure, period)
@@ -29,15 +34,23 @@ fn in_pesos(take amount: Integer, results: Results) -> Fraction {
 }
 
 pub fn total(request: Request, results: Results) -> Fraction {
+  claim if succeeds { truth.current(request, results) == result.numerator.value() }
+  claim if succeeds { result.denominator == results.units_per_peso }
+
   in_pesos(total_in(current_period(request), request, results), results)
 }
 
 fn earlier_period(request: Request) -> Period {
+  claim if succeeds { truth.compared_period(request) == result }
+
   if request.get("vs") is some(text) { return parse_period(text) }
   current_period(request).previous() else fail Problem("no period comes before this one")
 }
 
 pub fn movement_of(request: Request, results: Results) -> Movement {
+  claim if succeeds { truth.current(request, results) == result.current.value() }
+  claim if succeeds { truth.earlier(request, results) == result.earlier.value() }
+
   Movement {
     current: total_in(current_period(request), request, results),
     earlier: total_in(earlier_period(request), request, results),
@@ -45,6 +58,9 @@ pub fn movement_of(request: Request, results: Results) -> Movement {
 }
 
 pub fn change(request: Request, results: Results) -> Fraction {
+  claim if succeeds { truth.change(request, results) == result.numerator.value() }
+  claim if succeeds { result.denominator == results.units_per_peso }
+
   in_pesos(movement_of(request, results).change(), results)
 }
 

@@ -74,14 +74,25 @@ fn add_row(edit cities: Map<Text, City>, name: Str, month_text: Str, take row: R
   city.rows[month] = row
 }
 
+pub spec fn Results.city_called(self, name: Str) -> City? { @cities.get(name_key(name)) }
+
 pub fn Results.city(self, name: Str) -> read City {
   from self
+  claim if succeeds { @city_called(name) is some(city) and identical(city, result) }
 
   @cities.get(name_key(name)) else fail Problem("the results have no city called \"{name}\"")
 }
 
 // The name can be left out if the table has only one measure.
+pub spec fn Results.measure_called(self, name: Str?) -> Measure? {
+  wanted = name else return if @measures.size == 1 { @measures[0] } else { none }
+  key = name_key(wanted)
+  @measures.first_where(measure => measure.name == key)
+}
+
 pub fn Results.measure(self, name: Str?) -> Measure {
+  claim if succeeds { @measure_called(name) == result }
+
   choices = @measures.map(measure => measure.name).join(", ")
   some(wanted) = name else {
     [only] = @measures else fail Problem("this needs measure=, with one of: {choices}")
