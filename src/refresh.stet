@@ -3,16 +3,49 @@ import ./document { Document, Tag, interleaved, is_cleanly_split }
 import ./facts
 import ./premise
 import ./problem { Problem }
+import ./promises { Said, agrees }
 import ./request { Request }
 import ./results { Results }
 import ./word_list { WordList }
 import ./wording
 
-pub data Update { before: Tag, after: Tag, flag: Text? }
+// `request` is what the tag asks for, with its defaults filled in.
+pub data Update { before: Tag, after: Tag, flag: Text?, request: ProofOnly<Request> }
 pub data Refreshed { text: Text, updates: List<Update> }
 
 // All the tags that couldn't be refreshed, so that they can be mended in one go.
 pub data Refused { problems: List<Problem> }
+
+// The request has the tag's own attributes, and otherwise the defaults.
+spec fn is_read_as(tag: Tag, request: Request, defaults: Map<Text, Text>) -> Bool {
+  Request.parse(tag.attributes) returns own and request.kind == own.kind and every name: Text {
+    request.values.get(name) == (own.values.get(name) else defaults.get(name))
+  }
+}
+
+spec fn is_true(
+  update: Update,
+  defaults: Map<Text, Text>,
+  results: Results,
+  words: WordList,
+) -> Bool {
+  said = Said { text: update.after.body, reports_flag: update.flag is not none }
+  is_read_as(update.before, update.request, defaults)
+    and agrees(said, update.request, update.before.body, results, words)
+}
+
+// The attributes of the latest defaults tag.
+spec fn defaults_after(updates: [Update]) -> Map<Text, Text> {
+  latest = updates.last() else return Map()
+  if latest.request.kind is :defaults { return latest.request.values }
+  defaults_after(updates[..updates.size - 1])
+}
+
+spec fn all_are_true(updates: [Update], results: Results, words: WordList) -> Bool {
+  every at, update in updates {
+    is_true(update, defaults_after(updates[..at]), results, words)
+  }
+}
 
 pub fn commentary(text: Str, results: Results, words: WordList) -> Refreshed {
   // The new text has the same prose as the old, in the same order.
@@ -24,6 +57,9 @@ pub fn commentary(text: Str, results: Results, words: WordList) -> Refreshed {
     }
   }
 
+  // Every tag agrees with the table, for its own city, measure and periods.
+  claim if succeeds { all_are_true(result.updates, results, words) }
+
   parsed = Document.parse(text) catch e { fail Refused { problems: [e] } }
   updates = update_all(parsed.tags, results, words)
   Refreshed { text: parsed.with_tags(updates.map(update => update.after)), updates }
@@ -31,9 +67,14 @@ pub fn commentary(text: Str, results: Results, words: WordList) -> Refreshed {
 
 fn update_all(tags: [Tag], results: Results, words: WordList) -> List<Update> {
   claim if succeeds { result.map(update => update.before) == tags }
+  claim if succeeds { all_are_true(result, results, words) }
 
   var updates = List<Update>(), problems = List<Problem>(), defaults = Map<Text, Text>()
   for tag in tags {
+    invariant if problems.is_empty() {
+      identical(defaults, defaults_after(updates)) and all_are_true(updates, results, words)
+    }
+
     updates.push(update_tag(tag, edit defaults, results, words)) catch e {
       problems.push(e.at(tag.line))
     }
@@ -49,24 +90,39 @@ fn update_tag(
   results: Results,
   words: WordList,
 ) -> Update {
-  claim if succeeds { result.before == tag }
+  claim if succeeds {
+    result.before == tag and is_true(result, old defaults, results, words)
+  }
+
+  claim if succeeds {
+    identical(
+      defaults,
+      if result.request.kind is :defaults { result.request.values } else { old defaults },
+    )
+  }
 
   var request = Request.parse(tag.attributes)
   request.inherit(defaults)
-  example = request.get("like") else tag.body
-  worded = word(request, example, results, words)
+  worded = word(request, tag.body, results, words)
   if request.kind is :defaults { defaults = copy request.values }
 
   // The tag remembers the writer's style for as long as the visible text can't show it.
-  like = if worded.loses_style { " like=\"{example}\"" } else { "" }
+  like = if worded.loses_style { " like=\"{request.example(tag.body)}\"" } else { "" }
   after = Tag { line: tag.line, attributes: request.without_like + like, body: worded.text }
-  Update { before: tag, after, flag: worded.flag }
+  Update { before: tag, after, flag: worded.flag, request: proof_only(request) }
 }
 
-fn word(request: Request, example: Str, results: Results, words: WordList) -> wording.Wording {
+spec fn as_said(worded: wording.Wording) -> Said {
+  Said { text: worded.text, reports_flag: worded.flag is not none }
+}
+
+fn word(request: Request, body: Str, results: Results, words: WordList) -> wording.Wording {
+  claim if succeeds { agrees(as_said(result), request, body, results, words) }
+
+  example = request.example(body)
   is_unsigned = request.is_unsigned()
   match request.kind {
-    :defaults => wording.Wording { text: example }
+    :defaults => wording.Wording { text: body }
     :total => wording.amount(facts.total(request, results), is_unsigned, example, words)
     :change => wording.amount(facts.change(request, results), is_unsigned, example, words)
     :growth => wording.growth(facts.movement_of(request, results), is_unsigned, example, words)
@@ -74,7 +130,7 @@ fn word(request: Request, example: Str, results: Results, words: WordList) -> wo
     :rank => word_rank(request, example, results, words)
     :cities => wording.cities(facts.holders(request, results), example, words)
     :tie => wording.tie(facts.holders(request, results), example, words)
-    :why => wording.explanation(premise.objection(request, results), example, words)
+    :why => wording.explanation(premise.objection(request, results), body, words)
   }
 }
 

@@ -78,10 +78,18 @@ pub fn Request.get(self, name: Str) -> Str? {
   @values.get(name)
 }
 
+// Returns the text that shows the writer's style.
+pub fn Request.example(self, body: Str) -> Text { @get("like") else body }
+
 pub fn Request.is_unsigned(self) -> Bool { @values.has("unsigned") }
 
 // Fills in whatever the tag doesn't say for itself.
 pub fn Request.inherit(edit self, defaults: Map<Text, Text>) {
+  claim @kind == old @kind
+  claim every name: Text {
+    @values.get(name) == ((old @values).get(name) else defaults.get(name))
+  }
+
   for name, value in defaults {
     if not @values.has(name) { @values[name] = value }
   }

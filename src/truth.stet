@@ -1,5 +1,6 @@
 // Says what a tag is about, straight from its attributes and the table's cells. Only claims use
 // this. It repeats facts.stet on purpose, so that one slip can't change both.
+import ./movement { Direction }
 import ./period { Period }
 import ./request { Request }
 import ./results { Results }
@@ -28,4 +29,12 @@ pub spec fn earlier(request: Request, results: Results) -> Int? {
 
 pub spec fn change(request: Request, results: Results) -> Int? {
   (try current(request, results)) - (try earlier(request, results))
+}
+
+pub spec fn has_moved(direction: Direction, request: Request, results: Results) -> Bool {
+  change(request, results) is some(moved) and match direction {
+    :up => moved > 0
+    :down => moved < 0
+    :flat => moved == 0
+  }
 }
