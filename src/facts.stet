@@ -65,6 +65,8 @@ pub fn change(request: Request, results: Results) -> Fraction {
 }
 
 pub fn basis(request: Request) -> Basis {
+  claim if succeeds { truth.basis(request) == result }
+
   match request.get("by") else "total" {
     "change" => :change(among(request))
     "growth" => :growth(among(request))
@@ -97,6 +99,12 @@ fn city_movement(city: City, measure: Measure, request: Request) -> Movement {
 }
 
 fn score_of(city: City, measure: Measure, request: Request) -> Fraction? {
+  spec expected = truth.contender(city, measure, request)
+  claim if succeeds { (result is none) == (expected is none) }
+  claim if succeeds and result is some(score) {
+    expected == truth.as_contender(Entry { city: city.name, score })
+  }
+
   match basis(request) {
     :total => Fraction.whole(city.total(measure, current_period(request)))
     :change(wanted) => {
@@ -111,8 +119,18 @@ fn score_of(city: City, measure: Measure, request: Request) -> Fraction? {
   }
 }
 
+pub spec fn has_distinct_names(ranked: [Entry]) -> Bool {
+  every at, entry in ranked {
+    every other in ranked[..at] { other.city != entry.city }
+  }
+}
+
 // Returns the cities that take part in a tag's ranking, in the table's order.
 pub fn entries(request: Request, results: Results) -> List<Entry> {
+  claim if succeeds { truth.as_field(result) == truth.field(request, results) }
+
+  claim if succeeds { has_distinct_names(result) }
+
   measure = results.measure(request.get("measure"))
   var ranked = List<Entry>()
   for _, city in results.cities {
@@ -126,6 +144,15 @@ pub fn entries(request: Request, results: Results) -> List<Entry> {
 
 // Returns where the tag's city is among the entries, or none if it takes no part in that ranking.
 pub fn find_city(ranked: [Entry], request: Request, results: Results) -> Size? {
+  proved require truth.as_field(ranked) == truth.field(request, results)
+  claim if succeeds {
+    (result is none) == (truth.own_contender(request, results) is none)
+  }
+
+  claim if succeeds and result is some(at) {
+    at < ranked.size and truth.own_contender(request, results) == truth.as_contender(ranked[at])
+  }
+
   name = request.get("city") else fail Problem("this needs city=")
   city = results.city(name)
   ranked.find_where(entry => entry.city == city.name)
@@ -133,8 +160,12 @@ pub fn find_city(ranked: [Entry], request: Request, results: Results) -> Size? {
 
 // Returns the names of the cities at the place that a tag asks for.
 pub fn holders(request: Request, results: Results) -> List<Text> {
+  claim if succeeds { result == truth.holders(request, results) }
+
   end = End.from_name(request.get("from") else "top") else fail Problem("from= is top or bottom")
   number = (request.get("place") else "1").to_int() else fail Problem("place= is a number")
   place = Place.of(number) else fail Problem("place= starts at 1")
-  ranking.holders(entries(request, results), place, end).map(entry => entry.city)
+  ranked = entries(request, results)
+  proof truth.holders_agree(ranked, ranked, place, end)
+  ranking.holders(ranked, place, end).map(entry => entry.city)
 }

@@ -19,6 +19,12 @@ pub type Results {
   pub readonly units_per_peso: Integer,
   measures: List<Measure>,
 }
+  // So no two cities have the same name.
+  claim are_keyed_by_name(@cities)
+
+spec fn are_keyed_by_name(cities: Map<Text, City>) -> Bool {
+  every key, city in cities { name_key(city.name) returns _ and name_key(city.name) == key }
+}
 
 const total_words: List<Text> = [
   "total", "totals", "totales", "subtotal", "subtotals", "subtotales",
@@ -53,6 +59,8 @@ pub fn Results.parse(text: Str) -> Results {
 }
 
 fn add_row(edit cities: Map<Text, City>, name: Str, month_text: Str, take row: Row) {
+  claim if are_keyed_by_name(old cities) { are_keyed_by_name(cities) }
+
   key = name_key(name)
 
   // A name is written into the commentary, where < or > could make a tag.

@@ -2,8 +2,9 @@
 // this. It repeats facts.stet on purpose, so that one slip can't change both.
 import ./movement { Direction }
 import ./period { Period }
+import ./ranking { Basis, End, Entry, true_place }
 import ./request { Request }
-import ./results { Results }
+import ./results { City, Measure, Results }
 
 pub spec fn own_period(request: Request) -> Period? { Period.parse(try request.get("month")) }
 
@@ -36,5 +37,108 @@ pub spec fn has_moved(direction: Direction, request: Request, results: Results) 
     :up => moved > 0
     :down => moved < 0
     :flat => moved == 0
+  }
+}
+
+pub spec fn basis(request: Request) -> Basis? {
+  by = request.get("by") else "total"
+  if by == "total" { return :total }
+
+  name = try request.get("among")
+  if name != "up" and name != "down" and name != "all" { return none }
+  among: Direction? = if name == "up" { :up } else if name == "down" { :down } else { none }
+  if by == "change" { :change(among) } else if by == "growth" { :growth(among) } else { none }
+}
+
+// A city that takes part in a ranking. Its score is `numerator` over `denominator`.
+pub spec data Contender { name: Text, numerator: Int, denominator: Int }
+
+pub spec fn as_contender(entry: Entry) -> Contender {
+  Contender {
+    name: entry.city,
+    numerator: entry.score.numerator.value(),
+    denominator: entry.score.denominator.value(),
+  }
+}
+
+pub spec fn as_field(entries: [Entry]) -> [Contender] { entries.map(entry => as_contender(entry)) }
+
+// The change as a ranking counts it, or none if the city didn't move the way that it asks for.
+spec fn move_among(among: Direction?, moved: Int) -> Int? {
+  match among {
+    none => moved
+    some(:up) => if moved > 0 { moved } else { none }
+    some(:down) => if moved < 0 { -moved } else { none }
+    some(:flat) => if moved == 0 { 0 } else { none }
+  }
+}
+
+pub spec fn contender(city: City, measure: Measure, request: Request) -> Contender? {
+  now = city.sum(measure, try own_period(request))
+  match try basis(request) {
+    :total => Contender { name: city.name, numerator: now, denominator: 1 }
+    :change(among) => {
+      before = city.sum(measure, try compared_period(request))
+      Contender { name: city.name, numerator: try move_among(among, now - before), denominator: 1 }
+    }
+    :growth(among) => {
+      before = city.sum(measure, try compared_period(request))
+      if before <= 0 { return none }
+      moved = try move_among(among, now - before)
+      Contender { name: city.name, numerator: 100 * moved, denominator: before }
+    }
+  }
+}
+
+// All the cities in the tag's ranking, in the table's order.
+pub spec fn field(request: Request, results: Results) -> [Contender] {
+  measure = results.measure_called(request.get("measure")) else return []
+  results.cities.values().filter_map(city => contender(city, measure, request))
+}
+
+// The tag's own city, if it takes part.
+pub spec fn own_contender(request: Request, results: Results) -> Contender? {
+  measure = try results.measure_called(request.get("measure"))
+  contender(try results.city_called(try request.get("city")), measure, request)
+}
+
+pub spec fn is_ahead(a: Contender, b: Contender, end: End) -> Bool {
+  lead = a.numerator * b.denominator - b.numerator * a.denominator
+  if end is :top { lead > 0 } else { lead < 0 }
+}
+
+pub spec fn place(city: Contender, others: [Contender], end: End) -> Int {
+  1 + others.count(other => is_ahead(other, city, end))
+}
+
+pub spec fn is_tied(city: Contender, others: [Contender]) -> Bool {
+  any other in others {
+    other.name != city.name and not is_ahead(other, city, :top) and not is_ahead(city, other, :top)
+  }
+}
+
+// The names of the cities in the place that the tag asks for.
+pub spec fn holders(request: Request, results: Results) -> [Text] {
+  end = End.from_name(request.get("from") else "top") else return []
+  wanted = (request.get("place") else "1").to_int() else return []
+  cities = field(request, results)
+  cities.filter(city => place(city, cities, end) == wanted).map(city => city.name)
+}
+
+pub proof fn places_agree(entries: [Entry], entry: Entry, end: End) {
+  claim true_place(entries, entry, end) == place(as_contender(entry), as_field(entries), end)
+}
+
+pub proof fn holders_agree(some_entries: [Entry], entries: [Entry], wanted: Int, end: End) {
+  claim some_entries
+      .filter(entry => true_place(entries, entry, end) == wanted)
+      .map(entry => entry.city)
+    == as_field(some_entries)
+      .filter(city => place(city, as_field(entries), end) == wanted)
+      .map(city => city.name)
+
+  if some_entries.last() is some(last) {
+    places_agree(entries, last, end)
+    holders_agree(some_entries[..some_entries.size - 1], entries, wanted, end)
   }
 }
