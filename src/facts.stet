@@ -119,17 +119,11 @@ fn score_of(city: City, measure: Measure, request: Request) -> Fraction? {
   }
 }
 
-pub spec fn has_distinct_names(ranked: [Entry]) -> Bool {
-  every at, entry in ranked {
-    every other in ranked[..at] { other.city != entry.city }
-  }
-}
-
 // Returns the cities that take part in a tag's ranking, in the table's order.
 pub fn entries(request: Request, results: Results) -> List<Entry> {
   claim if succeeds { truth.as_field(result) == truth.field(request, results) }
 
-  claim if succeeds { has_distinct_names(result) }
+  claim if succeeds { truth.has_distinct_names(result) }
 
   measure = results.measure(request.get("measure"))
   var ranked = List<Entry>()

@@ -6,6 +6,7 @@ import ./problem { Problem }
 import ./ranking { End, Entry, beats }
 import ./request { Request }
 import ./results { Results }
+import ./truth
 
 pub fn direction_objection(assumed: Direction, moved: Movement) -> Text? {
   spec change = moved.current.value() - moved.earlier.value()
@@ -21,11 +22,10 @@ pub fn direction_objection(assumed: Direction, moved: Movement) -> Text? {
 
 // `index` is the city's entry, or none if it takes no part in the ranking.
 fn lead_objection(entries: [Entry], index: Size?, end: End) -> Text? {
-  // An explanation of a lead goes unflagged only if its city is strictly ahead of all the others.
-  claim if result is none {
-    index is some(leader)
-      and every at, other in entries { at == leader or beats(entries[leader], other, end) }
-  }
+  // An explanation of a lead goes unflagged exactly if its city is strictly ahead of the others.
+  claim (result is none)
+    == (index is some(leader)
+      and every at, other in entries { at == leader or beats(entries[leader], other, end) })
 
   city = index else return "the city takes no part in that ranking"
   standing = ranking.standing(entries, city, end)
@@ -37,6 +37,8 @@ fn lead_objection(entries: [Entry], index: Size?, end: End) -> Text? {
 }
 
 pub fn objection(request: Request, results: Results) -> Text? {
+  claim if succeeds { (result is none) == truth.premise_holds(request, results) }
+
   assumed = request.get("assumes") else fail unknown_premise()
   reason = if Direction.from_name(assumed) is some(direction) {
     if request.get("by") is not none or request.get("among") is not none {

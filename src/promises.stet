@@ -2,10 +2,9 @@
 import ./figure { Format }
 import ./flag { is_flagged, own_words }
 import ./fraction { Fraction }
-import ./movement { Direction }
-import ./phrases { in_case_of, key }
+import ./phrases { RankWords, in_case_of, key }
 import ./request { Request }
-import ./results { Results }
+import ./results { Results, name_key }
 import ./truth
 import ./word_list { WordList }
 
@@ -27,7 +26,9 @@ pub spec fn agrees(
     :change => is_amount(said, truth.change(request, results), request, example, results, words)
     :growth => is_growth(said, request, example, results, words)
     :direction => is_direction(said, truth.change(request, results), example, words)
-    :rank | :cities | :tie => true
+    :rank => is_rank(said, request, example, results, words)
+    :cities => names_holders(said, truth.holders(request, results), example, words)
+    :tie => is_tie_word(said, truth.holders(request, results), example, words)
     :why => is_explanation(said, request, body, results, words)
   }
 }
@@ -97,6 +98,56 @@ spec fn is_direction(said: Said, change: Int?, example: Str, words: WordList) ->
   said.text == in_case_of(example, phrase) and not said.reports_flag
 }
 
+spec fn is_only_flag(said: Said, words: WordList) -> Bool {
+  said.text == words.flag and said.reports_flag
+}
+
+// The phrase for the city's place, or none if no phrase of this ranking is true of it.
+spec fn rank_phrase(choices: RankWords, request: Request, results: Results) -> Text? {
+  city = try truth.own_contender(request, results)
+  if choices.sense.assumes is some(assumed) and not truth.has_moved(assumed, request, results) {
+    return none
+  }
+
+  cities = truth.field(request, results)
+  row = try choices.places.get(truth.place(city, cities, choices.end) - 1)
+  if truth.is_tied(city, cities) { row.tied } else { row.sole }
+}
+
+pub spec fn is_rank(
+  said: Said,
+  request: Request,
+  example: Str,
+  results: Results,
+  words: WordList,
+) -> Bool {
+  choices = words.ranks.get(key(example)) else return false
+  basis = truth.basis(request) else return false
+  if not choices.sense.needs.has(basis) { return false }
+
+  phrase = rank_phrase(choices, request, results) else return is_only_flag(said, words)
+  said.text == in_case_of(example, phrase) and not said.reports_flag
+}
+
+// A sole holder keeps her spelling of its name. Several are all named, before her note for a tie.
+pub spec fn names_holders(said: Said, holders: [Text], example: Str, words: WordList) -> Bool {
+  last = holders.last() else return is_only_flag(said, words)
+  if said.reports_flag { return false }
+  if holders.size == 1 {
+    return said.text == last or (said.text == example and name_key(example) == name_key(last))
+  }
+
+  said.text.starts_with(holders[..holders.size - 1].join(", ") + " ")
+    and said.text.ends_with(" " + last + " " + words.tie_note)
+}
+
+spec fn is_tie_word(said: Said, holders: [Text], example: Str, words: WordList) -> Bool {
+  row = words.ties.get(key(example)) else return false
+  if holders.size == 0 { return is_only_flag(said, words) }
+  phrase = if holders.size == 1 { row.sole } else { row.tied }
+  said.text == in_case_of(example, phrase) and not said.reports_flag
+}
+
 // An explanation keeps her own words, and has the flag exactly while its premise fails.
 spec fn is_explanation(
   said: Said,
@@ -107,7 +158,5 @@ spec fn is_explanation(
 ) -> Bool {
   own_words(said.text, words.flag) == own_words(body, words.flag)
     and is_flagged(said.text, words.flag) == said.reports_flag
-    and if request.get("assumes") is some(name) and Direction.from_name(name) is some(assumed) {
-      said.reports_flag != truth.has_moved(assumed, request, results)
-    }
+    and said.reports_flag != truth.premise_holds(request, results)
 }

@@ -6,6 +6,7 @@ import ./problem { Problem }
 import ./promises { Said, agrees }
 import ./request { Request }
 import ./results { Results }
+import ./truth
 import ./word_list { WordList }
 import ./wording
 
@@ -135,6 +136,10 @@ fn word(request: Request, body: Str, results: Results, words: WordList) -> wordi
 }
 
 fn word_rank(request: Request, example: Str, results: Results, words: WordList) -> wording.Wording {
+  claim if succeeds {
+    promises.is_rank(as_said(result), request, example, results, words)
+  }
+
   entries = facts.entries(request, results)
   index = facts.find_city(entries, request, results)
   choices = wording.rank_words(facts.basis(request), example, words)
@@ -143,6 +148,11 @@ fn word_rank(request: Request, example: Str, results: Results, words: WordList) 
       and premise.direction_objection(assumed, facts.movement_of(request, results))
         is some(reason) {
     return wording.unwritable("\"{example}\" assumes {assumed.name}, but {reason}", words)
+  }
+
+  proof if index is some(at) {
+    truth.places_agree(entries, entries[at], choices.end)
+    truth.ties_agree(entries, at)
   }
 
   wording.rank(entries, index, choices, example, words)

@@ -2,7 +2,7 @@
 // this. It repeats facts.stet on purpose, so that one slip can't change both.
 import ./movement { Direction }
 import ./period { Period }
-import ./ranking { Basis, End, Entry, true_place }
+import ./ranking { Basis, End, Entry, ties, true_place }
 import ./request { Request }
 import ./results { City, Measure, Results }
 
@@ -62,6 +62,12 @@ pub spec fn as_contender(entry: Entry) -> Contender {
 }
 
 pub spec fn as_field(entries: [Entry]) -> [Contender] { entries.map(entry => as_contender(entry)) }
+
+pub spec fn has_distinct_names(ranked: [Entry]) -> Bool {
+  every at, entry in ranked {
+    every other in ranked[..at] { other.city != entry.city }
+  }
+}
 
 // The change as a ranking counts it, or none if the city didn't move the way that it asks for.
 spec fn move_among(among: Direction?, moved: Int) -> Int? {
@@ -125,8 +131,30 @@ pub spec fn holders(request: Request, results: Results) -> [Text] {
   cities.filter(city => place(city, cities, end) == wanted).map(city => city.name)
 }
 
+// The tag's city takes part in its ranking, and is strictly ahead of every other that does.
+pub spec fn leads_alone(end: End, request: Request, results: Results) -> Bool {
+  own_contender(request, results) is some(city) and every other in field(request, results) {
+    other.name == city.name or is_ahead(city, other, end)
+  }
+}
+
+pub spec fn premise_holds(request: Request, results: Results) -> Bool {
+  assumed = request.get("assumes") else return false
+  if Direction.from_name(assumed) is some(direction) {
+    return has_moved(direction, request, results)
+  }
+
+  End.from_name(assumed) is some(end) and leads_alone(end, request, results)
+}
+
 pub proof fn places_agree(entries: [Entry], entry: Entry, end: End) {
   claim true_place(entries, entry, end) == place(as_contender(entry), as_field(entries), end)
+}
+
+pub proof fn ties_agree(entries: [Entry], index: Size) {
+  require index < entries.size, has_distinct_names(entries)
+  claim is_tied(as_contender(entries[index]), as_field(entries))
+    == any at, other in entries { at != index and ties(other, entries[index]) }
 }
 
 pub proof fn holders_agree(some_entries: [Entry], entries: [Entry], wanted: Int, end: End) {
