@@ -27,6 +27,10 @@ const failed: u8 = 2
 type BadInput { file: Path, problems: List<Problem> }
 
 fn refresh_bytes(file: Path, bytes: [u8], results: Results, words: WordList) -> Refreshed {
+  claim if succeeds {
+    bytes.utf8() is some(held) and result.text == refresh.commentary(held, results, words).text
+  }
+
   text = bytes.utf8() else fail io.error(file, :not_utf8)
   refreshed = refresh.commentary(text, results, words) catch Refused(refused) {
     fail BadInput { file, problems: refused.problems }
@@ -40,8 +44,17 @@ fn refresh_bytes(file: Path, bytes: [u8], results: Results, words: WordList) -> 
 }
 
 fn rewrite(file: Path, results: Results, words: WordList) -> Refreshed {
+  // The commentary is only written by one update, which replaces all of it or none.
+  claim never uses files except [io.update]
+  claim io.update.calls.size <= 1
+
   var saved: Refreshed? = none
   io.update(file, contents => {
+    // What's saved is the whole refresh of what the file held.
+    claim if succeeds {
+      contents is some(held) and result == refresh_bytes(file, held, results, words).text.bytes
+    }
+
     bytes = contents else fail io.error(file, :missing)
     refreshed = refresh_bytes(file, bytes, results, words)
     saved = refreshed
@@ -73,8 +86,15 @@ fn on_one_line(text: Str) -> Text { printf.replace_control_chars(unicode.words(t
 
 // Prints what changed and what's flagged, and returns the exit code.
 fn report(refreshed: Refreshed, is_check: Bool) -> u8 {
+  spec changes = refreshed.updates.count(update => update.before.body != update.after.body)
+  spec flags = refreshed.updates.count(update => update.flag is not none)
+  claim result == if flags > 0 or (is_check and changes > 0) { 1 } else { 0 }
+  claim Console.print.calls.size == changes + flags + 1
+
   var changed = 0, flagged = 0
   for update in refreshed.updates {
+    invariant Console.print.calls.size == changed + flagged
+
     line = update.before.line
     if update.before.body != update.after.body {
       Console.print(on_one_line("line {line}: {update.before.body} → {update.after.body}"))
@@ -102,6 +122,7 @@ fn report_problems(input: BadInput) -> u8 {
 
 fn main() -> u8 {
   claim never uses files except [run]
+  claim every report(_, _) returned code { result == code }
 
   options = cli.read<Options>("refresh") catch e { return cli.report(e) }
   refreshed = run(options) catch e {
