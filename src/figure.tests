@@ -61,3 +61,60 @@ test "a figure with centavos loses nothing, and can be the next example" (centav
   expect text.replace("$", "").replace(",", "").replace(".", "").to_int() == centavos
   expect rewrite(text, centavos) == text
 }
+
+type Places = Int where 0 <= it <= 2
+type Divisor = Int where 1 <= it <= 20
+
+table Scaled | suffix: Str     | scale: Int {
+  plain      | ""              | 1
+  percent    | "%"             | 1
+  thousands  | " mil de pesos" | 1000
+  millions   | "M"             | 1_000_000
+}
+
+table Signs | positive: Str | negative: Str {
+  minus     | "MX$#"        | "-MX$#"
+  inner     | "$#"          | "$−#"
+  brackets  | "$#"          | "($#)"
+}
+
+data Style { marks: Marks, is_grouped: Bool, places: Places, scaled: Scaled, signs: Signs }
+
+// Writes a count of the last digit, one digit at a time from the right.
+fn Style.spell(self, count: Int, is_negative: Bool) -> Text {
+  (decimal, thousands) = if @marks is :point { (".", ",") } else { (",", ".") }
+  var number = "", left = count, position = -@places
+  while left > 0 or position <= 0 {
+    if position == 0 and @places > 0 { number = decimal + number }
+    if position > 0 and position % 3 == 0 and @is_grouped { number = thousands + number }
+    number = "{left % 10}{number}"
+    left /= 10
+    position += 1
+  }
+
+  pattern = if is_negative { @signs.negative } else { @signs.positive }
+  pattern.replace("#", number + @scaled.suffix)
+}
+
+test "a figure in any style matches a plain model" (style: Style, amount: i32, divisor: Divisor) {
+  format = Format.parse(style.spell(7_654_321, is_negative: true), notation(style.marks))
+  step = divisor * style.scaled.scale
+
+  // The other two are just at and just below a half of the last digit, at any size.
+  unit = 10.pow(style.places)
+  half = (2 * Int(amount) + 1) * step
+  for (numerator, denominator) in [
+    (Int(amount), Int(divisor)),
+    (half, 2 * unit * divisor),
+    (half - half.sign(), 2 * unit * divisor),
+  ] {
+    (exact, per_count) = (numerator.abs() * unit, denominator * style.scaled.scale)
+    count = exact / per_count + if 2 * (exact % per_count) >= per_count { 1 } else { 0 }
+    value = Fraction {
+      numerator: Integer.from_int(numerator),
+      denominator: Integer.from_int(denominator),
+    }
+
+    expect format.write(value) == style.spell(count, is_negative: numerator < 0)
+  }
+}

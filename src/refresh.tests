@@ -232,6 +232,35 @@ test "an explanation needs a clear premise" {
     == ["1: by= and among= need assumes=top or assumes=bottom"]
 }
 
+// With so few values, ties, zeros and losses are common.
+type Amount = Int where -1 <= it <= 3
+data Table { amounts: [Amount; 6] }
+
+fn Table.rows(self) -> List<Text> {
+  [a, b, c, d, e, f] = @amounts.map(amount => amount * 700) else panic("there are six")
+  ["A {a} {b}", "B {c} {d}", "C {e} {f}"]
+}
+
+const english_tags = """
+  <fig total city=A>($1200)</fig> <fig change>+MX$1.5k</fig> <fig growth city=B>(2.50%)</fig>
+  <fig direction city=C>Climbed</fig> <fig growth unsigned>by 1,000%</fig>
+  <fig rank city=A by=growth among=all>FASTEST-GROWING</fig> <fig cities place=2>B</fig>
+  <fig tie place=2>Led</fig> <fig why city=B assumes=top> as ever</fig>
+  """
+
+const spanish_tags = """
+  <fig total>2 mil de pesos</fig> <fig direction city=A>Aumentaron</fig> <fig growth>un 1 %</fig>
+  <fig rank city=B by=change among=down>La menor</fig> <fig tie from=bottom>lideró</fig>
+  <fig why assumes=flat>sin más</fig>
+  """
+
+test "earlier adjustments leave no trace in the commentary" (first: Table, last: Table) {
+  for (text, word_list) in [(english_tags, english), (spanish_tags, spanish)] {
+    adjusted = refreshed(refreshed(text, first.rows(), word_list), last.rows(), word_list)
+    expect visible(adjusted) == visible(refreshed(text, last.rows(), word_list))
+  }
+}
+
 // Replaces one byte of a text, or cuts the text there.
 fn damaged(text: Str, position: u16, replacement: u8?) -> Text {
   var bytes = copy text.bytes

@@ -27,6 +27,11 @@ test "a Spanish spreadsheet has semicolons and decimal commas" {
   expect Results.parse(text).city("MERIDA").name == "Mérida"
 }
 
+test "names differ unless only their case, accents or spacing do" {
+  expect name_key("San  Luis\u{a0}Potosí ") == name_key("SAN LUIS POTOSI")
+  expect name_key("San Luis") != name_key(each("San Luis Potosí", "San José", "San Luis 2", "Luis"))
+}
+
 test "a table that could give a wrong total is refused" {
   start = "city,month,sales\nLeón,2026-11,1\n"
   expect refusal(start + "leon,2026-11,2") == "3: leon already has a row for 2026-11, on line 2"

@@ -1,7 +1,8 @@
 // Checks what the word lists that we ship mean. Any phrase fits any column as far as the program
 // knows, so the meanings are written out again here. A new phrase in words/ needs a line here too.
+import unicode
 import ./figure { Unit }
-import ./phrases { RankWords, Sense, TieWords }
+import ./phrases { RankWords, Sense, TieWords, in_case_of }
 import ./ranking { End }
 import ./word_list { WordList }
 
@@ -142,4 +143,28 @@ fn no_rate_phrases(word_list: Str) -> List<Text> {
 test "each base that has no percentage gets its own words" {
   expect no_rate_phrases(english) == ["from zero", "at zero", "from a negative base"]
   expect no_rate_phrases(spanish) == ["desde cero", "en cero", "desde una base negativa"]
+}
+
+fn expect_only_capitals_change(choices: [Text]) {
+  for example in choices {
+    for phrase in choices {
+      expect in_case_of(example, phrase) == phrase
+      expect in_case_of(unicode.upper(example), phrase) == unicode.upper(phrase)
+      capitalized = in_case_of("Zz", example)
+      expect unicode.lower(in_case_of(capitalized, phrase)) == phrase
+    }
+  }
+}
+
+// The claims take in_case_of on trust, so it mustn't keep a stale phrase or alter a new one.
+test "copying capitals never turns one phrase into another" {
+  words = WordList.parse(each(english, spanish))
+  for _, row in words.directions { expect_only_capitals_change([row.up, row.down, row.flat]) }
+  for _, row in words.ties { expect_only_capitals_change([row.sole, row.tied]) }
+
+  var rankings = words.ranks.values()
+  rankings.dedup()
+  for ranking in rankings {
+    expect_only_capitals_change(ranking.places.flat_map(row => [row.sole, row.tied]))
+  }
 }
