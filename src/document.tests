@@ -12,6 +12,10 @@ test "only fig tags are tags" {
   ]
 }
 
+test "lines are counted inside tags too" {
+  expect Document.parse("<fig\na>b\nc</fig><fig d></fig>").tags.map(tag => tag.line) == [1, 3]
+}
+
 test "a broken tag never swallows prose, and is never skipped" {
   expect refusal("\n<fig total>$5 and prose") == "2: this tag has no </fig>"
   expect refusal("<fig total>$5 and prose <fig total>$6</fig>")

@@ -32,6 +32,7 @@ test "a scale is kept, and its word agrees with the number" {
   expect rewrite("2 millones de pesos", 1200000_00) == "1 millón de pesos"
   expect rewrite("1 millón de pesos", 1500000_00) == "2 millones de pesos"
   expect rewrite("$3.0 mil\nmillones", 4500000000_00) == "$4.5 mil millones"
+  expect rewrite("1 millón", 12000000_00) == "12 millones"
   expect rewrite("$3 mil", 4500000_00) == "$4,500 mil"
 }
 
@@ -40,6 +41,7 @@ test "signs follow the example" {
   expect rewrite("$ 5", -700) == "-$ 7"
   expect rewrite("MXN 5", -700) == "MXN -7"
   expect rewrite("$−5", -700) == "$−7"
+  expect rewrite("–$5", -700) == "–$7"
   expect rewrite("-$5", 700) == "$7"
   expect rewrite("+5%", 700) == "+7%"
   expect rewrite("+5%", 0) == "0%"
@@ -49,8 +51,14 @@ test "signs follow the example" {
   expect rewrite("($5 mil)", 7000_00) == "$7 mil"
 }
 
+test "a percentage or a scaled figure may have three decimals" {
+  expect rewrite("1.250%", 7_50) == "7.500%"
+  expect rewrite("$1.250M", 7500000_00) == "$7.500M"
+}
+
 test "an example that could be misread is refused" {
   expect rewrite(each("$1.2 mill.", "$5 MM", "US$5", "$5 mil M"), 0) fails Problem { .. }
+  expect rewrite(each("miles 5", "miles -$5"), 0) fails Problem { .. }
   expect rewrite(each("$1.250", "12,5%", "1.234,50", "0,125%", "1,23,456"), 0) fails Problem { .. }
   expect rewrite(each("$1,250", "12.5%"), 0, :comma) fails Problem { .. }
   expect rewrite(each("", "$", "($5", "$5)", "5 de 6", "5-"), 0) fails Problem { .. }

@@ -38,6 +38,23 @@ test "a check reports what a refresh then changes" with scenarios {
   })
 }
 
+test "every tag's change and flag is reported, in order" with scenarios {
+  with_tool(() => {
+    write_file("note.md", "{stale}\n<fig why assumes=up month=2026-11>ads</fig>\n{stale}")
+    lines = [
+      "line 2: $1,000 → $1,250",
+      "line 3: ads → [CHECK] ads",
+      "line 3: FLAG: this explanation assumes up, but the result is down",
+      "line 5: $1,000 → $1,250",
+    ].join("\n")
+
+    expect run_command("{command} --check")
+      == CommandResult { exit_code: 1, stdout: "{lines}\n3 out of date, 1 flagged\n" }
+    expect run_command(command)
+      == CommandResult { exit_code: 1, stdout: "{lines}\n3 updated, 1 flagged\n" }
+  })
+}
+
 test "a flag is reported on every run until it's dealt with" with scenarios {
   with_tool(() => {
     write_file("note.md", "<fig why assumes=up month=2026-11>thanks to ads</fig>")
@@ -108,6 +125,22 @@ test "a wrong or missing file is named" with scenarios {
     write_file("results.csv", "city,sales\n")
     expect run_command(command)
       == refused("results.csv: the table needs a column called month or mes")
+  })
+}
+
+test "a commentary that isn't UTF-8 is refused, and keeps its bytes" with scenarios {
+  with_tool(() => {
+    latin_1 = concat([stale, " A", [0xf1], "o"])
+    write_file("note.md", latin_1)
+    expect run_command(command).exit_code == 2
+    expect scenarios.read_file_bytes("note.md") == latin_1
+  })
+}
+
+test "a mistyped --check changes nothing" with scenarios {
+  with_tool(() => {
+    expect run_command("{command} --chek").exit_code == 2
+    expect read_file("note.md") == stale
   })
 }
 

@@ -36,5 +36,6 @@ pub fn Period.previous(self) -> Period? {
 
 expect Period.parse("2026-11..2027-02")?.months().size == 4
 expect Period.parse(each("", "2026-13", "2026-11..", "2026-11..2026-10")) is none
+expect Period.parse("2026-11")?.months() == [YearMonth { year: 2026, month: 11 }]
 expect Period.parse("2027-01")?.previous() == Period.parse("2026-12")
 expect Period.parse("2027-01..2027-03")?.previous() == Period.parse("2026-10..2026-12")

@@ -89,5 +89,7 @@ expect in_case_of("rose", "was flat") == "was flat"
 expect in_case_of("Primero", "último") == "Último"
 expect in_case_of("El mayor", "(en empate) el mayor") == "(En empate) el mayor"
 expect in_case_of("Largest", "2nd largest") == "2nd largest"
+expect in_case_of("A", "de menos") == "De menos"
 expect in_case_of("SUBIÓ", "bajó") == "BAJÓ"
 expect in_case_of("Second\nLargest", "second largest") == "Second\nLargest"
+expect key("bajo") != key("bajó")

@@ -55,6 +55,23 @@ test "a style is remembered while the figure can't show it" {
   expect refreshed(adjusted, ["A 0 -1200"]) == original
 }
 
+test "a style is remembered if the new figure couldn't be read as an example" {
+  expect refreshed("<fig total>MXN-$5</fig>", ["A 0 2"]) == `<fig total like="MXN-$5">MXN$2</fig>`
+}
+
+test "her own words come back, even by way of one that two rows share" {
+  rows = "[tie]\nheaded | shared the lead\n[rank from top]\nbiggest | joint largest"
+  text = "<fig tie>headed</fig> <fig rank city=A>biggest</fig>"
+  tied = refreshed(text, ["A 0 5", "B 0 5"], "{english}\n{rows}")
+  expect visible(tied) == "shared the lead joint largest"
+  expect refreshed(tied, ["A 0 6", "B 0 5"], "{english}\n{rows}") == text
+}
+
+test "the word list sets the decimal mark" {
+  with_comma = spanish.replace("| point", "| comma")
+  expect visible(refreshed("<fig total>$1.000,00</fig>", ["A 0 1234.5"], with_comma)) == "$1.234,50"
+}
+
 test "every tag that can't be refreshed is reported" {
   expect refusals("<fig total city=Z>$1</fig>\n<fig total>1%</fig>\n<fig total month=11>$1</fig>")
     == [
@@ -133,6 +150,8 @@ test "all the leaders are named, and the verb agrees" {
     == "León e Irapuato (en empate) compartieron el liderazgo"
   expect visible(refreshed(text, ["A 0 5", "B 0 5", "Hierro 0 5"], spanish))
     == "A, B y Hierro (en empate) compartieron el liderazgo"
+  expect visible(refreshed("<fig cities></fig>", ["León 0 5", "Irapuato 0 5"]))
+    == "León and Irapuato (tied)"
 }
 
 test "a ranking by growth leaves out a launch, and one by change doesn't" {

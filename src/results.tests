@@ -16,6 +16,27 @@ test "totals keep every decimal, over cities and months in any order" {
   expect total(text, "2026-10..2026-11") == "99330005/100000"
 }
 
+type Places = Int where 0 <= it <= 6
+data Cell { digits: i32, places: Places }
+
+test "cells with any mix of decimals add up exactly" (first: Cell, others: List<Cell>) {
+  var text = "city,month,sales\n", millionths = 0
+  for index, cell in [first] + others {
+    (size, unit) = (Int(cell.digits).abs(), 10.pow(cell.places))
+    decimals = if cell.places == 0 { "" } else { ".{(size % unit).zero_pad(cell.places)}" }
+    text.add("C{index},2026-11,{if cell.digits < 0 { "-" } else { "" }}{size / unit}{decimals}\n")
+    millionths += Int(cell.digits) * 1_000_000 / unit
+  }
+
+  results = Results.parse(text)
+  sum = results.total(results.measure(none), period("2026-11"))
+  expect sum.mul_int(1_000_000) == results.units_per_peso.mul_int(millionths)
+}
+
+test "a column with no heading isn't a measure" {
+  expect total("city,month,sales,\nA,2026-11,1,9\n", "2026-11") == "1/1"
+}
+
 test "totals don't overflow" {
   text = "city,month,sales\nA,2026-11,9223372036854775807\nB,2026-11,1\n"
   expect total(text, "2026-11") == "9223372036854775808/1"
@@ -29,6 +50,7 @@ test "a Spanish spreadsheet has semicolons and decimal commas" {
 
 test "names differ unless only their case, accents or spacing do" {
   expect name_key("San  Luis\u{a0}Potosí ") == name_key("SAN LUIS POTOSI")
+  expect name_key("Ciudad de México Norte") != name_key("Ciudad de México Sur")
   expect name_key("San Luis") != name_key(each("San Luis Potosí", "San José", "San Luis 2", "Luis"))
 }
 
@@ -40,6 +62,7 @@ test "a table that could give a wrong total is refused" {
   expect refusal(start + "B,nov-26,1") == `3: "nov-26" isn't a month such as 2026-11`
   expect refusal(start + ",2026-11,1") == `3: "" can't be a city's name`
   expect refusal(start + "</fig>,2026-11,1") == `3: "</fig>" can't be a city's name`
+  expect refusal(start + "\"A\nB\",2026-11,1").ends_with("can't be a city's name")
   expect refusal(start + "B,2026-11,1,234").starts_with("3: ")
   expect refusal("city,month,sales\n") == "0: the table has no rows"
   expect refusal("") == "0: the table needs a column called city or ciudad"

@@ -67,6 +67,22 @@ test "a malformed list is refused" {
   expect refusal("[direction]\na | b") == "2: expected: up | down | unchanged"
   expect refusal("[direction]\na | b |") == "2: a word is missing"
   expect refusal("[labels]\n</fig>") == `2: a word can't contain <, > or "`
+  expect refusal("[labels]\n\"") == `2: a word can't contain <, > or "`
   expect refusal("[units]\n0 | a | b") == "2: a unit is at least 1 peso"
+  expect refusal("[units]\n1000 | a") == "2: expected: pesos | singular | plural"
+  expect refusal("[units]\n1,000 | a | b") == `2: "1,000" isn't a whole number`
+  expect refusal("[tie]\na | b | c") == "2: expected: alone | tied"
   expect refusal("[settings]\nand | &") == `0: [settings] needs exactly one row for "and"`
+}
+
+test "a setting has one clear value" {
+  expect WordList.parse(english.replace("| point", "| dot")) fails Problem {
+    message: "the decimal mark is point or comma",
+    ..,
+  }
+
+  expect WordList.parse(english.replace("| point", "| point | comma")) fails Problem {
+    message: "expected: name | value",
+    ..,
+  }
 }
