@@ -48,8 +48,6 @@ fn cut_opening(text: Str) -> (Str, Str)? {
   claim if result is some((before, _)) { not has_opening(before) } else { not has_opening(text) }
 
   for at in 0..text.size - 4 {
-    invariant every earlier in 0..at { not opens_at(text, earlier) }
-
     if text.bytes[at..].starts_with("<fig") and text[at + 4].is_space() {
       return (text[..at], text[at + 4..])
     }

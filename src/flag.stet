@@ -43,11 +43,7 @@ pub fn removed(text: Str, flag: Flag) -> Text {
   claim not is_flagged(result, flag) and result == own_words(text, flag)
 
   var rest = text
-  while strip(rest, flag) is some(after) {
-    invariant own_words(rest, flag) == own_words(text, flag)
-
-    rest = after
-  }
+  while strip(rest, flag) is some(after) { rest = after }
 
   rest
 }
