@@ -4,6 +4,7 @@
 - **What does she write in?** The spec says only "hidden tags". This reads UTF-8 Markdown or HTML, where a `<fig>` tag is hidden from readers. It doesn't read Word files.
 - **Is growth from a negative base a percentage?** The spec rules out only zero. A percentage of a loss misleads in the same way, so it's given in words too.
 - **Does a city that grew from zero count as the fastest-growing?** It has no rate, so it's left out of rankings by growth, as is a city with a negative base.
+- **How does it know what a ranking's words mean?** Only from the `needs` and `assumes` rows of her word list. A ranking that has neither is taken to suit any tag, so a list that was copied from words/en.txt without them still lets "fastest-growing" rank by total.
 
 ## Rules that must always hold
 1. "Rose", "fell" and "was flat" agree with the unrounded data.
@@ -21,9 +22,10 @@
 - If no words would be true, a ranking tag shows the flag instead: nobody holds the place, the city takes no part in the ranking or didn't move as its words assume, or the word list doesn't reach its place.
 - In words/en.txt, "weakest" is refused with `among=down`, where it would mean the smallest fall.
 - A premise of up or down also fails on a flat result, and one of top or bottom fails on a tie.
+- A flag only counts at the very start of an explanation, before a space, a line break or the tag's end. Anywhere else it's one of her own words.
 - If any tag is wrong, nothing is written. That includes a word or a scale that isn't in the word list, and a peso figure with exactly three decimals, which suggests the wrong decimal mark.
 - A table is refused if it repeats a city and month, or has a row with the word Total or Subtotal in its name. A missing row or number is an error only if a tag needs it.
 - Cities and measures match whatever their case and accents. Words match whatever their case, and units and labels have to match exactly.
 - A word that's in several rows of the word list belongs to the first, and has to mean the same in each.
-- Tags don't nest, and those in code blocks and comments are refreshed like any other.
+- Tags don't nest, and those in code blocks and comments are refreshed like any other. A tag that holds `<fig` or `</fig`, in any case, is refused.
 - A Spanish "y" between tied cities becomes "e" before the sound of an i.

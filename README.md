@@ -59,12 +59,25 @@ If a ranking's words say what it's by, give its section a `needs` row, and a `ra
     fastest-growing | joint fastest-growing
 
 ## How sure it is
-Proved, for any totals:
-- From a row of direction words, the one that's picked agrees with the unrounded totals.
-- A city's place is one more than the number of cities strictly ahead of it. It gets that place's tied word exactly when another city is level with it. The cities in a place are all found, and if there are several, their names end with your note for a tie.
-- Growth from zero or less is written with no digit and no percent sign. Any other rate is exact until it's rounded to the nearest last digit.
-- A premise of up, down or flat is objected to exactly when it's false. One of top or bottom passes only for a city that's strictly ahead of the rest. An objection puts the flag before the explanation.
-- The new text has the same runs of prose between its tags as the old, byte for byte.
-- `--check` writes no file.
+These are proved for any commentary that's refreshed, whatever the table and the word list. Each tag's totals add up the cells for its own city, measure and periods, with its defaults, and a missing cell is never taken for zero.
+- **Direction words.** The tag gets the up, down or flat phrase of its row, as the unrounded totals say.
+- **Ranks.** The tag gets the phrase for one more than the number of cities strictly ahead, by what the tag ranks by. That's the tied phrase exactly when another city is level. The words are never used for a ranking that their `needs` row leaves out. If the city takes no part, didn't move as they assume or is past their last place, the tag gets the flag.
+- **Leaders.** A `cities` tag names every city in its place, and if there are several, ends with your note for a tie. A `tie` tag gets its tied word exactly when there are several. An empty place gets the flag.
+- **Figures.** The value that goes to be written in your format is the exact total, change or growth. Growth from zero or less gets your words for that case, with no digit and no percent sign.
+- **Explanations.** One starts with the flag exactly while its premise is false, and your own words after the flag don't change.
+- **Prose.** The new text has the same runs of prose between its tags as the old, byte for byte. No `<fig …>` is passed over as prose, and no tag runs past its first `</fig>`.
+- **The run.** What's saved is the refreshed text, in one update of one file, and `--check` writes no file. Every tag that's flagged above counts as a flag for the report, which prints one line for each change and each flag, and exits with 1 if there's a flag.
 
-Only tested, partly against a separate plain model: reading the table, the word list and the tags, including where each tag ends; adding up the right totals for a tag, and choosing the cities and scores for its ranking; finding a word's row and copying its capitals; writing a figure in your format; and that a crash or a second run never leaves a half-written file.
+The proofs are about what's been read, and stop at these jobs, which are only tested:
+- Reading the table, the word list, a tag's attributes and a period, and matching a name or a word.
+- Reading your format, and writing a figure in it. The rounding step is proved to give the nearest last digit, but not the text that's made from it.
+- Copying your capitals, the "and" between tied cities, and keeping a tag's attributes and its `like=` for the next refresh.
+- That a valid commentary is accepted and not refused.
+- That the run reports on the same refresh that it saved, and the wording of that report.
+- That a crash or a second run never leaves a half-written file.
+
+Totals, rankings and figures are also compared with separate plain models, on generated inputs.
+
+The program can't tell what a word means. Tests check each phrase's column and each unit's size in words/en.txt and words/es.txt, but nothing checks that in your own list, or that your untagged words suit the tag beside them.
+
+The rules for each tag are in src/promises.stet and src/truth.stet. `stet prove` checks the proofs, and `stet test --scripts` runs the tests.

@@ -147,6 +147,7 @@ pub spec fn premise_holds(request: Request, results: Results) -> Bool {
   End.from_name(assumed) is some(end) and leads_alone(end, request, results)
 }
 
+// These lemmas carry what ranking.stet claims of entries over to the definitions above.
 pub proof fn places_agree(entries: [Entry], entry: Entry, end: End) {
   claim true_place(entries, entry, end) == place(as_contender(entry), as_field(entries), end)
 }
