@@ -59,7 +59,7 @@ If a ranking's words say what it's by, give its section a `needs` row, and a `ra
     fastest-growing | joint fastest-growing
 
 ## How sure it is
-These are proved for any commentary that's refreshed, whatever the table and the word list. Each tag's totals add up the cells for its own city, measure and periods, with its defaults, and a missing cell is never taken for zero.
+These are proved for any commentary that's refreshed, whatever the table and the word list. Each tag's totals add up the cells for its own city, measure and periods, with its defaults. The step that adds up cells refuses exactly when one is missing.
 - **Direction words.** The tag gets the up, down or flat phrase of its row, as the unrounded totals say.
 - **Ranks.** The tag gets the phrase for one more than the number of cities strictly ahead, by what the tag ranks by. That's the tied phrase exactly when another city is level. The words are never used for a ranking that their `needs` row leaves out. If the city takes no part, didn't move as they assume or is past their last place, the tag gets the flag.
 - **Leaders.** A `cities` tag names every city in its place, and if there are several, ends with your note for a tie. A `tie` tag gets its tied word exactly when there are several. An empty place gets the flag.
