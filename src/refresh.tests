@@ -81,6 +81,11 @@ test "every tag that can't be refreshed is reported" {
     ]
 }
 
+test "a scale that's left outside its tag is refused" {
+  expect refusals("<fig total>$91.4</fig> million", ["A 0 90200000"])
+    == [`1: the scale "million" has to go inside the tag, with its figure`]
+}
+
 const revenue_rose = "Revenue <fig direction>rose</fig> <fig growth unsigned>by 2.0%</fig>"
 
 test "the direction word and the growth follow the unrounded data" {
