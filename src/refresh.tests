@@ -86,6 +86,21 @@ test "a scale that's left outside its tag is refused" {
     == [`1: the scale "million" has to go inside the tag, with its figure`]
 }
 
+test "wherever a figure's tag is closed, a reader gets the same amount or it's refused" {
+  word_list = each(english, spanish)
+  (kind, gap) = (each("total", "change"), each(" ", "\u{a0}", "\r\n  "))
+  rows = ["A 0 7200000000000"]
+  for unit in WordList.parse(word_list).notation.units.filter(unit => not unit.is_percent) {
+    parts = "$1.5 {unit.plural} MXN".words().list()
+    whole = refreshed("<fig {kind}>{parts.join(" ")}</fig>.", rows, word_list)
+    for cut in 1..parts.size {
+      text = "<fig {kind}>{parts[..cut].join(" ")}</fig>{gap}{parts[cut..].join(" ")}."
+      split = refreshed(text, rows, word_list) catch Refused(_) { continue }
+      expect visible(split).replace(gap, " ") == visible(whole)
+    }
+  }
+}
+
 const revenue_rose = "Revenue <fig direction>rose</fig> <fig growth unsigned>by 2.0%</fig>"
 
 test "the direction word and the growth follow the unrounded data" {
