@@ -6,6 +6,7 @@ import ./problem { Problem }
 import ./promises { Said, agrees }
 import ./request { Request }
 import ./results { Results }
+import ./stray_scale
 import ./truth
 import ./word_list { WordList }
 import ./wording
@@ -62,21 +63,21 @@ pub fn commentary(text: Str, results: Results, words: WordList) -> Refreshed {
   claim if succeeds { all_are_true(result.updates, results, words) }
 
   parsed = Document.parse(text) catch e { fail Refused { problems: [e] } }
-  updates = update_all(parsed.tags, results, words)
+  updates = update_all(parsed, results, words)
   Refreshed { text: parsed.with_tags(updates.map(update => update.after)), updates }
 }
 
-fn update_all(tags: [Tag], results: Results, words: WordList) -> List<Update> {
-  claim if succeeds { result.map(update => update.before) == tags }
+fn update_all(parsed: Document, results: Results, words: WordList) -> List<Update> {
+  claim if succeeds { result.map(update => update.before) == parsed.tags }
   claim if succeeds { all_are_true(result, results, words) }
 
   var updates = List<Update>(), problems = List<Problem>(), defaults = Map<Text, Text>()
-  for tag in tags {
+  for at, tag in parsed.tags {
     invariant if problems.is_empty() {
       identical(defaults, defaults_after(updates)) and all_are_true(updates, results, words)
     }
 
-    updates.push(update_tag(tag, edit defaults, results, words)) catch e {
+    updates.push(update_tag(tag, parsed.prose[at + 1], edit defaults, results, words)) catch e {
       problems.push(e.at(tag.line))
     }
   }
@@ -87,6 +88,7 @@ fn update_all(tags: [Tag], results: Results, words: WordList) -> List<Update> {
 
 fn update_tag(
   tag: Tag,
+  prose_after: Str,
   edit defaults: Map<Text, Text>,
   results: Results,
   words: WordList,
@@ -104,6 +106,11 @@ fn update_tag(
 
   var request = Request.parse(tag.attributes)
   request.inherit(defaults)
+  if request.kind is :total | :change
+      and stray_scale.starting(prose_after, words.notation.units) is some(scale) {
+    fail Problem("the scale \"{scale}\" has to go inside the tag, with its figure")
+  }
+
   worded = word(request, tag.body, results, words)
   if request.kind is :defaults { defaults = copy request.values }
 
