@@ -132,6 +132,16 @@ test "her own 'from zero' needs a format only once there's a percentage" {
   expect refusals(text) == [`1: this is a percentage now, so add a format such as like="1.0%"`]
 }
 
+test "a space just inside a tag still separates its words from hers" {
+  expect visible(refreshed("our <fig rank city=A>largest </fig>market", ["A 0 1", "B 0 2"]))
+    == "our second largest market"
+}
+
+test "a tie that her editor has rewrapped is still up to date" {
+  text = "<fig cities>A and\nB (tied)</fig>"
+  expect refreshed(text, ["A 0 1", "B 0 1"]) == text
+}
+
 test "a Spanish verb keeps its number and its capital, even by way of a shared word" {
   text = "<fig direction>Crecieron</fig>"
   flat = refreshed(text, ["A 5 5"], spanish)
