@@ -310,6 +310,48 @@ test "earlier adjustments leave no trace in the commentary" (first: Table, last:
   }
 }
 
+// One of each kind of tag whose text the program writes, as its attributes and its text.
+const written_tags: List<(Text, Text)> = [
+  ("total city=A", "1.5 thousand pesos"),
+  ("change", "- $5"),
+  ("change", "( $5 )"),
+  ("growth city=B", "+ 2 per cent"),
+  ("direction city=C", "Was flat"),
+  ("rank city=A by=growth among=up", "second largest"),
+  ("cities place=2", "B"),
+  ("tie", "led"),
+]
+
+table Gap | text: Str {
+  nothing | ""
+  space   | " "
+  hard    | "\u{a0}"
+  line    | "\r\n  "
+}
+
+test "the spaces at a tag's ends stay through any adjustments" (
+  first: Table,
+  last: Table,
+  before: Gap,
+  after: Gap,
+) {
+  for (attributes, body) in written_tags {
+    bare = visible(refreshed("<fig {attributes}>{body}</fig>", last.rows())).trim()
+    spaced = "<fig {attributes}>{before.text}{body}{after.text}</fig>"
+    expect visible(refreshed(refreshed(spaced, first.rows()), last.rows()))
+      == "{before.text}{bare}{after.text}"
+  }
+}
+
+test "rewrapping a tag's text never makes it out of date" (amounts: Table) {
+  for (attributes, body) in written_tags {
+    fresh = refreshed("<fig {attributes}>{body}</fig>", amounts.rows())
+    (opening, some(rest)) = fresh.cut('>') else panic("the tag is still there")
+    rewrapped = "{opening}>{rest.replace(" ", "\n  ")}"
+    expect refreshed(rewrapped, amounts.rows()) == rewrapped
+  }
+}
+
 // Replaces one byte of a text, or cuts the text there.
 fn damaged(text: Str, position: u16, replacement: u8?) -> Text {
   var bytes = copy text.bytes
