@@ -17,6 +17,7 @@
 
 ## Other rules
 - Halves round away from zero. A sign follows the unrounded value, so a tiny fall is -0.0%.
+- Spaces and line breaks at the ends of a tag's text stay. A text whose words are already right isn't touched, however it's wrapped.
 - A figure keeps its scale: thousands never become millions.
 - Tied cities share a place and use up the next ones (1, 1, 3). They're named in the table's order.
 - If no words would be true, a ranking tag shows the flag instead: nobody holds the place, the city takes no part in the ranking or didn't move as its words assume, or the word list doesn't reach its place.

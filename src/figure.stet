@@ -166,7 +166,9 @@ pub fn Format.write(self, value: Fraction) -> Text {
   tail = "{@tail.gap}{unit}{@tail.rest}"
   if value.numerator.sign() >= 0 {
     plus = if @head.shows_plus and value.numerator.sign() > 0 { "+" } else { "" }
-    return "{@head.lead}{plus}{@head.symbol}{number}{tail}"
+
+    // In a style such as "- 5%" or "( $5 )", a space at the end goes away with the sign.
+    return unicode.trim("{@head.lead}{plus}{@head.symbol}{number}{tail}")
   }
 
   match @head.negative {

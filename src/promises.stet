@@ -1,4 +1,5 @@
 // What each kind of tag has to say after a refresh, in terms of the table. Only claims use this.
+import unicode
 import ./figure { Format }
 import ./flag { is_flagged, own_words }
 import ./fraction { Fraction }
@@ -8,7 +9,7 @@ import ./results { Results, name_key }
 import ./truth
 import ./word_list { WordList }
 
-// A tag's new text, and whether a flag is reported for it.
+// A tag's new text, apart from her spacing, and whether a flag is reported for it.
 pub spec data Said { text: Text, reports_flag: Bool }
 
 // `body` is what the tag said before.
@@ -19,7 +20,7 @@ pub spec fn agrees(
   results: Results,
   words: WordList,
 ) -> Bool {
-  example = request.get("like") else body
+  example = unicode.trim(request.get("like") else body)
   match request.kind {
     :defaults => said.text == body and not said.reports_flag
     :total => is_amount(said, truth.current(request, results), request, example, results, words)

@@ -6,13 +6,20 @@ import ./problem { Problem }
 import ./promises { Said, agrees }
 import ./request { Request }
 import ./results { Results }
+import ./spacing { in_spacing_of, reads_as }
 import ./stray_scale
 import ./truth
 import ./word_list { WordList }
 import ./wording
 
-// `request` is what the tag asks for, with its defaults filled in.
-pub data Update { before: Tag, after: Tag, flag: Text?, request: ProofOnly<Request> }
+pub data Update {
+  before: Tag,
+  after: Tag,
+  flag: Text?,
+  request: ProofOnly<Request>,  // what the tag asks for, with its defaults filled in
+  unspaced: ProofOnly<Text>,    // its new text, before that's given her spacing
+}
+
 pub data Refreshed { text: Text, updates: List<Update> }
 
 // All the tags that couldn't be refreshed, so that they can be mended in one go.
@@ -31,8 +38,15 @@ spec fn is_true(
   results: Results,
   words: WordList,
 ) -> Bool {
-  said = Said { text: update.after.body, reports_flag: update.flag is not none }
-  is_read_as(update.before, update.request, defaults)
+  said = Said { text: update.unspaced, reports_flag: update.flag is not none }
+  is_shown = if update.request.kind is :defaults | :why {
+    update.after.body == said.text
+  } else {
+    reads_as(update.after.body, said.text)
+  }
+
+  is_shown
+    and is_read_as(update.before, update.request, defaults)
     and agrees(said, update.request, update.before.body, results, words)
 }
 
@@ -116,8 +130,16 @@ fn update_tag(
 
   // The tag remembers the writer's style for as long as the visible text can't show it.
   like = if worded.loses_style { " like=\"{request.example(tag.body)}\"" } else { "" }
-  after = Tag { line: tag.line, attributes: request.without_like + like, body: worded.text }
-  Update { before: tag, after, flag: worded.flag, request: proof_only(request) }
+  spec unspaced = worded.text
+  is_her_text = request.kind is :defaults | :why
+  body = if is_her_text { worded.text } else { in_spacing_of(tag.body, worded.text) }
+  Update {
+    before: tag,
+    after: Tag { line: tag.line, attributes: request.without_like + like, body },
+    flag: worded.flag,
+    request: proof_only(request),
+    unspaced: proof_only(unspaced),
+  }
 }
 
 spec fn as_said(worded: wording.Wording) -> Said {

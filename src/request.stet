@@ -1,5 +1,6 @@
 // What a tag asks for, as in <fig total city="San Luis Potosí" month=2026-11>.
 import scan
+import unicode
 import ./problem { Problem }
 
 // `accepts` lists the attributes that a kind of tag may have.
@@ -79,7 +80,7 @@ pub fn Request.get(self, name: Str) -> Str? {
 }
 
 // Returns the text that shows the writer's style.
-pub fn Request.example(self, body: Str) -> Text { @get("like") else body }
+pub fn Request.example(self, body: Str) -> Text { unicode.trim(@get("like") else body) }
 
 pub fn Request.is_unsigned(self) -> Bool { @values.has("unsigned") }
 
