@@ -55,6 +55,11 @@ test "a style is remembered while the figure can't show it" {
   expect refreshed(adjusted, ["A 0 -1200"]) == original
 }
 
+test "taking out a like= leaves the attributes on each side of it apart" {
+  expect refreshed(`<fig total month=2026-11 like="$5"city=A>$1</fig>`, ["A 1 2"])
+    == "<fig total month=2026-11 city=A>$2</fig>"
+}
+
 test "a style is remembered if the new figure couldn't be read as an example" {
   expect refreshed("<fig total>MXN-$5</fig>", ["A 0 2"]) == `<fig total like="MXN-$5">MXN$2</fig>`
 }
