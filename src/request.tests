@@ -19,3 +19,27 @@ test "a mistyped tag is refused, and not taken to be about all cities" {
   expect refusal(` total city="A`) == "a quote isn't closed"
   expect refusal(" sum").starts_with(`there's no tag called "sum"`)
 }
+
+table Spelling | quote: Str | gap: Str {
+  bare         | ""         | " "
+  wrapped      | ""         | "\r\n"
+  quoted       | "\""       | " "
+  tight        | "\""       | ""
+  tight_single | "'"        | ""
+}
+
+type Position = Int where 0 <= it <= 3
+
+test "a tag asks for the same once like= is taken out" (spellings: [Spelling; 4], at: Position) {
+  var names: List<Text> = ["city", "month", "vs"], attributes = " change "
+  names.insert(at, "like")
+  for index, name in names {
+    spelling = spellings[index]
+    attributes.add("{name}={spelling.quote}v{index}{spelling.quote}{spelling.gap}")
+  }
+
+  request = Request.parse(attributes)
+  saved = Request.parse(request.without_like)
+  expect saved.kind == :change and saved.get("like") is none
+  for name in ["city", "month", "vs"] { expect saved.get(name) == request.get(name) }
+}
