@@ -38,7 +38,11 @@ pub fn Request.parse(attributes: Str) -> Request {
     if not scanner.is_at_end() {
       name = scanner.eat_until_one_of(name_ends)
       request.set(name, read_value(edit scanner))
-      if name == "like" { continue }
+      if name == "like" {
+        // Its closing quote may be all that separates the attributes around it.
+        if scanner.peek() is some(next) and not next.is_space() { request.without_like.add(" ") }
+        continue
+      }
     }
 
     request.without_like.add(scanner.text_since(start))
