@@ -137,6 +137,10 @@ test "her own 'from zero' needs a format only once there's a percentage" {
   expect refusals(text) == [`1: this is a percentage now, so add a format such as like="1.0%"`]
 }
 
+test "her own 'From zero' keeps its capital" {
+  expect refreshed("<fig growth>From zero</fig>", ["A 0 1"]) == "<fig growth>From zero</fig>"
+}
+
 test "a space just inside a tag still separates its words from hers" {
   expect visible(refreshed("our <fig rank city=A>largest </fig>market", ["A 0 1", "B 0 2"]))
     == "our second largest market"
