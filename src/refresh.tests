@@ -1,3 +1,5 @@
+import unicode
+
 const english: Str = embed "../words/en.txt"
 const spanish: Str = embed "../words/es.txt"
 const defaults = "<fig defaults month=2026-11></fig>"
@@ -360,6 +362,26 @@ test "rewrapping a tag's text never makes it out of date" (amounts: Table) {
     expect refreshed(rewrapped, amounts.rows()) == rewrapped
   }
 }
+
+test "every phrase from the word list is written with her capitals" (amounts: Table) {
+  for (attributes, phrase) in [
+    ("direction city=A", "held steady"),
+    ("rank city=A", "second largest"),
+    ("tie", "led"),
+    ("growth city=Z", "from a negative base"),
+  ] {
+    rows = amounts.rows() + ["Z {min(amounts.amounts[0], 0)} {amounts.amounts[1]}"]
+    lower = visible(refreshed("<fig {attributes}>{phrase}</fig>", rows))
+    for (hers, expected) in [
+      (unicode.upper(phrase), unicode.upper(lower)),
+      (capitalized(phrase), capitalized(lower)),
+    ] {
+      expect visible(refreshed("<fig {attributes}>{hers}</fig>", rows)) == expected
+    }
+  }
+}
+
+fn capitalized(phrase: Str) -> Text { phrase[..1].upper_ascii() + phrase[1..] }
 
 // Replaces one byte of a text, or cuts the text there.
 fn damaged(text: Str, position: u16, replacement: u8?) -> Text {
