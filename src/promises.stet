@@ -89,7 +89,8 @@ spec fn is_growth(
     reasons.from_zero
   }
 
-  said.text == reason and every byte in said.text.bytes { byte != '%' and not ('0' <= byte <= '9') }
+  (said.text == in_case_of(example, reason) or said.text == reason)
+    and every byte in said.text.bytes { byte != '%' and not ('0' <= byte <= '9') }
 }
 
 spec fn is_direction(said: Said, change: Int?, example: Str, words: WordList) -> Bool {

@@ -4,7 +4,7 @@ import ./figure { Format }
 import ./flag { is_flagged, own_words }
 import ./fraction { Fraction }
 import ./movement { Movement }
-import ./phrases { RankWords, in_case_of, key }
+import ./phrases { NoPercentage, RankWords, in_case_of, key }
 import ./problem { Problem }
 import ./ranking { Basis, Entry }
 import ./results { name_key }
@@ -42,9 +42,11 @@ pub fn growth(movement: Movement, is_unsigned: Bool, example: Str, words: WordLi
   // She may have written "from zero" herself, and then there's no format to learn yet.
   format: Format? = if words.no_rate.has(example) { none } else { percent_format(example, words) }
   match movement.growth() {
-    :no_rate(reason) => Wording {
-      text: words.no_rate.pick(reason),
-      loses_style: format is not none,
+    :no_rate(reason) => {
+      // Her capitals are only copied if the phrase is still no percentage with them.
+      phrase = words.no_rate.pick(reason)
+      text = NoPercentage.of(in_case_of(example, phrase)) else phrase
+      Wording { text, loses_style: format is not none }
     }
     :percent(rate) => {
       known =
