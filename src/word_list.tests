@@ -43,6 +43,14 @@ test "a ranking can say what it needs and assumes, and otherwise suits any tag" 
   expect words.ranks.get("largest")?.sense.needs.size == 7
 }
 
+test "a place that's written as #2 isn't a comment" {
+  rows = "top | joint top\n#2 | joint #2\nthird | joint third"
+  expect WordList.parse("{english}\n[rank from top]\n{rows}").ranks
+      .get("top")?.places
+      .map(place => place.sole)
+    == ["top", "#2", "third"]
+}
+
 test "a ranking's sense has to be clear" {
   start = "[rank from top]\na | b\n"
   expect refusal(start + each("needs", "needs | by=growth", "needs | by=total | size"))
