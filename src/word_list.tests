@@ -51,6 +51,14 @@ test "a place that's written as #2 isn't a comment" {
     == ["top", "#2", "third"]
 }
 
+test "however a place's number is marked, it keeps its place or the list is refused" {
+  second = "{Char(u8(each(33..127)))}2"
+  rows = "top | joint top\n# A comment.\n#another\n{second} | joint {second}\nthird | joint third"
+  text = "{english}\n[rank from {each("top", "bottom")}]\n{rows}"
+  words = WordList.parse(text) catch _ { return }
+  expect words.ranks.get("top")?.places.map(place => place.sole) == ["top", second, "third"]
+}
+
 test "a ranking's sense has to be clear" {
   start = "[rank from top]\na | b\n"
   expect refusal(start + each("needs", "needs | by=growth", "needs | by=total | size"))
