@@ -27,6 +27,7 @@
 - If any tag is wrong, nothing is written. That includes a word or a scale that isn't in the word list, a scale that comes straight after a `total` or `change` tag and not inside it, and a peso figure with exactly three decimals, which suggests the wrong decimal mark.
 - A table is refused if it repeats a city and month, or has a row with the word Total or Subtotal in its name. A missing row or number is an error only if a tag needs it.
 - Cities and measures match whatever their case and accents. Words match whatever their case, and units and labels have to match exactly.
+- A line of the word list that starts with # is a comment, except that in a ranking # and a digit is a place, such as #2.
 - A word that's in several rows of the word list belongs to the first, and has to mean the same in each.
 - Tags don't nest, and those in code blocks and comments are refreshed like any other. A tag that holds `<fig` or `</fig`, in any case, is refused.
 - A Spanish "y" between tied cities becomes "e" before the sound of an i.

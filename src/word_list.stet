@@ -62,7 +62,7 @@ fn read_sections(text: Str) -> List<Section> {
   var sections = List<Section>()
   for index, untrimmed in text.trim_prefix("\u{feff}").lines() {
     line = unicode.trim(untrimmed)
-    if line.is_empty() or line.starts_with("#") { continue }
+    if line.is_empty() or is_comment(line, sections.last()?.heading) { continue }
 
     row = Row { line: index + 1, cells: line.split('|').map(cell => copy unicode.trim(cell)) }
     if line.starts_with("[") {
@@ -83,6 +83,12 @@ fn read_sections(text: Str) -> List<Section> {
   }
 
   sections
+}
+
+// In a ranking, #2 is a place. Skipping its row would move all the later places up.
+fn is_comment(line: Str, under: Heading?) -> Bool {
+  is_ranking = under is some(:rank_from_top | :rank_from_bottom)
+  line.starts_with("#") and not (is_ranking and line.get(1) is some('0'..='9'))
 }
 
 fn rows_under(sections: [Section], heading: Heading) -> List<Row> {
