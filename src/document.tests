@@ -25,6 +25,11 @@ test "a broken tag never swallows prose, and is never skipped" {
     == "2: this </fig> closes no <fig …>"
 }
 
+test "a tag in capitals is refused even if it isn't closed with </fig>" {
+  tag = each("<Fig total>$5<Fig>", "<FIG total>$5</FIG >", "<Fig defaults month=2026-10>")
+  expect refusal("<fig total>$1</fig>\n{tag}") == "2: write this tag as <fig …>, in lower case"
+}
+
 test "two mistyped tags don't turn the prose between them into one tag's text" {
   (closing, opening) = each(("</FIG>", "<FIG tie>"), ("</fig >", "<fgi tie>"), ("", "<fig>"))
   expect refusal("<fig cities>A{closing} and my prose {opening}was</fig>")
