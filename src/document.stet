@@ -24,8 +24,14 @@ pub spec fn interleaved(prose: [Text], tags: [Tag]) -> [u8] {
   through_tags(prose[..prose.size - 1], tags) + ending
 }
 
+// A browser hides a tag from readers whatever its case.
 spec fn opens_at(text: [u8], at: Int) -> Bool {
-  0 <= at < text.size - 4 and appears_at(text, "<fig", at) and text[at + 4].is_space()
+  0 <= at < text.size - 4
+    and text[at] == '<'
+    and text[at + 1] is 'f' | 'F'
+    and text[at + 2] is 'i' | 'I'
+    and text[at + 3] is 'g' | 'G'
+    and text[at + 4].is_space()
 }
 
 spec fn has_opening(text: [u8]) -> Bool {
