@@ -48,14 +48,14 @@ pub spec fn is_cleanly_split(prose: [Text], tags: [Tag]) -> Bool {
   (every run in prose { not has_opening(run) }) and (every tag in tags { ends_at_once(tag) })
 }
 
-// Splits the text around its first <fig. The space after that tells it from HTML's <figure>.
+// Splits the text before its first <fig. The space after that tells it from HTML's <figure>.
 fn cut_opening(text: Str) -> (Str, Str)? {
-  claim if result is some((before, after)) { text == before + "<fig" + after }
+  claim if result is some((before, after)) { text == before + after }
   claim if result is some((before, _)) { not has_opening(before) } else { not has_opening(text) }
 
   for at in 0..text.size - 4 {
-    if text.bytes[at..].starts_with("<fig") and text[at + 4].is_space() {
-      return (text[..at], text[at + 4..])
+    if text.bytes[at..].starts_with_no_case_ascii("<fig") and text[at + 4].is_space() {
+      return (text[..at], text[at..])
     }
   }
 
@@ -69,13 +69,15 @@ fn check_prose(prose: Str, line: Int) {
   }
 }
 
-// Takes the text just after <fig, and returns that tag and the text that follows it.
+// Returns the tag that the text starts with, and the text that follows it.
 fn read_tag(text: Str, line: Int) -> (Tag, Str) {
-  claim if succeeds { "<fig" + text == written(result.0) + result.1 }
+  claim if succeeds { text == written(result.0) + result.1 }
   claim if succeeds { ends_at_once(result.0) }
 
+  opened =
+    text.strip_prefix("<fig") else fail Problem("write this tag as <fig …>, in lower case").at(line)
   (inside, some(rest)) =
-    text.cut_text("</fig>") else fail Problem("this tag has no </fig>").at(line)
+    opened.cut_text("</fig>") else fail Problem("this tag has no </fig>").at(line)
 
   // Even a mistyped tag counts, or the prose up to some later </fig> would be written over.
   lowered = inside.lower_ascii()
@@ -91,13 +93,13 @@ pub fn Document.parse(text: Str) -> Document {
   claim if succeeds { text == interleaved(result.prose, result.tags) }
 
   var prose = List<Text>(), tags = List<Tag>(), rest = text, line = 1
-  while cut_opening(rest) is some((before, opened)) {
+  while cut_opening(rest) is some((before, from_tag)) {
     // What has been split off, followed by what remains, is always the whole text.
     invariant prose.size == tags.size and text == through_tags(prose, tags) + rest
     invariant is_cleanly_split(prose, tags)
 
     check_prose(before, line)
-    (tag, after) = read_tag(opened, line + before.count("\n"))
+    (tag, after) = read_tag(from_tag, line + before.count("\n"))
     line = tag.line + tag.attributes.count("\n") + tag.body.count("\n")
     prose.push(before)
     tags.push(tag)

@@ -21,12 +21,17 @@ test "a broken tag never swallows prose, and is never skipped" {
   expect refusal("<fig total>$5 and prose <fig total>$6</fig>")
     == "1: this tag needs its </fig> before the next tag starts"
   expect refusal("<fig total $5</fig>") == "1: this tag has no >"
-  expect refusal("\n" + each("<fgi total>$5</fig>", "<FIG total>$5</FIG>", "<fig>$5</fig>"))
+  expect refusal("\n" + each("<fgi total>$5</fig>", "<fig>$5</fig>"))
     == "2: this </fig> closes no <fig …>"
 }
 
-test "a tag in capitals is refused even if it isn't closed with </fig>" {
-  tag = each("<Fig total>$5<Fig>", "<FIG total>$5</FIG >", "<Fig defaults month=2026-10>")
+test "a tag in capitals is refused, however it's closed" {
+  tag = each(
+    "<FIG total>$5</FIG>",
+    "<Fig total>$5<Fig>",
+    "<FIG total>$5</FIG >",
+    "<Fig defaults month=2026-10>",
+  )
   expect refusal("<fig total>$1</fig>\n{tag}") == "2: write this tag as <fig …>, in lower case"
 }
 
