@@ -108,6 +108,11 @@ test "wherever a figure's tag is closed, a reader gets the same amount or it's r
   }
 }
 
+test "a sign that's left outside its tag is refused" {
+  expect refusals("Sales: -<fig change>$5</fig>", ["A 100 110"])
+    == [`1: the sign "-" has to go inside the tag, with its figure`]
+}
+
 const revenue_rose = "Revenue <fig direction>rose</fig> <fig growth unsigned>by 2.0%</fig>"
 
 test "the direction word and the growth follow the unrounded data" {
