@@ -113,6 +113,18 @@ test "a sign that's left outside its tag is refused" {
     == [`1: the sign "-" has to go inside the tag, with its figure`]
 }
 
+test "wherever a figure's tag is opened, a reader gets the true sign or it's refused" {
+  (kind, parts): (Text, List<Text>) = each(("growth", ["5%"]), ("change", ["MX$", "5"]))
+  figure = [each("+", "-", "−")] + parts
+  (start, november) = (each("Sales: ", "(", "|", "\n**"), each(90, 100, 110))
+  for cut in 0..figure.size {
+    text = "{start}{figure[..cut].join("")}<fig {kind}>{figure[cut..].join("")}</fig>"
+    shown = visible(refreshed(text, ["A 100 {november}"])) catch Refused(_) { continue }
+    expect shown.count("-") + shown.count("−") == if november < 100 { 1 } else { 0 }
+    expect november > 100 or not shown.contains("+")
+  }
+}
+
 const revenue_rose = "Revenue <fig direction>rose</fig> <fig growth unsigned>by 2.0%</fig>"
 
 test "the direction word and the growth follow the unrounded data" {
