@@ -1,13 +1,14 @@
 // Brings every tag of a commentary up to date.
 import ./document { Document, Tag, interleaved, is_cleanly_split }
 import ./facts
+import ./figure { Notation }
 import ./premise
 import ./problem { Problem }
 import ./promises { Said, agrees }
-import ./request { Request }
+import ./request { Kind, Request }
 import ./results { Results }
 import ./spacing { in_spacing_of, reads_as }
-import ./stray_scale
+import ./stray
 import ./truth
 import ./word_list { WordList }
 import ./wording
@@ -91,7 +92,8 @@ fn update_all(parsed: Document, results: Results, words: WordList) -> List<Updat
       identical(defaults, defaults_after(updates)) and all_are_true(updates, results, words)
     }
 
-    updates.push(update_tag(tag, parsed.prose[at + 1], edit defaults, results, words)) catch e {
+    around = Around { before: parsed.prose[at], after: parsed.prose[at + 1] }
+    updates.push(update_tag(tag, around, edit defaults, results, words)) catch e {
       problems.push(e.at(tag.line))
     }
   }
@@ -100,9 +102,23 @@ fn update_all(parsed: Document, results: Results, words: WordList) -> List<Updat
   updates
 }
 
+// The prose on each side of a tag.
+type Around { before: Str, after: Str }
+
+// A total may have a minus outside it, since that's how a cost is often shown.
+fn check_figure_is_whole(kind: Kind, around: Around, notation: Notation) {
+  if kind is :change | :growth and stray.sign_before(around.before, notation.labels) is some(sign) {
+    fail Problem("the sign \"{sign}\" has to go inside the tag, with its figure")
+  }
+
+  if kind is :total | :change and stray.scale_after(around.after, notation.units) is some(scale) {
+    fail Problem("the scale \"{scale}\" has to go inside the tag, with its figure")
+  }
+}
+
 fn update_tag(
   tag: Tag,
-  prose_after: Str,
+  around: Around,
   edit defaults: Map<Text, Text>,
   results: Results,
   words: WordList,
@@ -120,11 +136,7 @@ fn update_tag(
 
   var request = Request.parse(tag.attributes)
   request.inherit(defaults)
-  if request.kind is :total | :change
-      and stray_scale.starting(prose_after, words.notation.units) is some(scale) {
-    fail Problem("the scale \"{scale}\" has to go inside the tag, with its figure")
-  }
-
+  check_figure_is_whole(request.kind, around, words.notation)
   worded = word(request, tag.body, results, words)
   if request.kind is :defaults { defaults = copy request.values }
 

@@ -1,13 +1,25 @@
-// Finds a scale that was left outside its tag, as in <fig total>$91.4</fig> million. A reader would
-// take it with the figure, which would then be out by that much.
+// Finds the parts of a figure that were left outside its tag, as in -<fig change>$5</fig> million.
+// A reader would take them with the new figure, which would then be wrong.
 import unicode
 import ./figure { Unit }
 import ./phrases { key }
 
 const emphasis_ends: List<Text> = ["*", "_", "</b>", "</strong>", "</i>", "</em>", "</span>"]
 
+// Returns the sign that ends the prose before a figure, with at most a label after it. A dash that
+// doesn't start a word isn't one, since it may join a range.
+pub fn sign_before(prose: Str, labels: [Text]) -> Char? {
+  (earlier, last_word) =
+    unicode.split_suffix_where(prose, c => not c.is_space() and c is not '(' | '|' | '>')
+  if earlier.is_empty() { return none }
+
+  var rest = unicode.trim_where(last_word, c => c is '*' | '_')
+  sign = try rest.next_char()
+  if sign is '+' | '-' | '−' and (rest.is_empty() or labels.has(rest)) { sign } else { none }
+}
+
 // Returns the scale that comes first in the prose after a figure, if one does.
-pub fn starting(prose: Str, units: [Unit]) -> Text? {
+pub fn scale_after(prose: Str, units: [Unit]) -> Text? {
   var rest = prose
   while emphasis_ends.first_where(mark => rest.starts_with(mark)) is some(mark) {
     rest = rest.trim_prefix(mark)

@@ -1,0 +1,27 @@
+const units: List<Unit> = [
+  Unit { singular: "peso", plural: "pesos" },
+  Unit { singular: "mil", plural: "mil", scale: 1000 },
+  Unit { singular: "M", plural: "M", scale: 1_000_000 },
+  Unit { singular: "millón", plural: "millones", scale: 1_000_000 },
+]
+
+test "a scale is found past spaces and bold marks, and before punctuation" {
+  gap = each(" ", "\r\n", "&nbsp;", "** ", "</em></strong> ")
+  expect scale_after(gap + each("millones", "Millones.", "millones/mes"), units) == "millones"
+  expect scale_after(each("M", "M.", "M. Luego", "m, y", "M</td>"), units) == "M"
+}
+
+test "other words after a figure aren't taken for a scale" {
+  expect scale_after(each("", " pesos", " militares", " M.N.", " m/m", " M&A", " M2"), units)
+    is none
+  expect scale_after(each(". Mil gracias", "\n\nM. López", "</td><td>M", " y mil más"), units)
+    is none
+}
+
+test "a sign is found past a currency symbol and bold marks" {
+  expect sign_before(each("by -", "(-$", "<td>-", "\n**-", " -**"), ["$"]) == '-'
+}
+
+test "a bullet, a range and a dash aren't taken for a sign" {
+  expect sign_before(each("", "\n- ", "-", " 5-", " --", " —", " -so "), ["$"]) is none
+}
