@@ -24,7 +24,7 @@ Write in Markdown or HTML, where readers don't see the tags:
     <fig defaults month=2026-11 measure=revenue></fig>
     Revenue <fig direction>rose</fig> <fig growth unsigned>by 6.4%</fig> to <fig total>MX$91.4 million</fig>.
 
-What you put in a tag sets its style: the symbol, scale, decimals and sign of a figure, or the family and capitals of a word. So keep the whole figure inside, including "million", and keep punctuation and bold marks outside.
+What you put in a tag sets its style: the symbol, scale, decimals and sign of a figure, or the family and capitals of a word. So keep the whole figure inside, including its sign and "million", and keep punctuation and bold marks outside.
 
 | Tag | Holds | Also takes |
 |-|-|-|
@@ -41,7 +41,7 @@ What you put in a tag sets its style: the symbol, scale, decimals and sign of a 
 - `city="San Luis Potosí"` picks a city. Without it, a tag is about all cities together.
 - `vs=2025-11` is the period to compare with. Without it, that's the period of the same length just before.
 - `unsigned` drops the minus sign, for a figure that goes with a direction word.
-- `by=change` or `by=growth` ranks by that instead of the total. It needs `among=up` or `among=down`, which rank the cities that moved that way by the size of their move, or `among=all`.
+- `by=change` or `by=growth` ranks by that instead of the total. It needs `among=up` or `among=down`, which rank the cities that moved that way by the size of their move, or `among=all`, which ranks from the biggest rise down to the biggest fall.
 - `place=2` and `from=bottom` pick a place other than first from the top.
 - `assumes` is `up`, `down`, `flat`, `top` or `bottom`. While that's false, the explanation starts with a visible `[CHECK]`. To clear it, rewrite the explanation, correct `assumes` and refresh.
 - `like="…"` is added for you while a tag's text can't show your style, as when a percentage has become "from zero". It overrides the visible text's style, and goes away when it's no longer needed.
@@ -65,19 +65,21 @@ These are proved for any commentary that's refreshed, whatever the table and the
 - **Leaders.** A `cities` tag names every city in its place, and if there are several, ends with your note for a tie. A `tie` tag gets its tied word exactly when there are several. An empty place gets the flag.
 - **Figures.** The value that goes to be written in your format is the exact total, change or growth. Growth from zero or less gets your words for that case, with no digit and no percent sign.
 - **Explanations.** One starts with the flag exactly while its premise is false, and your own words after the flag don't change.
-- **Prose.** The new text has the same runs of prose between its tags as the old, byte for byte. No `<fig …>` is passed over as prose, and no tag runs past its first `</fig>`.
+- **Prose.** The new text has the same runs of prose between its tags as the old, byte for byte. No `<fig …>`, even in capitals, is passed over as prose, and no tag runs past its first `</fig>`.
 - **The run.** What's saved is the refreshed text, in one update of one file, and `--check` writes no file. Every tag that's flagged above counts as a flag for the report, which prints one line for each change and each flag, and exits with 1 if there's a flag.
+
+A tag's text may differ from those words in its spacing, which stays yours. That only spaces are added to its ends is checked on every run.
 
 The proofs are about what's been read, and stop at these jobs, which are only tested:
 - Reading the table, the word list, a tag's attributes and a period, and matching a name or a word.
 - Reading your format, and writing a figure in it. The rounding step is proved to give the nearest last digit, but not the text that's made from it.
-- Copying your capitals, the "and" between tied cities, and keeping a tag's attributes and its `like=` for the next refresh.
-- That a valid commentary is accepted and not refused.
+- Copying your capitals and spacing, the "and" between tied cities, and keeping a tag's attributes and its `like=` for the next refresh.
+- That a valid commentary is accepted, and that one with a sign or a scale just outside a tag is refused.
 - That the run reports on the same refresh that it saved, and the wording of that report.
 - That a crash or a second run never leaves a half-written file.
 
 Totals, rankings and figures are also compared with separate plain models, on generated inputs.
 
-The program can't tell what a word means. Tests check each phrase's column and each unit's size in words/en.txt and words/es.txt, but nothing checks that in your own list, or that your untagged words suit the tag beside them.
+The program can't tell what a word means. Tests check each phrase's column and each unit's size in words/en.txt and words/es.txt, but nothing checks that in your own list, or that your untagged words suit the tag beside them. Nor can it tell that the table is complete, or that a row such as "All cities" isn't a city. NOTES.md starts with the cases like these.
 
 The rules for each tag are in src/promises.stet and src/truth.stet. `stet prove` checks the proofs, and `stet test --scripts` runs the tests.
