@@ -34,7 +34,7 @@
 - A premise of up or down also fails on a flat result, and one of top or bottom fails on a tie.
 - A flag only counts at the very start of an explanation, before a space, a line break or the tag's end. Anywhere else it's one of her own words.
 - If any tag is wrong, nothing is written. That includes a word or a scale that isn't in the word list, and a peso figure with exactly three decimals, which suggests the wrong decimal mark.
-- A `total` or `change` is refused if a scale such as "million" comes straight after its tag, and a `change` or `growth` if a plus or minus comes straight before it. A minus before a `total` is her own, as when she shows a cost.
+- A `total` or `change` is refused if a scale such as "million" comes straight after its tag, and a `change` or `growth` if a plus or minus comes straight before it. A sign that's joined to an earlier word or tag, as in a range, or that's the file's first character, is left alone. So is a minus before a `total`, as when she shows a cost.
 - A table is refused if it repeats a city and month, or has a row with the word Total or Subtotal in its name. A missing row or number is an error only if a tag needs it.
 - Cities and measures match whatever their case and accents. Words match whatever their case, and units and labels have to match exactly.
 - A line of the word list that starts with # is a comment, except that in a ranking # and a digit is a place, such as #2.
