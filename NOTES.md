@@ -1,17 +1,11 @@
 # Notes
 
 ## Open questions about the spec
-- **What does she write in?** The spec says only "hidden tags". This reads UTF-8 Markdown or HTML, where a `<fig>` tag is hidden from readers. It doesn't read Word files.
-- **Is growth from a negative base a percentage?** The spec rules out only zero. A percentage of a loss misleads in the same way, so it's given in words too.
-- **Does a city that grew from zero count as the fastest-growing?** It has no rate, so it's left out of rankings by growth, as is a city with a negative base.
-- **How does it know what a ranking's words mean?** Only from the `needs` and `assumes` rows of her word list. A ranking that has neither is taken to suit any tag, so a list that was copied from words/en.txt without them still lets "fastest-growing" rank by total.
 - **Should "largest" and "smallest" be refused with `among=all`?** That ranking is by the signed move, so if A fell by 1 and B by 99, A is "largest", and "the largest decrease" is false of it. It's accepted, as are "el mayor" and "el menor". A `needs` row would refuse it, along with the true uses.
 - **Should `vs=` have to be as long as the period?** It needn't be, so two months against one can show 90% growth while sales fell. Refusing it would also rule out "this quarter is already above all of the last".
 - **How is a subtotal told from a city?** Only by the word Total or Subtotal. A row called "Todas las ciudades" or "Nacional" doubles the totals and leads the rankings. A list of her cities would settle it, and would also catch a table that has lost all of a city's rows, which now just gives a smaller total.
-- **Should a table have to end with a line break?** It needn't, so one that's cut off inside its last number is read as a smaller number.
 - **Should a mark that may be for thousands be refused?** Before three digits it's read as the decimal mark: `1,234` in a table with semicolons, `1.234` in one with commas, and "$1.250 millones" while her word list says `point`, which can become "$980.000 millones". Refusing those would rule out three decimals.
 - **Should a tag in a comment count?** It does, so a `defaults` tag in a paragraph that she has commented out still sets the month for all that follows.
-- **Should an edit inside a tag beat its `like=`?** It doesn't, so a word or a format that she types there is replaced, and reported, until she deletes the `like=`.
 - **Should a flag count after an indent?** It doesn't, so if she or her editor puts a space or a line break before it, it stays after the premise holds again, and isn't reported.
 
 ## Rules that must always hold
@@ -24,6 +18,11 @@
 7. My commentary is never left half refreshed, and a check never changes it.
 
 ## Other rules
+- She writes in UTF-8 Markdown or HTML, where a `<fig>` tag is hidden from readers.
+- Growth from a negative base is given in words. A city with no rate, because its base is zero or less, stays out of rankings by growth.
+- A ranking with no `needs` or `assumes` row suits any tag.
+- A table needn't end with a line break. Its decimal mark is never taken for a thousands mark, even before three digits.
+- `like=` beats an edit to the tag's text, so a word or a format that she types there is replaced, and reported, until she deletes the `like=`.
 - Halves round away from zero. A sign follows the unrounded value, so a tiny fall is -0.0%.
 - Spaces and line breaks at the ends of a tag's text stay. A text whose words are already right isn't touched, however it's wrapped.
 - A word keeps her capitals if they're all of it or its first letter, so "Second Largest" becomes "Third largest". A new city is spelled as the table has it, since CDMX doesn't show that she wants capitals.
