@@ -112,6 +112,41 @@ fn refused(message: Str) -> CommandResult {
   CommandResult { exit_code: 2, stderr: "{message}\nrefresh: nothing was changed\n" }
 }
 
+// León fell by 1, and Puebla by 99.
+const both_fell = """
+  city,month,revenue
+  León,2026-10,100
+  León,2026-11,99
+  Puebla,2026-10,100
+  Puebla,2026-11,1
+  """
+
+const november = "<fig defaults month=2026-11></fig>\n"
+
+fn write_inputs(note: Str, results: Str = both_fell, words: Str = english) {
+  write_file("note.md", note)
+  write_file("results.csv", results)
+  write_file("words.txt", words)
+}
+
+// A check and a refresh are both refused, and neither writes anything.
+fn expect_refusal(message: Str) {
+  note = read_file("note.md")
+  expect run_command("{command} --check") == refused(message)
+  expect run_command(command) == refused(message)
+  expect read_file("note.md") == note
+}
+
+test "the smallest decrease isn't ranked among all cities" with scenarios {
+  with_tool(() => {
+    write_inputs("{november}the <fig rank city=León by=change among=all>smallest</fig> decrease")
+    expect_refusal(
+      `note.md:2: "smallest" needs by=total, or by=change among=up, or by=change among=down, `
+        + "or by=growth among=up, or by=growth among=down"
+    )
+  })
+}
+
 test "a wrong or missing file is named" with scenarios {
   with_tool(() => {
     expect run_command("later.csv results.csv words.txt")
