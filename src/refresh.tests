@@ -258,6 +258,25 @@ test "the city that fell least isn't called the weakest" {
   expect problem.starts_with(`1: "weakest" needs by=total, or `)
 }
 
+// If every city moved the same way, a reader can't tell among=all from among= that way. So words
+// that give a city two different places are false in one of them.
+test "no shipped ranking gives the same move two places" {
+  word_list = each(english, spanish)
+  (way, rows): (Text, List<Str>) =
+    each(("up", ["A 100 101", "B 100 199"]), ("down", ["A 100 99", "B 100 1"]))
+  basis = each("change", "growth")
+  for phrase in Set.of(WordList.parse(word_list).ranks.map((_, words) => words.places[0].sole)) {
+    var places = Set<Text>()
+    for among in ["all", way] {
+      text = "<fig rank city=A by={basis} among={among}>{phrase}</fig>"
+      shown = visible(refreshed(text, rows, word_list)) catch Refused(_) { continue }
+      if shown is not "[CHECK]" | "[REVISAR]" { places.add(shown) }
+    }
+
+    expect places.size <= 1
+  }
+}
+
 test "only a city that grew is called fastest-growing, even among all of them" {
   text = "<fig rank city=A by=growth among=all>fastest-growing</fig>"
   flagged = refreshed(text, [each("A 10 10", "A 10 9"), "B 10 5"])
