@@ -1,7 +1,6 @@
 # Notes
 
 ## Open questions about the spec
-- **Should "largest" and "smallest" be refused with `among=all`?** That ranking is by the signed move, so if A fell by 1 and B by 99, A is "largest", and "the largest decrease" is false of it. It's accepted, as are "el mayor" and "el menor". A `needs` row would refuse it, along with the true uses.
 - **Should `vs=` have to be as long as the period?** It needn't be, so two months against one can show 90% growth while sales fell. Refusing it would also rule out "this quarter is already above all of the last".
 - **How is a subtotal told from a city?** Only by the word Total or Subtotal. A row called "Todas las ciudades" or "Nacional" doubles the totals and leads the rankings. A list of her cities would settle it, and would also catch a table that has lost all of a city's rows, which now just gives a smaller total.
 - **Should a mark that may be for thousands be refused?** Before three digits it's read as the decimal mark: `1,234` in a table with semicolons, `1.234` in one with commas, and "$1.250 millones" while her word list says `point`, which can become "$980.000 millones". Refusing those would rule out three decimals.
@@ -29,6 +28,7 @@
 - A figure keeps its scale: thousands never become millions.
 - Tied cities share a place and use up the next ones (1, 1, 3). They're named in the table's order.
 - If no words would be true, a ranking tag shows the flag instead: nobody holds the place, the city takes no part in the ranking or didn't move as its words assume, or the word list doesn't reach its place.
+- In the shipped lists, "largest", "smallest", "el/la mayor" and "el/la menor" are refused with `among=all`, where the biggest fall comes last.
 - In words/en.txt, "weakest" is refused with `among=down`, where it would mean the smallest fall.
 - A premise of up or down also fails on a flat result, and one of top or bottom fails on a tie.
 - A flag only counts at the very start of an explanation, before a space, a line break or the tag's end. Anywhere else it's one of her own words.

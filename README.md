@@ -51,12 +51,14 @@ The results are a CSV file with columns `city` and `month` (or `ciudad` and `mes
 
 Copy words/en.txt or words/es.txt, and add your own verbs, rankings, currency labels and scales. If you write 1.234,56, set its `decimal mark` to `comma`.
 
-If a ranking's words say what it's by, give its section a `needs` row, and a `rank` tag that ranks by anything else is refused. If they say which way the city moved, add an `assumes` row, and a city that didn't move that way gets the flag. Without those rows, the words suit any ranking, as "largest" does. So if your list has "fastest-growing", it should have these:
+If a ranking's words say what it's by, give its section a `needs` row, and a `rank` tag that ranks by anything else is refused. If they say which way the city moved, add an `assumes` row, and a city that didn't move that way gets the flag. Without those rows, the words suit any ranking. So if your list has "fastest-growing", it should have these:
 
     [rank from top]
     needs   | by=growth among=up | by=growth among=all
     assumes | up
     fastest-growing | joint fastest-growing
+
+The shipped lists refuse "largest", "smallest", "el/la mayor" and "el/la menor" with `among=all`, which would give "the largest decrease" to the city that fell least. Use `among=up` or `among=down` with them. If your copy of a list has no `needs` rows for those words, copy them in.
 
 ## How sure it is
 These are proved for any commentary that's refreshed, whatever the table and the word list. Each tag's totals add up the cells for its own city, measure and periods, with its defaults. The step that adds up cells refuses exactly when one is missing.

@@ -6,6 +6,10 @@ import ./word_list { WordList }
 const english: Str = embed "../words/en.txt"
 const month_names: List<Text> = ["2026-08", "2026-09", "2026-10", "2026-11", "2026-12", "2027-01"]
 
+// Without its needs rows, the list has words for every ranking, even with among=all.
+const for_any_ranking: Text =
+  english.lines().filter(line => not line.starts_with("needs")).join("\n")
+
 // With so few values, ties, zeros and losses are common.
 type Centavos = Int where -1 <= it <= 4
 data Sales { by_month: [Centavos; 6] }
@@ -89,7 +93,7 @@ fn World.inputs(self) -> Inputs {
   scope = "month={@periods.current.text()} measure=sales"
   Inputs {
     results: Results.parse(csv_text),
-    words: WordList.parse(english),
+    words: WordList.parse(for_any_ranking),
     defaults: if @has_defaults { scope } else { "month=2026-09 measure=other" },
     own: if @has_defaults { "" } else { scope },
   }

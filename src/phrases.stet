@@ -26,7 +26,7 @@ pub fn TieWords.pick(self, is_tied: Bool) -> Text {
   if is_tied { @tied } else { @sole }
 }
 
-// What a ranking's words say besides a place. "Largest" suits any ranking, but "fastest-growing"
+// What a ranking's words say besides a place. "First" suits any ranking, but "fastest-growing"
 // needs one by growth, and assumes that the city grew.
 pub data Sense { needs: List<Basis> = ranking.bases, assumes: Direction? = none }
 

@@ -67,7 +67,9 @@ test "a style is remembered if the new figure couldn't be read as an example" {
 }
 
 test "her own words come back, even by way of one that two rows share" {
-  rows = "[tie]\nheaded | shared the lead\n[rank from top]\nbiggest | joint largest"
+  needs =
+    english.lines().first_where(line => line.starts_with("needs")) else panic("largest has one")
+  rows = "[tie]\nheaded | shared the lead\n[rank from top]\n{needs}\nbiggest | joint largest"
   text = "<fig tie>headed</fig> <fig rank city=A>biggest</fig>"
   tied = refreshed(text, ["A 0 5", "B 0 5"], "{english}\n{rows}")
   expect visible(tied) == "shared the lead joint largest"

@@ -54,15 +54,23 @@ test "the words for one city come before the words for several" {
     == set("fue/fueron, es/son, tuvo/tuvieron, lideró/compartieron el liderazgo")
 }
 
+// Words for size don't suit among=all, where the biggest fall comes last.
+const by_size = Sense {
+  needs: [:total, :change(:up), :change(:down), :growth(:up), :growth(:down)],
+}
+
+const growing = Sense { needs: [:growth(:up), :growth(none)], assumes: :up }
+const weak = Sense { needs: [:total, :change(:up), :change(none), :growth(:up), :growth(none)] }
+
 // `pattern` has a # where each place's ordinal goes, and `tie_mark` goes before a tied place.
-fn rank_words(end: End, pattern: Str, ordinals: Str, tie_mark: Str) -> RankWords {
+fn rank_words(end: End, sense: Sense, pattern: Str, ordinals: Str, tie_mark: Str) -> RankWords {
   var places = List<TieWords>()
   for ordinal in " {ordinals}".split(' ') {
     sole = pattern.replace("#", ordinal).words().list().join(" ")
     places.push(TieWords { sole, tied: "{tie_mark} {sole}" })
   }
 
-  RankWords { end, places }
+  RankWords { end, places, sense }
 }
 
 fn expect_rankings(word_list: Str, expected: [RankWords]) {
@@ -73,13 +81,11 @@ fn expect_rankings(word_list: Str, expected: [RankWords]) {
 
 test "each English ranking counts in order from its own end, and marks its ties" {
   ordinals = "second third fourth fifth sixth seventh eighth ninth tenth"
-  growing = Sense { needs: [:growth(:up), :growth(none)], assumes: :up }
-  weak = Sense { needs: [:total, :change(:up), :change(none), :growth(:up), :growth(none)] }
   expect_rankings(english, [
-    rank_words(:top, "# largest", ordinals, "joint"),
-    RankWords { ..rank_words(:top, "# fastest-growing", ordinals, "joint"), sense: growing },
-    rank_words(:bottom, "# smallest", ordinals, "joint"),
-    RankWords { ..rank_words(:bottom, "# weakest", ordinals, "joint"), sense: weak },
+    rank_words(:top, by_size, "# largest", ordinals, "joint"),
+    rank_words(:top, growing, "# fastest-growing", ordinals, "joint"),
+    rank_words(:bottom, by_size, "# smallest", ordinals, "joint"),
+    rank_words(:bottom, weak, "# weakest", ordinals, "joint"),
   ])
 }
 
@@ -87,10 +93,10 @@ test "each Spanish ranking counts in order from its own end, and marks its ties"
   masculine = "segundo tercer cuarto quinto sexto séptimo octavo noveno décimo"
   feminine = "segunda tercera cuarta quinta sexta séptima octava novena décima"
   expect_rankings(spanish, [
-    rank_words(:top, "el # mayor", masculine, "(en empate)"),
-    rank_words(:top, "la # mayor", feminine, "(en empate)"),
-    rank_words(:bottom, "el # menor", masculine, "(en empate)"),
-    rank_words(:bottom, "la # menor", feminine, "(en empate)"),
+    rank_words(:top, by_size, "el # mayor", masculine, "(en empate)"),
+    rank_words(:top, by_size, "la # mayor", feminine, "(en empate)"),
+    rank_words(:bottom, by_size, "el # menor", masculine, "(en empate)"),
+    rank_words(:bottom, by_size, "la # menor", feminine, "(en empate)"),
   ])
 }
 

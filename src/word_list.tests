@@ -33,14 +33,14 @@ test "a word can't have two meanings" {
 
 test "a ranking can say what it needs and assumes, and otherwise suits any tag" {
   rows = "steepest | joint steepest\nNeeds | by=growth among=down\nassumes | down"
-  words = WordList.parse("{english}\n[rank from top]\n{rows}")
+  words = WordList.parse("{english}\n[rank from top]\n{rows}\n[rank from top]\nfirst | level")
   expect words.ranks.get("steepest") == RankWords {
     end: :top,
     places: [TieWords { sole: "steepest", tied: "joint steepest" }],
     sense: Sense { needs: [:growth(:down)], assumes: :down },
   }
 
-  expect words.ranks.get("largest")?.sense.needs.size == 7
+  expect words.ranks.get("first")?.sense.needs.size == 7
 }
 
 test "a place that's written as #2 isn't a comment" {

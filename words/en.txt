@@ -52,6 +52,8 @@ led    | shared the lead
 # moved, an "assumes" row says so too.
 
 [rank from top]
+# With among=all, the city that fell least would have "the largest decrease".
+needs | by=total | by=change among=up | by=change among=down | by=growth among=up | by=growth among=down
 largest         | joint largest
 second largest  | joint second largest
 third largest   | joint third largest
@@ -78,6 +80,7 @@ ninth fastest-growing   | joint ninth fastest-growing
 tenth fastest-growing   | joint tenth fastest-growing
 
 [rank from bottom]
+needs | by=total | by=change among=up | by=change among=down | by=growth among=up | by=growth among=down
 smallest         | joint smallest
 second smallest  | joint second smallest
 third smallest   | joint third smallest

@@ -53,6 +53,8 @@ lideró | compartieron el liderazgo
 #   assumes | up
 
 [rank from top]
+# Con among=all, la ciudad que menos cayó tendría "el mayor descenso".
+needs | by=total | by=change among=up | by=change among=down | by=growth among=up | by=growth among=down
 el mayor         | (en empate) el mayor
 el segundo mayor | (en empate) el segundo mayor
 el tercer mayor  | (en empate) el tercer mayor
@@ -65,6 +67,7 @@ el noveno mayor  | (en empate) el noveno mayor
 el décimo mayor  | (en empate) el décimo mayor
 
 [rank from top]
+needs | by=total | by=change among=up | by=change among=down | by=growth among=up | by=growth among=down
 la mayor         | (en empate) la mayor
 la segunda mayor | (en empate) la segunda mayor
 la tercera mayor | (en empate) la tercera mayor
@@ -77,6 +80,7 @@ la novena mayor  | (en empate) la novena mayor
 la décima mayor  | (en empate) la décima mayor
 
 [rank from bottom]
+needs | by=total | by=change among=up | by=change among=down | by=growth among=up | by=growth among=down
 el menor         | (en empate) el menor
 el segundo menor | (en empate) el segundo menor
 el tercer menor  | (en empate) el tercer menor
@@ -89,6 +93,7 @@ el noveno menor  | (en empate) el noveno menor
 el décimo menor  | (en empate) el décimo menor
 
 [rank from bottom]
+needs | by=total | by=change among=up | by=change among=down | by=growth among=up | by=growth among=down
 la menor         | (en empate) la menor
 la segunda menor | (en empate) la segunda menor
 la tercera menor | (en empate) la tercera menor
