@@ -287,6 +287,15 @@ test "only a city that grew is called fastest-growing, even among all of them" {
   expect visible(refreshed(flagged, ["A 10 11", "B 10 12"])) == "second fastest-growing"
 }
 
+test "Spanish has words for a ranking among all cities" {
+  tag = "<fig rank city=A by=growth among=all>"
+  text = "{tag}el de mayor crecimiento</fig>, {tag}la más débil</fig>"
+  expect visible(refreshed(text, ["A 10 11", "B 10 12", "C 10 13"], spanish))
+    == "el tercero de mayor crecimiento, la más débil"
+  expect visible(refreshed(text, ["A 100 99", "B 100 1"], spanish))
+    == "[REVISAR], la segunda más débil"
+}
+
 test "a ranking that's unclear is refused" {
   expect refusals("<fig rank>largest</fig>") == ["1: this needs city="]
   expect refusals("<fig cities by=growth></fig>")

@@ -91,12 +91,17 @@ test "each English ranking counts in order from its own end, and marks its ties"
 
 test "each Spanish ranking counts in order from its own end, and marks its ties" {
   masculine = "segundo tercer cuarto quinto sexto séptimo octavo noveno décimo"
+  without_noun = masculine.replace("tercer", "tercero")
   feminine = "segunda tercera cuarta quinta sexta séptima octava novena décima"
   expect_rankings(spanish, [
     rank_words(:top, by_size, "el # mayor", masculine, "(en empate)"),
     rank_words(:top, by_size, "la # mayor", feminine, "(en empate)"),
+    rank_words(:top, growing, "el # de mayor crecimiento", without_noun, "(en empate)"),
+    rank_words(:top, growing, "la # de mayor crecimiento", feminine, "(en empate)"),
     rank_words(:bottom, by_size, "el # menor", masculine, "(en empate)"),
     rank_words(:bottom, by_size, "la # menor", feminine, "(en empate)"),
+    rank_words(:bottom, weak, "el # más débil", without_noun, "(en empate)"),
+    rank_words(:bottom, weak, "la # más débil", feminine, "(en empate)"),
   ])
 }
 

@@ -47,10 +47,8 @@ tuvo   | tuvieron
 lideró | compartieron el liderazgo
 
 # Cada clasificación tiene una fila por lugar, en orden: sin empate | con empate
-# Si sus palabras solo sirven para ciertas etiquetas, o dicen hacia dónde se movió la ciudad, añade
-# filas como estas, que convendrían a "la de mayor crecimiento":
-#   needs   | by=growth among=up | by=growth among=all
-#   assumes | up
+# Si sus palabras solo sirven para ciertas etiquetas, una fila "needs" las enumera. Si dicen hacia
+# dónde se movió la ciudad, una fila "assumes" también lo indica.
 
 [rank from top]
 # Con among=all, la ciudad que menos cayó tendría "el mayor descenso".
@@ -79,6 +77,34 @@ la octava mayor  | (en empate) la octava mayor
 la novena mayor  | (en empate) la novena mayor
 la décima mayor  | (en empate) la décima mayor
 
+[rank from top]
+needs   | by=growth among=up | by=growth among=all
+assumes | up
+el de mayor crecimiento         | (en empate) el de mayor crecimiento
+el segundo de mayor crecimiento | (en empate) el segundo de mayor crecimiento
+el tercero de mayor crecimiento | (en empate) el tercero de mayor crecimiento
+el cuarto de mayor crecimiento  | (en empate) el cuarto de mayor crecimiento
+el quinto de mayor crecimiento  | (en empate) el quinto de mayor crecimiento
+el sexto de mayor crecimiento   | (en empate) el sexto de mayor crecimiento
+el séptimo de mayor crecimiento | (en empate) el séptimo de mayor crecimiento
+el octavo de mayor crecimiento  | (en empate) el octavo de mayor crecimiento
+el noveno de mayor crecimiento  | (en empate) el noveno de mayor crecimiento
+el décimo de mayor crecimiento  | (en empate) el décimo de mayor crecimiento
+
+[rank from top]
+needs   | by=growth among=up | by=growth among=all
+assumes | up
+la de mayor crecimiento         | (en empate) la de mayor crecimiento
+la segunda de mayor crecimiento | (en empate) la segunda de mayor crecimiento
+la tercera de mayor crecimiento | (en empate) la tercera de mayor crecimiento
+la cuarta de mayor crecimiento  | (en empate) la cuarta de mayor crecimiento
+la quinta de mayor crecimiento  | (en empate) la quinta de mayor crecimiento
+la sexta de mayor crecimiento   | (en empate) la sexta de mayor crecimiento
+la séptima de mayor crecimiento | (en empate) la séptima de mayor crecimiento
+la octava de mayor crecimiento  | (en empate) la octava de mayor crecimiento
+la novena de mayor crecimiento  | (en empate) la novena de mayor crecimiento
+la décima de mayor crecimiento  | (en empate) la décima de mayor crecimiento
+
 [rank from bottom]
 needs | by=total | by=change among=up | by=change among=down | by=growth among=up | by=growth among=down
 el menor         | (en empate) el menor
@@ -104,3 +130,30 @@ la séptima menor | (en empate) la séptima menor
 la octava menor  | (en empate) la octava menor
 la novena menor  | (en empate) la novena menor
 la décima menor  | (en empate) la décima menor
+
+[rank from bottom]
+# Con among=down, la última ciudad es la que menos cayó.
+needs | by=total | by=change among=up | by=change among=all | by=growth among=up | by=growth among=all
+el más débil         | (en empate) el más débil
+el segundo más débil | (en empate) el segundo más débil
+el tercero más débil | (en empate) el tercero más débil
+el cuarto más débil  | (en empate) el cuarto más débil
+el quinto más débil  | (en empate) el quinto más débil
+el sexto más débil   | (en empate) el sexto más débil
+el séptimo más débil | (en empate) el séptimo más débil
+el octavo más débil  | (en empate) el octavo más débil
+el noveno más débil  | (en empate) el noveno más débil
+el décimo más débil  | (en empate) el décimo más débil
+
+[rank from bottom]
+needs | by=total | by=change among=up | by=change among=all | by=growth among=up | by=growth among=all
+la más débil         | (en empate) la más débil
+la segunda más débil | (en empate) la segunda más débil
+la tercera más débil | (en empate) la tercera más débil
+la cuarta más débil  | (en empate) la cuarta más débil
+la quinta más débil  | (en empate) la quinta más débil
+la sexta más débil   | (en empate) la sexta más débil
+la séptima más débil | (en empate) la séptima más débil
+la octava más débil  | (en empate) la octava más débil
+la novena más débil  | (en empate) la novena más débil
+la décima más débil  | (en empate) la décima más débil
