@@ -4,6 +4,7 @@ import server/scenarios {
 }
 
 const english: Str = embed "../words/en.txt"
+const spanish: Str = embed "../words/es.txt"
 const stale = "Sales  were\r\n<fig total month=2026-11>$1,000</fig>."
 const command = "note.md results.csv words.txt"
 
@@ -143,6 +144,17 @@ test "the smallest decrease isn't ranked among all cities" with scenarios {
     expect_refusal(
       `note.md:2: "smallest" needs by=total, or by=change among=up, or by=change among=down, `
         + "or by=growth among=up, or by=growth among=down"
+    )
+  })
+}
+
+test "$1.250 millones isn't read as one and a quarter million" with scenarios {
+  with_tool(() => {
+    results = "city,month,revenue\nBogotá,2026-11,980000000\n"
+    write_inputs("{november}<fig total>$1.250 millones</fig>\n", results, spanish)
+    expect_refusal(
+      `note.md:2: "$1.250 millones" has three decimals, which could be read as thousands; `
+        + "change the word list's decimal mark, or use more or fewer decimals"
     )
   })
 }
