@@ -126,3 +126,13 @@ test "a figure in any style matches a plain model" (style: Style, amount: i32, d
     expect format.write(value) == style.spell(count, is_negative: numerator < 0)
   }
 }
+
+test "a peso figure's marks are never read the other way around" (style: Style) {
+  other: Marks = if style.marks is :point { :comma } else { :point }
+  for digits in 1..=9 {
+    example = style.spell(987_654_321 % 10.pow(digits), is_negative: false)
+    if style.scaled is not :percent and (example.has('.') or example.has(',')) {
+      expect Format.parse(example, notation(other)) fails Problem { .. }
+    }
+  }
+}
