@@ -3,7 +3,6 @@
 ## Open questions about the spec
 - **Should `vs=` have to be as long as the period?** It needn't be, so two months against one can show 90% growth while sales fell. Refusing it would also rule out "this quarter is already above all of the last".
 - **How is a subtotal told from a city?** Only by the word Total or Subtotal. A row called "Todas las ciudades" or "Nacional" doubles the totals and leads the rankings. A list of her cities would settle it, and would also catch a table that has lost all of a city's rows, which now just gives a smaller total.
-- **Should a mark that may be for thousands be refused?** Before three digits it's read as the decimal mark: `1,234` in a table with semicolons, `1.234` in one with commas, and "$1.250 millones" while her word list says `point`, which can become "$980.000 millones". Refusing those would rule out three decimals.
 - **Should a tag in a comment count?** It does, so a `defaults` tag in a paragraph that she has commented out still sets the month for all that follows.
 - **Should a flag count after an indent?** It doesn't, so if she or her editor puts a space or a line break before it, it stays after the premise holds again, and isn't reported.
 
@@ -32,7 +31,7 @@
 - In the shipped lists, "weakest" and "el/la más débil" are refused with `among=down`, where they would mean the smallest fall.
 - A premise of up or down also fails on a flat result, and one of top or bottom fails on a tie.
 - A flag only counts at the very start of an explanation, before a space, a line break or the tag's end. Anywhere else it's one of her own words.
-- If any tag is wrong, nothing is written. That includes a word or a scale that isn't in the word list, and a peso figure with exactly three decimals, which suggests the wrong decimal mark.
+- If any tag is wrong, nothing is written. That includes a word or a scale that isn't in the word list, and a peso figure with exactly three decimals, whatever its scale, which suggests the wrong decimal mark.
 - A `total` or `change` is refused if a scale such as "million" comes straight after its tag, and a `change` or `growth` if a plus or minus comes straight before it. A sign that's joined to an earlier word or tag, as in a range, or that's the file's first character, is left alone. So is a minus before a `total`, as when she shows a cost.
 - A table is refused if it repeats a city and month, or has a row with the word Total or Subtotal in its name. A missing row or number is an error only if a tag needs it.
 - Cities and measures match whatever their case and accents. Words match whatever their case, and units and labels have to match exactly.

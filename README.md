@@ -49,7 +49,7 @@ What you put in a tag sets its style: the symbol, scale, decimals and sign of a 
 ## The results and the word list
 The results are a CSV file with columns `city` and `month` (or `ciudad` and `mes`), and one for each measure. Amounts are plain pesos with any number of decimals and no thousands marks: `1234.56`, or `1234,56` if the file is separated by semicolons. Each city needs one row for every month that a tag uses, so give a new city a 0 for the month before its launch.
 
-Copy words/en.txt or words/es.txt, and add your own verbs, rankings, currency labels and scales. If you write 1.234,56, set its `decimal mark` to `comma`.
+Copy words/en.txt or words/es.txt, and add your own verbs, rankings, currency labels and scales. If you write 1.234,56, set its `decimal mark` to `comma`. A peso figure with exactly three decimals, such as "$1.250 millones", is refused, since that usually means the wrong mark. A percentage may have three.
 
 If a ranking's words say what it's by, give its section a `needs` row, and a `rank` tag that ranks by anything else is refused. If they say which way the city moved, add an `assumes` row, and a city that didn't move that way gets the flag. Without those rows, the words suit any ranking. So if your list has "fastest-growing", it should have these:
 

@@ -36,11 +36,15 @@ pub fn Format.parse(example: Str, notation: Notation) -> Format {
 
   (head, tail_text) = parse_head(before, after)
   tail = parse_tail(tail_text, notation.units)
-  digits = parse_digits(number, notation.marks) else fail wrong_marks(example)
+  digits = parse_digits(number, notation.marks)
+    else fail Problem("\"{example}\" isn't one number, written with the word list's decimal mark")
 
-  // Pesos don't have three decimals, so $1.250 means that the marks are the other way around.
-  if digits.places == 3 and tail.unit.scale == 1 and not tail.unit.is_percent {
-    fail wrong_marks(example)
+  // $1.250 or $1.250 millones may well mean that the marks are the other way around.
+  if digits.places == 3 and not tail.unit.is_percent {
+    fail Problem(
+      "\"{example}\" has three decimals, which could be read as thousands; "
+        + "change the word list's decimal mark, or use more or fewer decimals"
+    )
   }
 
   // An unknown word may be a scale, and ignoring it would put the figure out by thousands.
@@ -51,10 +55,6 @@ pub fn Format.parse(example: Str, notation: Notation) -> Format {
   }
 
   Format { head, digits, tail }
-}
-
-fn wrong_marks(example: Str) -> Problem {
-  Problem("\"{example}\" isn't one number, written with the word list's decimal mark")
 }
 
 fn is_sign(c: Char) -> Bool { c is '+' | '-' | '−' | '–' | '(' }

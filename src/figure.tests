@@ -51,9 +51,10 @@ test "signs follow the example" {
   expect rewrite("($5 mil)", 7000_00) == "$7 mil"
 }
 
-test "a percentage or a scaled figure may have three decimals" {
+test "only a percentage may have exactly three decimals" {
   expect rewrite("1.250%", 7_50) == "7.500%"
-  expect rewrite("$1.250M", 7500000_00) == "$7.500M"
+  expect rewrite("$1.250M", 7500000_00) fails Problem { .. }
+  expect rewrite("$1.2500M", 7500000_00) == "$7.5000M"
 }
 
 test "an example that could be misread is refused" {
