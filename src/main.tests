@@ -159,6 +159,32 @@ test "$1.250 millones isn't read as one and a quarter million" with scenarios {
   })
 }
 
+test "a subtotal that isn't among her cities is refused" with scenarios {
+  with_tool(() => {
+    write_inputs(
+      "{november}<fig total>$100</fig>, led by <fig cities>León</fig>.\n",
+      "{both_fell}\nNacional,2026-10,200\nNacional,2026-11,100\n",
+      "{english}[cities]\nLeón | Puebla\n",
+    )
+    expect_refusal(
+      `note.md: "Nacional" isn't under [cities]; list it, or remove its rows from the results`
+    )
+  })
+}
+
+test "a table that has lost one of her cities is refused" with scenarios {
+  with_tool(() => {
+    write_inputs(
+      "{november}<fig total>$100</fig>\n",
+      "city,month,revenue\nLeón,2026-10,100\nLeón,2026-11,99\n",
+      "{english}[cities]\nLeón\nPuebla\n",
+    )
+    expect_refusal(
+      `note.md: the results have no row for "Puebla"; add its rows, or remove it from [cities]`
+    )
+  })
+}
+
 test "a wrong or missing file is named" with scenarios {
   with_tool(() => {
     expect run_command("later.csv results.csv words.txt")
