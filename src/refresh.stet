@@ -77,6 +77,9 @@ pub fn commentary(text: Str, results: Results, words: WordList) -> Refreshed {
   // Every tag agrees with the table, for its own city, measure and periods.
   claim if succeeds { all_are_true(result.updates, results, words) }
 
+  // If she lists her cities, the table has exactly those.
+  claim if succeeds and not words.cities.is_empty() { results.has_exactly(words.cities) }
+
   parsed = Document.parse(text) catch e { fail Refused { problems: [e] } }
   updates = update_all(parsed, results, words)
   Refreshed { text: parsed.with_tags(updates.map(update => update.after)), updates }

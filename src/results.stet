@@ -91,6 +91,14 @@ pub fn Results.city(self, name: Str) -> read City {
   @cities.get(name_key(name)) else fail Problem("the results have no city called \"{name}\"")
 }
 
+// Each name is a city of the table, and each city of the table is named.
+pub spec fn Results.has_exactly(self, names: [Text]) -> Bool {
+  (every name in names { @city_called(name) is not none })
+    and (every key, _ in @cities {
+      any name in names { name_key(name) == key }
+    })
+}
+
 // The name can be left out if the table has only one measure.
 pub spec fn Results.measure_called(self, name: Str?) -> Measure? {
   wanted = name else return if @measures.size == 1 { @measures[0] } else { none }

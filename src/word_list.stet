@@ -17,10 +17,12 @@ pub data WordList {
   directions: Map<Text, DirectionWords>,
   ties: Map<Text, TieWords>,
   ranks: Map<Text, RankWords>,
+  cities: List<Text>,  // if there are any, the table has to have just these
 }
 
 table Heading      | text: Str {
   settings         | "[settings]"
+  cities           | "[cities]"
   percent          | "[percent]"
   units            | "[units]"
   labels           | "[labels]"
@@ -55,6 +57,7 @@ pub fn WordList.parse(text: Str) -> WordList {
     directions: read_directions(rows_under(sections, :direction)),
     ties: read_ties(rows_under(sections, :tie)),
     ranks: read_ranks(sections),
+    cities: cells_under(sections, :cities),
   }
 }
 
@@ -72,8 +75,10 @@ fn read_sections(text: Str) -> List<Section> {
       continue
     }
 
-    // Words are written into the commentary and its tags, where these have a meaning.
-    if line.has('<') or line.has('>') or line.has('"') {
+    // Words are written into the commentary and its tags, where these have a meaning. Her cities
+    // are only matched, and a table's city may have a quote in its name.
+    is_written = sections.last()?.heading is not some(:cities)
+    if is_written and (line.has('<') or line.has('>') or line.has('"')) {
       fail row.problem(`a word can't contain <, > or "`)
     }
 

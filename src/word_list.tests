@@ -15,6 +15,11 @@ test "any word of a row leads to the whole row" {
   expect words.ranks.get("smallest")?.end == :bottom
 }
 
+test "cities are listed on separate rows or between bars, in any number of sections" {
+  lines = "[cities]\nLeón | San Luis\n# Puebla\nMérida\n[cities]\nZona \"A\""
+  expect WordList.parse("{english}\n{lines}").cities == ["León", "San Luis", "Mérida", `Zona "A"`]
+}
+
 test "a word that's in several rows leads to the first" {
   expect WordList.parse(spanish).directions.get("se mantuvo")?.up == "subió"
 }
