@@ -2,7 +2,6 @@
 
 ## Open questions about the spec
 - **Should `vs=` have to be as long as the period?** It needn't be, so two months against one can show 90% growth while sales fell. Refusing it would also rule out "this quarter is already above all of the last".
-- **How is a subtotal told from a city?** Only by the word Total or Subtotal. A row called "Todas las ciudades" or "Nacional" doubles the totals and leads the rankings. A list of her cities would settle it, and would also catch a table that has lost all of a city's rows, which now just gives a smaller total.
 - **Should a tag in a comment count?** It does, so a `defaults` tag in a paragraph that she has commented out still sets the month for all that follows.
 - **Should a flag count after an indent?** It doesn't, so if she or her editor puts a space or a line break before it, it stays after the premise holds again, and isn't reported.
 
@@ -14,6 +13,7 @@
 5. A figure is the exact result, rounded once, in the format that I gave it.
 6. An explanation whose premise no longer holds is flagged.
 7. My commentary is never left half refreshed, and a check never changes it.
+8. If I list my cities, every refresh uses a table with exactly those cities.
 
 ## Other rules
 - She writes in UTF-8 Markdown or HTML, where a `<fig>` tag is hidden from readers.
@@ -35,6 +35,7 @@
 - A `total` or `change` is refused if a scale such as "million" comes straight after its tag, and a `change` or `growth` if a plus or minus comes straight before it. A sign that's joined to an earlier word or tag, as in a range, or that's the file's first character, is left alone. So is a minus before a `total`, as when she shows a cost.
 - A table is refused if it repeats a city and month, or has a row with the word Total or Subtotal in its name. A missing row or number is an error only if a tag needs it.
 - Cities and measures match whatever their case and accents. Words match whatever their case, and units and labels have to match exactly.
+- An empty `[cities]` checks nothing, and a city may be listed twice. A name with a bar in it can't be listed.
 - A line of the word list that starts with # is a comment, except that in a ranking # and a digit is a place, such as #2.
 - A word that's in several rows of the word list belongs to the first, and has to mean the same in each.
 - Tags don't nest, and those in code blocks and comments are refreshed like any other. A tag that holds `<fig` or `</fig`, in any case, is refused.

@@ -51,6 +51,13 @@ The results are a CSV file with columns `city` and `month` (or `ciudad` and `mes
 
 Copy words/en.txt or words/es.txt, and add your own verbs, rankings, currency labels and scales. If you write 1.234,56, set its `decimal mark` to `comma`. A peso figure with exactly three decimals, such as "$1.250 millones", is refused, since that usually means the wrong mark. A percentage may have three.
 
+**List your cities there too.** Then a table is refused, with the city's name, if it has one that you haven't listed or no row at all for one that you have. Without the list, a subtotal called "Nacional" counts as a city, and a table that has lost a city just gives a smaller total. Names match whatever their case and accents, and their spelling and order in the commentary come from the table.
+
+    [cities]
+    Ciudad de México | Guadalajara
+    Monterrey
+    Mérida
+
 If a ranking's words say what it's by, give its section a `needs` row, and a `rank` tag that ranks by anything else is refused. If they say which way the city moved, add an `assumes` row, and a city that didn't move that way gets the flag. Without those rows, the words suit any ranking. So if your list has "fastest-growing", it should have these:
 
     [rank from top]
@@ -62,6 +69,7 @@ The shipped lists refuse "largest", "smallest", "el/la mayor" and "el/la menor" 
 
 ## How sure it is
 These are proved for any commentary that's refreshed, whatever the table and the word list. Each tag's totals add up the cells for its own city, measure and periods, with its defaults. The step that adds up cells refuses exactly when one is missing.
+- **Your cities.** If you list any, the table has exactly those.
 - **Direction words.** The tag gets the up, down or flat phrase of its row, as the unrounded totals say.
 - **Ranks.** The tag gets the phrase for one more than the number of cities strictly ahead, by what the tag ranks by. That's the tied phrase exactly when another city is level. The words are never used for a ranking that their `needs` row leaves out. If the city takes no part, didn't move as they assume or is past their last place, the tag gets the flag.
 - **Leaders.** A `cities` tag names every city in its place, and if there are several, ends with your note for a tie. A `tie` tag gets its tied word exactly when there are several. An empty place gets the flag.

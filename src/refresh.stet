@@ -80,6 +80,11 @@ pub fn commentary(text: Str, results: Results, words: WordList) -> Refreshed {
   // If she lists her cities, the table has exactly those.
   claim if succeeds and not words.cities.is_empty() { results.has_exactly(words.cities) }
 
+  if not words.cities.is_empty() {
+    problems = results.mismatches(words.cities)
+    if not problems.is_empty() { fail Refused { problems } }
+  }
+
   parsed = Document.parse(text) catch e { fail Refused { problems: [e] } }
   updates = update_all(parsed, results, words)
   Refreshed { text: parsed.with_tags(updates.map(update => update.after)), updates }

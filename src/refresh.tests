@@ -28,8 +28,8 @@ fn visible(text: Str) -> Text {
   text.split('<').map(part => part.cut('>').1 else part).join("")
 }
 
-fn refusals(text: Str, rows: [Str] = ["A 1 2"]) -> List<Text> {
-  _ = refreshed(text, rows) catch Refused(refused) {
+fn refusals(text: Str, rows: [Str] = ["A 1 2"], word_list: Str = english) -> List<Text> {
+  _ = refreshed(text, rows, word_list) catch Refused(refused) {
     return refused.problems.map(problem => "{problem.line else 0}: {problem.message}")
   }
 
@@ -79,6 +79,18 @@ test "her own words come back, even by way of one that two rows share" {
 test "the word list sets the decimal mark" {
   with_comma = spanish.replace("| point", "| comma")
   expect visible(refreshed("<fig total>$1.000,00</fig>", ["A 0 1234.5"], with_comma)) == "$1.234,50"
+}
+
+test "her cities match as city= does, and the table still gives their spelling and order" {
+  listed = each("", "PUEBLA | leon", "puebla\nLeón\nLEÓN")
+  expect refreshed("<fig cities></fig>", ["León 0 5", "Puebla 0 5"], "{english}[cities]\n{listed}")
+    == "<fig cities>León and Puebla (tied)</fig>"
+}
+
+test "every city that's unlisted or lost is named at once" {
+  words = "{english}[cities]\nA | C | D"
+  problems = refusals("", ["A 0 1", "B 0 1", "E 0 1"], words)
+  expect problems.map(problem => problem.split('"').list()[1]) == ["B", "E", "C", "D"]
 }
 
 test "every tag that can't be refreshed is reported" {

@@ -99,6 +99,31 @@ pub spec fn Results.has_exactly(self, names: [Text]) -> Bool {
     })
 }
 
+// Returns a problem for each city that's only in the table, or only in her list.
+pub fn Results.mismatches(self, listed: [Text]) -> List<Problem> {
+  claim result.is_empty() == @has_exactly(listed)
+
+  keys = Set.of(listed.map(name => name_key(name)))
+  var problems = List<Problem>()
+  for key, city in @cities {
+    if not keys.has(key) { problems.push(unlisted(city.name)) }
+  }
+
+  for name in listed {
+    if not @cities.has(name_key(name)) { problems.push(lost(name)) }
+  }
+
+  problems
+}
+
+fn unlisted(name: Str) -> Problem {
+  Problem("\"{name}\" isn't under [cities]; list it, or remove its rows from the results")
+}
+
+fn lost(name: Str) -> Problem {
+  Problem("the results have no row for \"{name}\"; add its rows, or remove it from [cities]")
+}
+
 // The name can be left out if the table has only one measure.
 pub spec fn Results.measure_called(self, name: Str?) -> Measure? {
   wanted = name else return if @measures.size == 1 { @measures[0] } else { none }

@@ -20,6 +20,11 @@ test "cities are listed on separate rows or between bars, in any number of secti
   expect WordList.parse("{english}\n{lines}").cities == ["León", "San Luis", "Mérida", `Zona "A"`]
 }
 
+test "the shipped lists show [cities] only in a comment" {
+  text = each(english, spanish)
+  expect text.contains("\n# [cities]\n") and WordList.parse(text).cities.is_empty()
+}
+
 test "a word that's in several rows leads to the first" {
   expect WordList.parse(spanish).directions.get("se mantuvo")?.up == "subió"
 }

@@ -10,6 +10,11 @@ from zero     | from zero
 still zero    | at zero
 from negative | from a negative base
 
+# List your cities like this, without the #, and a table with a subtotal or a lost city is refused.
+# [cities]
+# Ciudad de México | Guadalajara
+# Monterrey | Mérida
+
 [percent]
 % | percent | per cent
 

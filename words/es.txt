@@ -10,6 +10,11 @@ from zero     | desde cero
 still zero    | en cero
 from negative | desde una base negativa
 
+# Enumera tus ciudades así, sin el #, y se rechazará una tabla con un subtotal o sin alguna de ellas.
+# [cities]
+# Ciudad de México | Guadalajara
+# Monterrey | Mérida
+
 [percent]
 % | por ciento
 
