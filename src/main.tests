@@ -185,6 +185,18 @@ test "a table that has lost one of her cities is refused" with scenarios {
   })
 }
 
+test "two months aren't compared with one by accident" with scenarios {
+  with_tool(() => {
+    write_inputs(
+      "<fig defaults month=2026-10..2026-11></fig>\nSales <fig direction vs=2026-10>fell</fig>.\n"
+    )
+
+    expect_refusal(
+      "note.md:2: this compares 2 months with 1 month; mend month= or vs=, or add the word uneven"
+    )
+  })
+}
+
 test "a wrong or missing file is named" with scenarios {
   with_tool(() => {
     expect run_command("later.csv results.csv words.txt")
