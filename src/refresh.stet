@@ -48,6 +48,7 @@ spec fn is_true(
 
   is_shown
     and is_read_as(update.before, update.request, defaults)
+    and truth.compares_fairly(update.request)
     and agrees(said, update.request, update.before.body, results, words)
 }
 

@@ -13,6 +13,13 @@ pub spec fn compared_period(request: Request) -> Period? {
   Period.parse(text)
 }
 
+// Periods of different lengths are never compared unless the tag says so.
+pub spec fn compares_fairly(request: Request) -> Bool {
+  own = own_period(request) else return true
+  other = compared_period(request) else return true
+  own.length() == other.length() or request.get("uneven") is not none
+}
+
 // The tag's measure over a period, in its city or else in all of them.
 pub spec fn sum_over(period: Period, request: Request, results: Results) -> Int? {
   measure = try results.measure_called(request.get("measure"))
