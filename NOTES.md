@@ -1,7 +1,6 @@
 # Notes
 
 ## Open questions about the spec
-- **Should `vs=` have to be as long as the period?** It needn't be, so two months against one can show 90% growth while sales fell. Refusing it would also rule out "this quarter is already above all of the last".
 - **Should a tag in a comment count?** It does, so a `defaults` tag in a paragraph that she has commented out still sets the month for all that follows.
 - **Should a flag count after an indent?** It doesn't, so if she or her editor puts a space or a line break before it, it stays after the premise holds again, and isn't reported.
 
@@ -14,6 +13,7 @@
 6. An explanation whose premise no longer holds is flagged.
 7. My commentary is never left half refreshed, and a check never changes it.
 8. If I list my cities, every refresh uses a table with exactly those cities.
+9. Periods of different lengths are never compared unless I say so.
 
 ## Other rules
 - She writes in UTF-8 Markdown or HTML, where a `<fig>` tag is hidden from readers.

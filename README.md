@@ -40,6 +40,7 @@ What you put in a tag sets its style: the symbol, scale, decimals and sign of a 
 - `month=2026-11` or `month=2026-01..2026-11` is the period, and `measure` is a column of the table.
 - `city="San Luis Potosí"` picks a city. Without it, a tag is about all cities together.
 - `vs=2025-11` is the period to compare with. Without it, that's the period of the same length just before.
+- `uneven` lets `vs` have a different number of months from the tag's period, which is otherwise refused. It only goes on a tag that has `vs`.
 - `unsigned` drops the minus sign, for a figure that goes with a direction word.
 - `by=change` or `by=growth` ranks by that instead of the total. It needs `among=up` or `among=down`, which rank the cities that moved that way by the size of their move, or `among=all`, which ranks from the biggest rise down to the biggest fall.
 - `place=2` and `from=bottom` pick a place other than first from the top.
@@ -70,6 +71,7 @@ The shipped lists refuse "largest", "smallest", "el/la mayor" and "el/la menor" 
 ## How sure it is
 These are proved for any commentary that's refreshed, whatever the table and the word list. Each tag's totals add up the cells for its own city, measure and periods, with its defaults. The step that adds up cells refuses exactly when one is missing.
 - **Your cities.** If you list any, the table has exactly those.
+- **Periods.** The two that a tag compares have the same number of months, unless it has `uneven`.
 - **Direction words.** The tag gets the up, down or flat phrase of its row, as the unrounded totals say.
 - **Ranks.** The tag gets the phrase for one more than the number of cities strictly ahead, by what the tag ranks by. That's the tied phrase exactly when another city is level. The words are never used for a ranking that their `needs` row leaves out. If the city takes no part, didn't move as they assume or is past their last place, the tag gets the flag.
 - **Leaders.** A `cities` tag names every city in its place, and if there are several, ends with your note for a tie. A `tie` tag gets its tied word exactly when there are several. An empty place gets the flag.

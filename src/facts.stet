@@ -47,6 +47,19 @@ fn earlier_period(request: Request) -> Period {
   current_period(request).previous() else fail Problem("no period comes before this one")
 }
 
+// A vs= of another length is usually a forgotten range, which would show false growth.
+pub fn check_lengths(request: Request) {
+  claim if succeeds { truth.compares_fairly(request) }
+
+  if request.get("vs") is none or request.is_uneven() { return }
+  own = current_period(request).months().size
+  other = earlier_period(request).months().size
+  if own != other {
+    lengths = "{own.with_noun("month", "months")} with {other.with_noun("month", "months")}"
+    fail Problem("this compares {lengths}; mend month= or vs=, or add the word uneven")
+  }
+}
+
 pub fn movement_of(request: Request, results: Results) -> Movement {
   claim if succeeds { truth.current(request, results) == result.current.value() }
   claim if succeeds { truth.earlier(request, results) == result.earlier.value() }

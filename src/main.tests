@@ -197,6 +197,20 @@ test "two months aren't compared with one by accident" with scenarios {
   })
 }
 
+test "uneven periods are compared if she says so" with scenarios {
+  note = """
+    <!-- draft --><fig defaults month=2026-10..2026-11></fig>
+    Sales <fig direction vs=2026-10 uneven>fell</fig> <fig growth uneven vs=2026-10>5.125%</fig>.
+    <!-- <fig cities by=change among=up vs=2026-10 uneven>Puebla</fig> -->
+    """
+
+  with_tool(() => {
+    write_inputs(note, words: "{english}[cities]\nPUEBLA | leon\n")
+    changes = "line 2: fell → rose\nline 2: 5.125% → 50.000%\nline 3: Puebla → León\n"
+    expect run_command(command) == CommandResult { stdout: "{changes}3 updated, 0 flagged\n" }
+  })
+}
+
 test "a wrong or missing file is named" with scenarios {
   with_tool(() => {
     expect run_command("later.csv results.csv words.txt")

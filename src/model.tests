@@ -31,7 +31,9 @@ fn Span.text(self) -> Text {
 }
 
 fn Periods.vs_attribute(self) -> Text {
-  if @vs is some(span) { "vs={span.text()}" } else { "" }
+  span = @vs else return ""
+  is_even = span.last - span.first == @current.last - @current.first
+  if is_even { "vs={span.text()}" } else { "vs={span.text()} uneven" }
 }
 
 fn Sales.during(self, first: Int, last: Int) -> Int {

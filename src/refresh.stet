@@ -146,6 +146,7 @@ fn update_tag(
   var request = Request.parse(tag.attributes)
   request.inherit(defaults)
   check_figure_is_whole(request.kind, around, words.notation)
+  facts.check_lengths(request)
   worded = word(request, tag.body, results, words)
   if request.kind is :defaults { defaults = copy request.values }
 

@@ -157,6 +157,25 @@ test "vs= chooses the period to compare with" {
     == "200%"
 }
 
+test "every tag that compares needs uneven exactly when the lengths differ" {
+  (attributes, body) = each(
+    ("change", "$1"),
+    ("growth", "1%"),
+    ("direction", "rose"),
+    ("rank city=A by=change among=up", "largest"),
+    ("cities by=growth among=all", "A"),
+    ("tie by=change among=down", "was"),
+    ("why assumes=up", "so"),
+    ("why assumes=top city=A by=growth among=up", "so"),
+  )
+
+  (month, vs) = (each("2026-11", "2026-10..2026-11"), each("2026-10", "2026-10..2026-11"))
+  opening = "<fig {attributes} month={month} vs={vs}"
+  expect refusals("{opening} uneven>{body}</fig>").is_empty()
+  expect refusals("{opening}>{body}</fig>").is_empty()
+    == (month.contains("..") == vs.contains(".."))
+}
+
 test "growth from zero is given in words, and the percentage comes back with the base" {
   expect visible(refreshed(revenue_rose, ["A 0 150"])) == "Revenue rose from zero"
   expect visible(refreshed(revenue_rose, ["A 5 0", "B -5 0"])) == "Revenue was flat at zero"

@@ -7,13 +7,13 @@ import ./problem { Problem }
 pub table Kind | accepts: Str {
   defaults     | "measure month"
   total        | "measure month city like"
-  change       | "measure month city vs unsigned like"
-  growth       | "measure month city vs unsigned like"
-  direction    | "measure month city vs like"
-  rank         | "measure month city vs by among like"
-  cities       | "measure month vs by among place from"
-  tie          | "measure month vs by among place from like"
-  why          | "measure month city vs by among assumes"
+  change       | "measure month city vs uneven unsigned like"
+  growth       | "measure month city vs uneven unsigned like"
+  direction    | "measure month city vs uneven like"
+  rank         | "measure month city vs uneven by among like"
+  cities       | "measure month vs uneven by among place from"
+  tie          | "measure month vs uneven by among place from like"
+  why          | "measure month city vs uneven by among assumes"
 }
 
 // `without_like` is the tag's attributes as they were written, apart from any like=.
@@ -48,6 +48,7 @@ pub fn Request.parse(attributes: Str) -> Request {
     request.without_like.add(scanner.text_since(start))
   }
 
+  if request.is_uneven() and request.get("vs") is none { fail Problem("uneven needs vs=") }
   request
 }
 
@@ -69,8 +70,8 @@ fn Request.set(edit self, name: Str, take value: Text?) {
   }
 
   if @values.has(name) { fail Problem("this tag has {name} twice") }
-  if name == "unsigned" {
-    if value is not none { fail Problem("unsigned takes no value") }
+  if name is "unsigned" | "uneven" {
+    if value is not none { fail Problem("{name} takes no value") }
     @values[name] = ""
   } else {
     @values[name] = value else fail Problem("{name} needs = and a value")
@@ -87,6 +88,7 @@ pub fn Request.get(self, name: Str) -> Str? {
 pub fn Request.example(self, body: Str) -> Text { unicode.trim(@get("like") else body) }
 
 pub fn Request.is_unsigned(self) -> Bool { @values.has("unsigned") }
+pub fn Request.is_uneven(self) -> Bool { @values.has("uneven") }
 
 // Fills in whatever the tag doesn't say for itself.
 pub fn Request.inherit(edit self, defaults: Map<Text, Text>) {

@@ -20,6 +20,14 @@ test "a mistyped tag is refused, and not taken to be about all cities" {
   expect refusal(" sum").starts_with(`there's no tag called "sum"`)
 }
 
+test "uneven takes no value, and goes with vs= and nothing else" {
+  kind = each(Kind.all)
+  takes_vs = refusal(" {kind.name} vs=2026-10") == "accepted"
+  expect (refusal(" {kind.name} uneven vs=2026-10") == "accepted") == takes_vs
+  expect refusal(" {kind.name} uneven").contains("uneven")
+  expect refusal(" growth vs=2026-10 uneven={each("", "yes")}") == "uneven takes no value"
+}
+
 table Spelling | quote: Str | gap: Str {
   bare         | ""         | " "
   wrapped      | ""         | "\r\n"
