@@ -211,6 +211,19 @@ test "uneven periods are compared if she says so" with scenarios {
   })
 }
 
+test "a paragraph that she commented out doesn't change the month" with scenarios {
+  note = """
+    {november}<!-- Sales <fig direction>fell</fig>.
+    <fig defaults month=2026-10></fig> October had <fig total>$200</fig>. -->
+    November had <fig total>$100</fig>.
+    """
+
+  with_tool(() => {
+    write_inputs(note)
+    expect_refusal("note.md:3: this defaults tag is in a comment; delete it, or move it outside")
+  })
+}
+
 test "a wrong or missing file is named" with scenarios {
   with_tool(() => {
     expect run_command("later.csv results.csv words.txt")
