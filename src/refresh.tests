@@ -50,6 +50,34 @@ test "defaults hold until the next defaults tag changes them" {
     == "<fig total>$2</fig>{later}<fig total>$1</fig>"
 }
 
+table Piece      | text: Str {
+  opening        | "<!--"
+  closing        | "-->"
+  dash           | "-"
+  bracket        | ">"
+  figure         | "<fig total>$1</fig>"
+  opening_in_tag | "<fig why assumes=up>so <!-- </fig>"
+  closing_in_tag | "<fig why assumes=up>so --></fig>"
+  defaults_tag   | "\n<fig defaults month=2026-11></fig>"
+}
+
+test "a defaults tag is refused exactly when a comment hides it" (pieces: List<Piece>) {
+  text = pieces.map(piece => piece.text).join("")
+  var hidden_lines = List<Int>()
+  for start in 0..text.size {
+    if not text[start..].starts_with("<!--") { continue }
+    (comment, some(_)) = text[start..].cut_text("-->") else continue
+    for at in start..start + comment.size {
+      if text[at..].starts_with("<fig defaults") {
+        hidden_lines.push_unique(1 + text[..at].count("\n"))
+      }
+    }
+  }
+
+  message = "this defaults tag is in a comment; delete it, or move it outside"
+  expect refusals(text) == hidden_lines.map(line => "{line}: {message}")
+}
+
 test "a style is remembered while the figure can't show it" {
   original = "<fig total>($1200)</fig>"
   adjusted = refreshed(original, ["A 0 5"])
