@@ -1,7 +1,6 @@
 # Notes
 
 ## Open questions about the spec
-- **Should a tag in a comment count?** It does, so a `defaults` tag in a paragraph that she has commented out still sets the month for all that follows.
 - **Should a flag count after an indent?** It doesn't, so if she or her editor puts a space or a line break before it, it stays after the premise holds again, and isn't reported.
 
 ## Rules that must always hold
@@ -39,4 +38,5 @@
 - A line of the word list that starts with # is a comment, except that in a ranking # and a digit is a place, such as #2.
 - A word that's in several rows of the word list belongs to the first, and has to mean the same in each.
 - Tags don't nest, and those in code blocks and comments are refreshed like any other. A tag that holds `<fig` or `</fig`, in any case, is refused.
+- But a `defaults` tag that starts between a `<!--` and the next `-->` is refused, even if those marks are in other tags or in code. A `<!--` that's never closed hides nothing, and nor does `<!-->`.
 - A Spanish "y" between tied cities becomes "e" before the sound of an i.

@@ -28,7 +28,7 @@ What you put in a tag sets its style: the symbol, scale, decimals and sign of a 
 
 | Tag | Holds | Also takes |
 |-|-|-|
-| `defaults` | nothing, and sets `month` and `measure` for the tags after it | |
+| `defaults` | nothing, and sets `month` and `measure` for the tags after it. It's refused in a `<!-- comment -->` | |
 | `total` | an amount | `city` |
 | `change`, `growth` | a difference in pesos, or in percent | `city`, `vs`, `unsigned` |
 | `direction` | a word such as rose | `city`, `vs` |

@@ -111,6 +111,30 @@ pub fn Document.parse(text: Str) -> Document {
   Document { prose, tags }
 }
 
+// Returns the indexes of the tags that start between a <!-- and the next -->.
+pub fn Document.tags_in_comments(self) -> Set<Int> {
+  var found = Set<Int>(), first_since_opening: Int? = none
+  for at, prose in @prose {
+    // Either mark may be inside the tag before.
+    run = if @tags.get(at - 1) is some(tag) {
+      "{tag.attributes}>{tag.body}</fig>{prose}"
+    } else {
+      prose
+    }
+
+    (_, after_closing) = run.cut_last_text("-->")
+    if after_closing is not none and first_since_opening.take() is some(first) {
+      for index in first..at { found.add(index) }
+    }
+
+    if first_since_opening is none and (after_closing else run).contains("<!--") {
+      first_since_opening = at
+    }
+  }
+
+  found
+}
+
 // Returns the commentary with these tags in place of its own.
 pub fn Document.with_tags(self, tags: [Tag]) -> Text {
   require tags.size == @tags.size

@@ -41,6 +41,16 @@ test "two mistyped tags don't turn the prose between them into one tag's text" {
     == "1: this tag needs its </fig> before the next tag starts"
 }
 
+fn commented(text: Str) -> List<Int> {
+  Document.parse(text.replace("#", "<fig a></fig>")).tags_in_comments().keys()
+}
+
+test "a comment runs to the next -->, and isn't one without it" {
+  expect commented("# <!-- # <!-- # --> # --> <!--#--><!--#-->#") == [1, 2, 4, 5]
+  expect commented("<fig a><!--</fig> # <fig a>--></fig> #") == [1, 2]
+  expect commented(each("<!-- #", "# -->", "<!--> # -->", "<!-- <fig a>--</fig>>")).is_empty()
+}
+
 test "any prose comes back as it was" (before: Text, after: Text) {
   if (before + after).lower_ascii().contains("fig") { return }
   document = Document.parse("{before}<fig a>old</fig>{after}")

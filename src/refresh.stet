@@ -95,13 +95,19 @@ fn update_all(parsed: Document, results: Results, words: WordList) -> List<Updat
   claim if succeeds { result.map(update => update.before) == parsed.tags }
   claim if succeeds { all_are_true(result, results, words) }
 
+  commented = parsed.tags_in_comments()
   var updates = List<Update>(), problems = List<Problem>(), defaults = Map<Text, Text>()
   for at, tag in parsed.tags {
     invariant if problems.is_empty() {
       identical(defaults, defaults_after(updates)) and all_are_true(updates, results, words)
     }
 
-    around = Around { before: parsed.prose[at], after: parsed.prose[at + 1] }
+    around = Around {
+      before: parsed.prose[at],
+      after: parsed.prose[at + 1],
+      is_comment: commented.has(at),
+    }
+
     updates.push(update_tag(tag, around, edit defaults, results, words)) catch e {
       problems.push(e.at(tag.line))
     }
@@ -111,8 +117,8 @@ fn update_all(parsed: Document, results: Results, words: WordList) -> List<Updat
   updates
 }
 
-// The prose on each side of a tag.
-type Around { before: Str, after: Str }
+// The prose on each side of a tag, and whether the tag is in a comment.
+type Around { before: Str, after: Str, is_comment: Bool }
 
 // A total may have a minus outside it, since that's how a cost is often shown.
 fn check_figure_is_whole(kind: Kind, around: Around, notation: Notation) {
@@ -144,6 +150,10 @@ fn update_tag(
   }
 
   var request = Request.parse(tag.attributes)
+  if request.kind is :defaults and around.is_comment {
+    fail Problem("this defaults tag is in a comment; delete it, or move it outside")
+  }
+
   request.inherit(defaults)
   check_figure_is_whole(request.kind, around, words.notation)
   facts.check_lengths(request)
