@@ -224,6 +224,29 @@ test "a paragraph that she commented out doesn't change the month" with scenario
   })
 }
 
+test "an indented flag clears once its premise holds" with scenarios {
+  with_tool(() => {
+    note = "{november}Sales fell<fig why assumes=down>\n  [CHECK] because of rain</fig>.\n"
+    write_inputs(note)
+    expect run_command(command) == CommandResult {
+      stdout: "line 2: [CHECK] because of rain → because of rain\n1 updated, 0 flagged\n",
+    }
+
+    expect read_file("note.md") == note.replace("[CHECK] ", "")
+  })
+}
+
+test "an indented flag isn't doubled while its premise fails" with scenarios {
+  with_tool(() => {
+    note = "{november}Sales rose<fig why assumes=up>\n  [CHECK] because of rain</fig>.\n"
+    write_inputs(note)
+    flag = "line 2: FLAG: this explanation assumes up, but the result is down\n"
+    expect run_command(command)
+      == CommandResult { exit_code: 1, stdout: "{flag}0 updated, 1 flagged\n" }
+    expect read_file("note.md") == note
+  })
+}
+
 test "a wrong or missing file is named" with scenarios {
   with_tool(() => {
     expect run_command("later.csv results.csv words.txt")
