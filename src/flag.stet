@@ -1,6 +1,21 @@
 // The mark that goes before an explanation whose premise has failed, such as [CHECK].
 pub type Flag = Text where it.size > 0
 
+// The bytes in the space, tab or line break that the text starts with, or 0 if it has none.
+spec fn space_size(text: [u8]) -> Int {
+  claim 0 <= result <= text.size
+
+  if text.size == 0 or not utf8_whole(text, 0) { return 0 }
+  first = Char.of(u32(utf8_point(text, 0))) else return 0
+  if first.is_space() { utf8_width(text[0]) } else { 0 }
+}
+
+spec fn unindented(text: [u8]) -> [u8] {
+  decreases text.size
+
+  if space_size(text) == 0 { text } else { unindented(text[space_size(text)..]) }
+}
+
 // What follows the flag, if the text starts with one. An editor that wraps lines may have turned
 // the space after it into a line break.
 pub spec fn past_flag(text: [u8], flag: Flag) -> [u8]? {
@@ -13,19 +28,23 @@ pub spec fn past_flag(text: [u8], flag: Flag) -> [u8]? {
   if rest.starts_with("\r\n") { rest[2..] } else { none }
 }
 
-pub spec fn is_flagged(text: [u8], flag: Flag) -> Bool { past_flag(text, flag) is not none }
+pub spec fn is_flagged(text: [u8], flag: Flag) -> Bool {
+  past_flag(unindented(text), flag) is not none
+}
 
-// An explanation without the flags at its start.
+// An explanation without the flags at its start. Any indent before or between them is hers.
 pub spec fn own_words(text: [u8], flag: Flag) -> [u8] {
   decreases text.size
 
+  space = space_size(text)
+  if space > 0 { return text[..space] + own_words(text[space..], flag) }
   rest = past_flag(text, flag) else return text
   own_words(rest, flag)
 }
 
 fn strip(text: Str, flag: Flag) -> Str? {
   from text
-  claim (result is not none) == is_flagged(text, flag)
+  claim (result is not none) == (past_flag(text, flag) is not none)
   claim if result is some(rest) { past_flag(text, flag) == rest.bytes }
 
   rest = try text.strip_prefix(flag)
@@ -46,6 +65,11 @@ pub fn removed(text: Str, flag: Flag) -> Text {
   while strip(rest, flag) is some(after) { rest = after }
 
   rest
+}
+
+pub proof fn clearing_undoes_flagging(text: Str, flag: Flag) {
+  require not is_flagged(text, flag)
+  claim removed(added(text, flag), flag) == text
 }
 
 expect added("so", "OJO") == "OJO so"
