@@ -1,7 +1,7 @@
 # Notes
 
 ## Open questions about the spec
-- **Should a flag count after an indent?** It doesn't, so if she or her editor puts a space or a line break before it, it stays after the premise holds again, and isn't reported.
+None.
 
 ## Rules that must always hold
 1. "Rose", "fell" and "was flat" agree with the unrounded data.
@@ -9,7 +9,7 @@
 3. Growth from zero is never given as a percentage.
 4. My untagged prose stays exactly as I wrote it.
 5. A figure is the exact result, rounded once, in the format that I gave it.
-6. An explanation whose premise no longer holds is flagged.
+6. An explanation is flagged exactly while its premise fails, however it's indented, and flagging and then clearing it gives back just what I wrote.
 7. My commentary is never left half refreshed, and a check never changes it.
 8. If I list my cities, every refresh uses a table with exactly those cities.
 9. Periods of different lengths are never compared unless I say so.
@@ -29,7 +29,8 @@
 - In the shipped lists, "largest", "smallest", "el/la mayor" and "el/la menor" are refused with `among=all`, where the biggest fall comes last.
 - In the shipped lists, "weakest" and "el/la más débil" are refused with `among=down`, where they would mean the smallest fall.
 - A premise of up or down also fails on a flat result, and one of top or bottom fails on a tie.
-- A flag only counts at the very start of an explanation, before a space, a line break or the tag's end. Anywhere else it's one of her own words.
+- A flag only counts at the start of an explanation, after any indent, and before a plain space, a line break or the tag's end. Anywhere else it's one of her own words. An indent is any spaces (no-break ones too), tabs and line breaks.
+- A doubled flag stays while its premise fails. Then both go, and any indent before or between them stays.
 - If any tag is wrong, nothing is written. That includes a word or a scale that isn't in the word list, and a peso figure with exactly three decimals, whatever its scale, which suggests the wrong decimal mark.
 - A `total` or `change` is refused if a scale such as "million" comes straight after its tag, and a `change` or `growth` if a plus or minus comes straight before it. A sign that's joined to an earlier word or tag, as in a range, or that's the file's first character, is left alone. So is a minus before a `total`, as when she shows a cost.
 - A table is refused if it repeats a city and month, or has a row with the word Total or Subtotal in its name. A missing row or number is an error only if a tag needs it.

@@ -44,7 +44,7 @@ What you put in a tag sets its style: the symbol, scale, decimals and sign of a 
 - `unsigned` drops the minus sign, for a figure that goes with a direction word.
 - `by=change` or `by=growth` ranks by that instead of the total. It needs `among=up` or `among=down`, which rank the cities that moved that way by the size of their move, or `among=all`, which ranks from the biggest rise down to the biggest fall.
 - `place=2` and `from=bottom` pick a place other than first from the top.
-- `assumes` is `up`, `down`, `flat`, `top` or `bottom`. While that's false, the explanation starts with a visible `[CHECK]`. To clear it, rewrite the explanation, correct `assumes` and refresh.
+- `assumes` is `up`, `down`, `flat`, `top` or `bottom`. While that's false, the explanation starts with a visible `[CHECK]`, after any indent. To clear it, rewrite the explanation, correct `assumes` and refresh.
 - `like="…"` is added for you while a tag's text can't show your style, as when a percentage has become "from zero". It overrides the visible text's style, and goes away when it's no longer needed.
 
 ## The results and the word list
@@ -76,7 +76,7 @@ These are proved for any commentary that's refreshed, whatever the table and the
 - **Ranks.** The tag gets the phrase for one more than the number of cities strictly ahead, by what the tag ranks by. That's the tied phrase exactly when another city is level. The words are never used for a ranking that their `needs` row leaves out. If the city takes no part, didn't move as they assume or is past their last place, the tag gets the flag.
 - **Leaders.** A `cities` tag names every city in its place, and if there are several, ends with your note for a tie. A `tie` tag gets its tied word exactly when there are several. An empty place gets the flag.
 - **Figures.** The value that goes to be written in your format is the exact total, change or growth. Growth from zero or less gets your words for that case, with no digit and no percent sign.
-- **Explanations.** One starts with the flag exactly while its premise is false, and your own words after the flag don't change.
+- **Explanations.** One starts with the flag, after any indent, exactly while its premise is false. Your own words and indent don't change, so flagging and then clearing it gives back just what you wrote.
 - **Prose.** The new text has the same runs of prose between its tags as the old, byte for byte. No `<fig …>`, even in capitals, is passed over as prose, and no tag runs past its first `</fig>`.
 - **The run.** What's saved is the refreshed text, in one update of one file, and `--check` writes no file. Every tag that's flagged above counts as a flag for the report, which prints one line for each change and each flag, and exits with 1 if there's a flag.
 

@@ -1,5 +1,7 @@
 // The mark that goes before an explanation whose premise has failed, such as [CHECK].
-pub type Flag = Text where it.size > 0
+import unicode
+
+pub type Flag = Text where it.size > 0 and split_indent(it).0.is_empty()
 
 // The bytes in the space, tab or line break that the text starts with, or 0 if it has none.
 spec fn space_size(text: [u8]) -> Int {
@@ -12,6 +14,7 @@ spec fn space_size(text: [u8]) -> Int {
 
 spec fn unindented(text: [u8]) -> [u8] {
   decreases text.size
+  claim result.size <= text.size
 
   if space_size(text) == 0 { text } else { unindented(text[space_size(text)..]) }
 }
@@ -35,11 +38,46 @@ pub spec fn is_flagged(text: [u8], flag: Flag) -> Bool {
 // An explanation without the flags at its start. Any indent before or between them is hers.
 pub spec fn own_words(text: [u8], flag: Flag) -> [u8] {
   decreases text.size
+  claim if not is_flagged(text, flag) { result == text }
 
   space = space_size(text)
   if space > 0 { return text[..space] + own_words(text[space..], flag) }
   rest = past_flag(text, flag) else return text
   own_words(rest, flag)
+}
+
+spec fn is_indent(text: [u8]) -> Bool { unindented(text).size == 0 }
+
+proof fn indent_is_passed_over(indent: [u8], rest: [u8], flag: Flag) {
+  require is_indent(indent)
+  decreases indent.size
+  claim unindented(indent + rest) == unindented(rest)
+  claim own_words(indent + rest, flag) == indent + own_words(rest, flag)
+
+  if indent.size > 0 {
+    prove space_size(indent + rest) == space_size(indent)
+    indent_is_passed_over(indent[space_size(indent)..], rest, flag)
+  }
+}
+
+proof fn only_an_indent_is_dropped(text: [u8]) {
+  decreases text.size
+
+  spec dropped = text[..text.size - unindented(text).size]
+  claim is_indent(dropped)
+
+  if space_size(text) > 0 {
+    only_an_indent_is_dropped(text[space_size(text)..])
+    prove space_size(dropped) == space_size(text)
+  }
+}
+
+fn split_indent(text: Str) -> (Str, Str) {
+  claim text == result.0 + result.1 and result.1 == unindented(text)
+  claim is_indent(result.0) and space_size(result.1) == 0
+
+  proof only_an_indent_is_dropped(text)
+  unicode.split_prefix_where(text, c => c.is_space())
 }
 
 fn strip(text: Str, flag: Flag) -> Str? {
@@ -55,16 +93,26 @@ fn strip(text: Str, flag: Flag) -> Str? {
 pub fn added(text: Str, flag: Flag) -> Text {
   claim is_flagged(result, flag) and own_words(result, flag) == own_words(text, flag)
 
-  if strip(text, flag) is none { "{flag} {text}" } else { text }
+  (indent, words) = split_indent(text)
+  proof indent_is_passed_over(indent, words, flag)
+  proof indent_is_passed_over(indent, flag + " " + words, flag)
+  if strip(words, flag) is none { "{indent}{flag} {words}" } else { text }
 }
 
 pub fn removed(text: Str, flag: Flag) -> Text {
   claim not is_flagged(result, flag) and result == own_words(text, flag)
 
-  var rest = text
-  while strip(rest, flag) is some(after) { rest = after }
+  var kept = "", rest = text
+  loop {
+    invariant is_indent(kept) and own_words(text, flag) == kept + own_words(rest, flag)
 
-  rest
+    (indent, words) = split_indent(rest)
+    proof indent_is_passed_over(indent, words, flag)
+    proof indent_is_passed_over(kept, indent, flag)
+    kept.add(indent)
+    proof indent_is_passed_over(kept, words, flag)
+    rest = strip(words, flag) else return kept + words
+  }
 }
 
 pub proof fn clearing_undoes_flagging(text: Str, flag: Flag) {
@@ -79,3 +127,6 @@ expect removed(each("so", "OJO so", "OJO\nso", "OJO\r\nso", "OJO OJO so"), "OJO"
 expect removed("OJO", "OJO") == ""
 expect removed("OJOS, OJO", "OJO") == "OJOS, OJO"
 expect removed(added(" so\n", "OJO"), "OJO") == " so\n"
+expect added(" so", "OJO") == " OJO so"
+expect removed(each(" OJO so", "OJO  so", "OJO  OJO so"), "OJO") == " so"
+expect removed("\tOJO \n  OJO so", "OJO") == "\t\n  so"

@@ -442,6 +442,7 @@ const written_tags: List<(Text, Text)> = [
 table Gap | text: Str {
   nothing | ""
   space   | " "
+  tab     | "\t"
   hard    | "\u{a0}"
   line    | "\r\n  "
 }
@@ -457,6 +458,15 @@ test "the spaces at a tag's ends stay through any adjustments" (
     spaced = "<fig {attributes}>{before.text}{body}{after.text}</fig>"
     expect visible(refreshed(refreshed(spaced, first.rows()), last.rows()))
       == "{before.text}{bare}{after.text}"
+  }
+}
+
+test "an explanation is flagged after any indent, and cleared to what she wrote" (gaps: List<Gap>) {
+  opening = "<fig why assumes=up>{gaps.map(gap => gap.text).join("")}"
+  for words in ["", "so \n", "[CHECK]s", "so [CHECK] "] {
+    flagged = refreshed("{opening}{words}</fig>", ["A 5 4"])
+    expect flagged == "{opening}[CHECK] {words}</fig>"
+    expect refreshed(flagged, ["A 5 6"]) == "{opening}{words}</fig>"
   }
 }
 
