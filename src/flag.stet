@@ -55,7 +55,6 @@ proof fn indent_is_passed_over(indent: [u8], rest: [u8], flag: Flag) {
   claim own_words(indent + rest, flag) == indent + own_words(rest, flag)
 
   if indent.size > 0 {
-    prove space_size(indent + rest) == space_size(indent)
     indent_is_passed_over(indent[space_size(indent)..], rest, flag)
   }
 }
@@ -66,10 +65,7 @@ proof fn only_an_indent_is_dropped(text: [u8]) {
   spec dropped = text[..text.size - unindented(text).size]
   claim is_indent(dropped)
 
-  if space_size(text) > 0 {
-    only_an_indent_is_dropped(text[space_size(text)..])
-    prove space_size(dropped) == space_size(text)
-  }
+  if space_size(text) > 0 { only_an_indent_is_dropped(text[space_size(text)..]) }
 }
 
 fn split_indent(text: Str) -> (Str, Str) {
