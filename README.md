@@ -68,6 +68,17 @@ If a ranking's words say what it's by, give its section a `needs` row, and a `ra
 
 The shipped lists refuse "largest", "smallest", "el/la mayor" and "el/la menor" with `among=all`, which would give "the largest decrease" to the city that fell least. Use `among=up` or `among=down`, or write "fastest-growing", "weakest", "el/la de mayor crecimiento" or "el/la más débil". If your copy of a list has no `needs` rows for those words, copy them in.
 
+## Limits
+It reads Markdown and HTML, but not Word files. None of these gets a warning:
+- **No `[cities]`.** A subtotal is then only noticed by the word Total or Subtotal, and a lost city isn't noticed unless a tag names it. So list your cities.
+- **A table that's cut short.** It needn't end with a line break, so one that's cut inside its last number gives a smaller number.
+- **A thousands mark in the table.** `1.234` in a table with commas, or `1,234` in one with semicolons, is a little over one peso.
+- **The wrong decimal mark, if a figure doesn't show it.** With `point`, "$980 millones" can become "$1,250 millones", and "1.250%" is a little over one percent.
+- **A ranking with no `needs` or `assumes` row.** It suits any tag, so a list without them lets "fastest-growing" rank by total, and "smallest" go with `among=all`. A `cities`, `tie` or `why` tag may always have `among=all`, so check your words around it.
+- **A city with no growth rate.** Growth from zero or a negative base is given in words, and that city stays out of rankings by growth. So another city is "fastest-growing" in the month of a launch.
+- **An edit to a tag that has `like=`.** It's replaced, and listed like any other change. Delete the `like=` to keep your style.
+- **A flag after markup,** such as `**` or `&nbsp;`. It counts as one of your own words, and isn't cleared.
+
 ## How sure it is
 These are proved for any commentary that's refreshed, whatever the table and the word list. Each tag's totals add up the cells for its own city, measure and periods, with its defaults. The step that adds up cells refuses exactly when one is missing.
 - **Your cities.** If you list any, the table has exactly those.
@@ -86,12 +97,12 @@ The proofs are about what's been read, and stop at these jobs, which are only te
 - Reading the table, the word list, a tag's attributes and a period, and matching a name or a word.
 - Reading your format, and writing a figure in it. The rounding step is proved to give the nearest last digit, but not the text that's made from it.
 - Copying your capitals and spacing, the "and" between tied cities, and keeping a tag's attributes and its `like=` for the next refresh.
-- That a valid commentary is accepted, and that one with a sign or a scale just outside a tag is refused.
+- That a valid commentary is accepted, and that one is refused for a sign or a scale just outside a tag, for pesos with three decimals or for a `defaults` tag in a comment.
 - That the run reports on the same refresh that it saved, and the wording of that report.
 - That a crash or a second run never leaves a half-written file.
 
 Totals, rankings and figures are also compared with separate plain models, on generated inputs.
 
-The program can't tell what a word means. Tests check each phrase's column and each unit's size in words/en.txt and words/es.txt, but nothing checks that in your own list, or that your untagged words suit the tag beside them. Nor can it tell that the table is complete, or that a row such as "All cities" isn't a city. NOTES.md starts with the cases like these.
+The program can't tell what a word means. Tests check each phrase's column and each unit's size in words/en.txt and words/es.txt, but nothing checks that in your own list, or that your untagged words suit the tag beside them.
 
 The rules for each tag are in src/promises.stet and src/truth.stet. `stet prove` checks the proofs, and `stet test --scripts` runs the tests.
