@@ -13,6 +13,8 @@ None.
 7. My commentary is never left half refreshed, and a check never changes it.
 8. If I list my cities, every refresh uses a table with exactly those cities.
 9. Periods of different lengths are never compared unless I say so.
+10. A ratio is always one exact sum divided by another, never a sum or an average of ratios, and is rounded only when it's written.
+11. Where there's no ratio, no figure, direction or place is given for it.
 
 ## Other rules
 - She writes in UTF-8 Markdown or HTML, where a `<fig>` tag is hidden from readers.
@@ -41,3 +43,10 @@ None.
 - Tags don't nest, and those in code blocks and comments are refreshed like any other. A tag that holds `<fig` or `</fig`, in any case, is refused.
 - But a `defaults` tag that starts between a `<!--` and the next `-->` is refused, even if those marks are in other tags or in code. A `<!--` that's never closed hides nothing, and nor does `<!-->`.
 - A Spanish "y" between tied cities becomes "e" before the sound of an i.
+- A tag needs every number in both sums of its ratio, in each period that it uses, even if a divisor turns out to be zero. So a share needs every city's number.
+- A wrong style or an unlisted word is refused even while there's no ratio.
+- A tag with no `measure` is about the table's only column, and never about a ratio.
+- A ranking's `assumes` row looks at the earlier period even in a ranking by total. With no ratio there, the city keeps its place, but those words become the flag.
+- In `[ratios]`, "percent" and "amount" have to match exactly, and two names are the same whatever their case and accents. A column's name may have <, > or a quote.
+- A whole number of each unit in `[points]` makes a percentage point. Its names can't also be under `[percent]` or `[units]`.
+- Points aren't a scale, so "bps" straight after a tag is only prose.
