@@ -28,7 +28,7 @@ None.
 - A figure keeps its scale: thousands never become millions.
 - Tied cities share a place and use up the next ones (1, 1, 3). They're named in the table's order.
 - If no words would be true, a ranking tag shows the flag instead: nobody holds the place, the city takes no part in the ranking or didn't move as its words assume, or the word list doesn't reach its place.
-- In the shipped lists, "largest", "smallest", "el/la mayor" and "el/la menor" are refused with `among=all`, where the biggest fall comes last.
+- In the shipped lists, "largest", "smallest", "highest", "lowest", "el/la mayor" and "el/la menor" are refused with `among=all`, where the biggest fall comes last.
 - In the shipped lists, "weakest" and "el/la más débil" are refused with `among=down`, where they would mean the smallest fall.
 - A premise of up or down also fails on a flat result, and one of top or bottom fails on a tie.
 - A flag only counts at the start of an explanation, after any indent, and before a plain space, a line break or the tag's end. Anywhere else it's one of her own words. An indent is any spaces (no-break ones too), tabs and line breaks.

@@ -66,7 +66,7 @@ If a ranking's words say what it's by, give its section a `needs` row, and a `ra
     assumes | up
     fastest-growing | joint fastest-growing
 
-The shipped lists refuse "largest", "smallest", "el/la mayor" and "el/la menor" with `among=all`, which would give "the largest decrease" to the city that fell least. Use `among=up` or `among=down`, or write "fastest-growing", "weakest", "el/la de mayor crecimiento" or "el/la más débil". If your copy of a list has no `needs` rows for those words, copy them in.
+The shipped lists refuse "largest", "smallest", "highest", "lowest", "el/la mayor" and "el/la menor" with `among=all`, which would give "the largest decrease" to the city that fell least. Use `among=up` or `among=down`, or write "fastest-growing", "weakest", "el/la de mayor crecimiento" or "el/la más débil". If your copy of a list has no `needs` rows for those words, copy them in.
 
 ## Limits
 It reads Markdown and HTML, but not Word files. None of these gets a warning:

@@ -83,8 +83,10 @@ test "each English ranking counts in order from its own end, and marks its ties"
   ordinals = "second third fourth fifth sixth seventh eighth ninth tenth"
   expect_rankings(english, [
     rank_words(:top, by_size, "# largest", ordinals, "joint"),
+    rank_words(:top, by_size, "# highest", ordinals, "joint"),
     rank_words(:top, growing, "# fastest-growing", ordinals, "joint"),
     rank_words(:bottom, by_size, "# smallest", ordinals, "joint"),
+    rank_words(:bottom, by_size, "# lowest", ordinals, "joint"),
     rank_words(:bottom, weak, "# weakest", ordinals, "joint"),
   ])
 }

@@ -71,6 +71,19 @@ ninth largest   | joint ninth largest
 tenth largest   | joint tenth largest
 
 [rank from top]
+needs | by=total | by=change among=up | by=change among=down | by=growth among=up | by=growth among=down
+highest         | joint highest
+second highest  | joint second highest
+third highest   | joint third highest
+fourth highest  | joint fourth highest
+fifth highest   | joint fifth highest
+sixth highest   | joint sixth highest
+seventh highest | joint seventh highest
+eighth highest  | joint eighth highest
+ninth highest   | joint ninth highest
+tenth highest   | joint tenth highest
+
+[rank from top]
 needs   | by=growth among=up | by=growth among=all
 assumes | up
 fastest-growing         | joint fastest-growing
@@ -96,6 +109,19 @@ seventh smallest | joint seventh smallest
 eighth smallest  | joint eighth smallest
 ninth smallest   | joint ninth smallest
 tenth smallest   | joint tenth smallest
+
+[rank from bottom]
+needs | by=total | by=change among=up | by=change among=down | by=growth among=up | by=growth among=down
+lowest         | joint lowest
+second lowest  | joint second lowest
+third lowest   | joint third lowest
+fourth lowest  | joint fourth lowest
+fifth lowest   | joint fifth lowest
+sixth lowest   | joint sixth lowest
+seventh lowest | joint seventh lowest
+eighth lowest  | joint eighth lowest
+ninth lowest   | joint ninth lowest
+tenth lowest   | joint tenth lowest
 
 [rank from bottom]
 # With among=down, the bottom city is the one that fell least.
