@@ -11,8 +11,17 @@ pub table Marks | decimal: Ascii | thousands: Char {
 
 pub type Scale = Int where it >= 1
 
+// What a figure counts. Points are percentage points.
+pub type Dimension = pesos | percent | points
+
 // What comes straight after a number, such as millón or millones.
-pub data Unit { singular: Text, plural: Text, scale: Scale = 1, is_percent: Bool = false }
+pub data Unit {
+  singular: Text,
+  plural: Text,
+  dimension: Dimension = :pesos,
+  scale: Scale = 1,      // how many pesos it is
+  per_point: Scale = 1,  // how many of it make a percentage point
+}
 
 // All that the writer uses in figures. A label, such as $ or MXN, doesn't affect the value.
 pub data Notation { marks: Marks, units: List<Unit>, labels: List<Text> }
@@ -40,7 +49,7 @@ pub fn Format.parse(example: Str, notation: Notation) -> Format {
     else fail Problem("\"{example}\" isn't one number, written with the word list's decimal mark")
 
   // $1.250 or $1.250 millones may well mean that the marks are the other way around.
-  if digits.places == 3 and not tail.unit.is_percent {
+  if digits.places == 3 and tail.unit.dimension is :pesos {
     fail Problem(
       "\"{example}\" has three decimals, which could be read as thousands; "
         + "change the word list's decimal mark, or use more or fewer decimals"
@@ -139,17 +148,17 @@ fn strip_words(text: Str, phrase: Str) -> Text? {
 }
 
 pub fn Format.shows_plus(self) -> Bool { @head.shows_plus }
-pub fn Format.is_percent(self) -> Bool { @tail.unit.is_percent }
+pub fn Format.dimension(self) -> Dimension { @tail.unit.dimension }
 
 // Returns the size of a value as a count of the last digit that's shown. Halves round away from
 // zero, as they do in a spreadsheet.
-fn rounded(value: Fraction, scale: Scale, places: Size) -> Integer {
-  spec exact = value.numerator.value().abs() * big.power(10, places)
-  spec step = value.denominator.value() * scale
+fn rounded(value: Fraction, unit: Unit, places: Size) -> Integer {
+  spec exact = value.numerator.value().abs() * unit.per_point * big.power(10, places)
+  spec step = value.denominator.value() * unit.scale
   claim -step < 2 * (result.value() * step - exact) <= step
 
-  shifted = value.numerator.abs().mul(Integer.from_int(10).pow(places))
-  shifted.div_rounded(value.denominator.mul_int(scale), :half_up)
+  shifted = value.numerator.abs().mul_int(unit.per_point).mul(Integer.from_int(10).pow(places))
+  shifted.div_rounded(value.denominator.mul_int(unit.scale), :half_up)
     else panic("the divisor is positive")
 }
 
@@ -161,7 +170,7 @@ fn Digits.write(self, count: Integer) -> Text {
 
 // The sign follows the unrounded value, so a very small fall is -0.0%.
 pub fn Format.write(self, value: Fraction) -> Text {
-  number = @digits.write(rounded(value, @tail.unit.scale, @digits.places))
+  number = @digits.write(rounded(value, @tail.unit, @digits.places))
   unit = if number == "1" { @tail.unit.singular } else { @tail.unit.plural }
   tail = "{@tail.gap}{unit}{@tail.rest}"
   if value.numerator.sign() >= 0 {

@@ -2,7 +2,9 @@ fn notation(marks: Marks) -> Notation {
   Notation {
     marks,
     units: [
-      Unit { singular: "%", plural: "%", is_percent: true },
+      Unit { singular: "%", plural: "%", dimension: :percent },
+      Unit { singular: "pp", plural: "pp", dimension: :points },
+      Unit { singular: "punto base", plural: "puntos base", dimension: :points, per_point: 100 },
       Unit { singular: "mil", plural: "mil", scale: 1000 },
       Unit { singular: "M", plural: "M", scale: 1_000_000 },
       Unit { singular: "millón", plural: "millones", scale: 1_000_000 },
@@ -51,7 +53,14 @@ test "signs follow the example" {
   expect rewrite("($5 mil)", 7000_00) == "$7 mil"
 }
 
-test "only a percentage may have exactly three decimals" {
+test "points are counted in their own unit, and only then rounded" {
+  expect rewrite("1.0 pp", -9_46) == "-9.5 pp"
+  expect rewrite("+5 puntos base", 13_07) == "+1,307 puntos base"
+  expect rewrite("5 puntos base", 1) == "1 punto base"
+}
+
+test "only percentages and points may have exactly three decimals" {
+  expect rewrite("1.250 pp", 7_50) == "7.500 pp"
   expect rewrite("1.250%", 7_50) == "7.500%"
   expect rewrite("$1.250M", 7500000_00) fails Problem { .. }
   expect rewrite("$1.2500M", 7500000_00) == "$7.5000M"

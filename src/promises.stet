@@ -45,7 +45,7 @@ spec fn is_figure(
 ) -> Bool {
   shown = if request.get("unsigned") is none { numerator } else { numerator.abs() }
   Format.parse(example, words.notation) returns format
-    and format.is_percent() == (request.kind is :growth)
+    and format.dimension() == (if request.kind is :growth { :percent } else { :pesos })
     and any value: Fraction {
       value.numerator.value() == shown
         and value.denominator.value() == denominator

@@ -139,7 +139,7 @@ test "wherever a figure's tag is closed, a reader gets the same amount or it's r
   word_list = each(english, spanish)
   (kind, gap) = (each("total", "change"), each(" ", "\u{a0}", "\r\n  "))
   rows = ["A 0 7200000000000"]
-  for unit in WordList.parse(word_list).notation.units.filter(unit => not unit.is_percent) {
+  for unit in WordList.parse(word_list).notation.units.filter(unit => unit.dimension is :pesos) {
     parts = "$1.5 {unit.plural} MXN".words().list()
     whole = refreshed("<fig {kind}>{parts.join(" ")}</fig>.", rows, word_list)
     for cut in 1..parts.size {
@@ -245,6 +245,16 @@ test "a movement that can't be worded truthfully is refused" {
   expect refusals("<fig growth unsigned>+5%</fig>")
     == ["1: an unsigned figure can't have a plus sign"]
   expect refusals("<fig growth unsigned=no>5%</fig>") == ["1: unsigned takes no value"]
+}
+
+test "points are refused for pesos and for growth" {
+  expect refusals("<fig {each("total", "change")}>1 pp</fig>")
+    == [`1: this tag is for pesos, but "1 pp" is in points`]
+  expect refusals("<fig growth>5 bps</fig>") == [`1: "5 bps" isn't a percentage`]
+}
+
+test "points straight after a tag aren't taken for a scale" {
+  expect visible(refreshed("<fig total>9</fig> BP stations", ["A 1 2"])) == "2 BP stations"
 }
 
 test "a rank word follows its city, and says when it's tied" {

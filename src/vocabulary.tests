@@ -108,7 +108,11 @@ test "each Spanish ranking counts in order from its own end, and marks its ties"
 }
 
 fn unit_size(unit: Unit) -> Text {
-  if unit.is_percent { "%" } else { unit.scale.with_commas() }
+  match unit.dimension {
+    :pesos => unit.scale.with_commas()
+    :percent => "%"
+    :points => "{unit.per_point} to a point"
+  }
 }
 
 // Returns the names of the units of each size, as singular/plural if those differ.
@@ -125,6 +129,8 @@ fn unit_names(word_list: Str) -> Map<Text, Set<Text>> {
 test "each unit has its real size, and a billón is a million millions" {
   expect unit_names(english) == Map.of_pairs([
     ("%", set("%, percent, per cent")),
+    ("1 to a point", set("percentage point/percentage points, pp")),
+    ("100 to a point", set("basis point/basis points, bp/bps")),
     ("1", set("peso/pesos")),
     ("1,000", set("thousand, k, K")),
     ("1,000,000", set("million, m, M")),
@@ -133,6 +139,8 @@ test "each unit has its real size, and a billón is a million millions" {
 
   expect unit_names(spanish) == Map.of_pairs([
     ("%", set("%, por ciento")),
+    ("1 to a point", set("punto porcentual/puntos porcentuales, pp")),
+    ("100 to a point", set("punto base/puntos base, punto básico/puntos básicos, pb")),
     ("1", set("peso/pesos")),
     ("1,000", set("mil")),
     ("1,000,000", set("millón/millones, M, mdp")),

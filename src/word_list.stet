@@ -24,6 +24,7 @@ table Heading      | text: Str {
   settings         | "[settings]"
   cities           | "[cities]"
   percent          | "[percent]"
+  points           | "[points]"
   units            | "[units]"
   labels           | "[labels]"
   direction        | "[direction]"
@@ -123,22 +124,37 @@ fn read_no_rate(settings: [Row], name: Str) -> NoPercentage {
 
 fn read_units(sections: [Section]) -> List<Unit> {
   var units = cells_under(sections, :percent)
-    .map(name => { Unit { singular: name, plural: name, is_percent: true } })
+    .map(name => { Unit { singular: name, plural: name, dimension: :percent } })
   for row in rows_under(sections, :units) {
     [size, singular, plural] =
       row.cells else fail row.problem("expected: pesos | singular | plural")
-    pesos = size.to_int() else fail row.problem("\"{size}\" isn't a whole number")
-    scale = Scale.of(pesos) else fail row.problem("a unit is at least 1 peso")
-    for name in [singular, plural] {
-      if units.any(unit => unit.singular == name or unit.plural == name) {
-        fail row.problem("\"{name}\" is already a unit")
-      }
-    }
+    scale = Scale.of(row.whole_number(size)) else fail row.problem("a unit is at least 1 peso")
+    add_unit(edit units, row, Unit { singular, plural, scale })
+  }
 
-    units.push(Unit { singular, plural, scale })
+  for row in rows_under(sections, :points) {
+    [count, singular, plural] = row.cells
+      else fail row.problem("expected: how many make a percentage point | singular | plural")
+    per_point = Scale.of(row.whole_number(count))
+      else fail row.problem("it takes at least 1 to make a percentage point")
+    add_unit(edit units, row, Unit { singular, plural, dimension: :points, per_point })
   }
 
   units
+}
+
+fn Row.whole_number(self, cell: Str) -> Int {
+  cell.to_int() else fail @problem("\"{cell}\" isn't a whole number")
+}
+
+fn add_unit(edit units: List<Unit>, row: Row, take added: Unit) {
+  for name in [added.singular, added.plural] {
+    if units.any(unit => unit.singular == name or unit.plural == name) {
+      fail row.problem("\"{name}\" is already a unit")
+    }
+  }
+
+  units.push(added)
 }
 
 // A phrase means what its column says, and in a ranking its end, place and sense count too.

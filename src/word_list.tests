@@ -112,3 +112,12 @@ test "a setting has one clear value" {
     ..,
   }
 }
+
+test "a malformed or repeated unit of points is refused" {
+  expect refusal("[points]\n" + each("1 | a", "1 | a | b | c"))
+    == "2: expected: how many make a percentage point | singular | plural"
+  expect refusal("[points]\n{each(0, -100)} | a | b")
+    == "2: it takes at least 1 to make a percentage point"
+  expect refusal("[points]\n0.01 | a | b") == `2: "0.01" isn't a whole number`
+  expect refusal("[points]\n1 | a | {each("%", "million", "bps")}").ends_with("is already a unit")
+}

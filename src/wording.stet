@@ -1,6 +1,6 @@
 // Writes what each kind of tag should say. `example` is text of the writer's that shows her style.
 import text_search
-import ./figure { Format }
+import ./figure { Dimension, Format }
 import ./flag { is_flagged, own_words }
 import ./fraction { Fraction }
 import ./movement { Movement }
@@ -25,12 +25,7 @@ fn in_format(value: Fraction, is_unsigned: Bool, format: Format, words: WordList
 }
 
 pub fn amount(pesos: Fraction, is_unsigned: Bool, example: Str, words: WordList) -> Wording {
-  format = Format.parse(example, words.notation)
-  if format.is_percent() {
-    fail Problem("this tag is for pesos, but \"{example}\" is a percentage")
-  }
-
-  in_format(pesos, is_unsigned, format, words)
+  in_format(pesos, is_unsigned, format_for(:pesos, example, words), words)
 }
 
 pub fn growth(movement: Movement, is_unsigned: Bool, example: Str, words: WordList) -> Wording {
@@ -40,7 +35,12 @@ pub fn growth(movement: Movement, is_unsigned: Bool, example: Str, words: WordLi
   }
 
   // She may have written "from zero" herself, and then there's no format to learn yet.
-  format: Format? = if words.no_rate.has(example) { none } else { percent_format(example, words) }
+  format: Format? = if words.no_rate.has(example) {
+    none
+  } else {
+    format_for(:percent, example, words)
+  }
+
   match movement.growth() {
     :no_rate(reason) => {
       // Her capitals are only copied if the phrase is still no percentage with them.
@@ -56,10 +56,16 @@ pub fn growth(movement: Movement, is_unsigned: Bool, example: Str, words: WordLi
   }
 }
 
-fn percent_format(example: Str, words: WordList) -> Format {
+fn format_for(wanted: Dimension, example: Str, words: WordList) -> Format {
   format = Format.parse(example, words.notation)
-  if not format.is_percent() { fail Problem("\"{example}\" isn't a percentage") }
-  format
+  if format.dimension() == wanted { return format }
+
+  fail Problem(match (wanted, format.dimension()) {
+    (:pesos, :points) => "this tag is for pesos, but \"{example}\" is in points"
+    (:pesos, _) => "this tag is for pesos, but \"{example}\" is a percentage"
+    (:percent, _) => "\"{example}\" isn't a percentage"
+    (:points, _) => "this tag is for points, so \"{example}\" needs a unit from [points] inside it"
+  })
 }
 
 fn not_listed(example: Str, section: Str) -> Problem {

@@ -18,6 +18,13 @@ from negative | from a negative base
 [percent]
 % | percent | per cent
 
+[points]
+# how many make a percentage point | singular | plural
+1   | percentage point | percentage points
+1   | pp               | pp
+100 | basis point      | basis points
+100 | bp               | bps
+
 [units]
 # pesos | singular | plural
 1          | peso     | pesos

@@ -18,6 +18,14 @@ from negative | desde una base negativa
 [percent]
 % | por ciento
 
+[points]
+# cuántos hacen un punto porcentual | singular | plural
+1   | punto porcentual | puntos porcentuales
+1   | pp               | pp
+100 | punto base       | puntos base
+100 | punto básico     | puntos básicos
+100 | pb               | pb
+
 [units]
 # pesos | singular | plural
 1             | peso         | pesos
