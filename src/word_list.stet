@@ -6,8 +6,10 @@ import ./movement { Direction }
 import ./phrases { DirectionWords, NoPercentage, NoRateWords, RankWords, Sense, TieWords, key }
 import ./problem { Problem }
 import ./ranking { Basis, End }
+import ./ratio { Ratio }
+import ./results { name_key }
 
-// Each Map leads from a phrase's key to the first set of words that has that phrase.
+// Each Map of words leads from a phrase's key to the first set of words that has that phrase.
 pub data WordList {
   notation: Notation,
   conjunction: Text,
@@ -17,12 +19,14 @@ pub data WordList {
   directions: Map<Text, DirectionWords>,
   ties: Map<Text, TieWords>,
   ranks: Map<Text, RankWords>,
-  cities: List<Text>,  // if there are any, the table has to have just these
+  cities: List<Text>,        // if there are any, the table has to have just these
+  ratios: Map<Text, Ratio>,  // by the name_key of each name
 }
 
 table Heading      | text: Str {
   settings         | "[settings]"
   cities           | "[cities]"
+  ratios           | "[ratios]"
   percent          | "[percent]"
   points           | "[points]"
   units            | "[units]"
@@ -59,6 +63,7 @@ pub fn WordList.parse(text: Str) -> WordList {
     ties: read_ties(rows_under(sections, :tie)),
     ranks: read_ranks(sections),
     cities: cells_under(sections, :cities),
+    ratios: read_ratios(rows_under(sections, :ratios)),
   }
 }
 
@@ -77,8 +82,8 @@ fn read_sections(text: Str) -> List<Section> {
     }
 
     // Words are written into the commentary and its tags, where these have a meaning. Her cities
-    // are only matched, and a table's city may have a quote in its name.
-    is_written = sections.last()?.heading is not some(:cities)
+    // and ratios are only matched, and a table may have such marks in its names.
+    is_written = sections.last()?.heading is not some(:cities | :ratios)
     if is_written and (line.has('<') or line.has('>') or line.has('"')) {
       fail row.problem(`a word can't contain <, > or "`)
     }
@@ -120,6 +125,19 @@ fn read_marks(settings: [Row]) -> Marks {
 fn read_no_rate(settings: [Row], name: Str) -> NoPercentage {
   row = setting(settings, name)
   NoPercentage.of(row.cells[1]) else fail row.problem("this can't have a digit or a percent sign")
+}
+
+fn read_ratios(rows: [Row]) -> Map<Text, Ratio> {
+  var ratios = Map<Text, Ratio>()
+  for row in rows {
+    [name, dividend, divisor, form] = row.cells
+      else fail row.problem("expected: name | column | divided by column | percent or amount")
+    if form is not "percent" | "amount" { fail row.problem("a ratio is percent or amount") }
+    if ratios.has(name_key(name)) { fail row.problem("\"{name}\" is already a ratio") }
+    ratios[name_key(name)] = Ratio { dividend, divisor, is_percent: form == "percent" }
+  }
+
+  ratios
 }
 
 fn read_units(sections: [Section]) -> List<Unit> {

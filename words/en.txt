@@ -15,6 +15,12 @@ from negative | from a negative base
 # Ciudad de México | Guadalajara
 # Monterrey | Mérida
 
+# Name your ratios like this, without the #, and measure= can use them.
+# Each row is: name | column | divided by column | percent or amount
+# [ratios]
+# margin        | profit  | revenue | percent
+# average order | revenue | orders  | amount
+
 [percent]
 % | percent | per cent
 

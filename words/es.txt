@@ -15,6 +15,12 @@ from negative | desde una base negativa
 # Ciudad de México | Guadalajara
 # Monterrey | Mérida
 
+# Define tus razones así, sin el #, y podrás usarlas en measure=.
+# Cada fila es: nombre | columna | dividida entre la columna | percent (porcentaje) o amount (importe)
+# [ratios]
+# margen          | profit  | revenue | percent
+# pedido promedio | revenue | orders  | amount
+
 [percent]
 % | por ciento
 

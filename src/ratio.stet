@@ -1,0 +1,2 @@
+// A measure that the word list defines, as one column of the results divided by another.
+pub data Ratio { dividend: Text, divisor: Text, is_percent: Bool }
