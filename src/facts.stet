@@ -67,6 +67,7 @@ pub fn movement_of(request: Request, results: Results) -> Movement {
   Movement {
     current: total_in(current_period(request), request, results),
     earlier: total_in(earlier_period(request), request, results),
+    denominator: results.units_per_peso,
   }
 }
 
@@ -74,7 +75,7 @@ pub fn change(request: Request, results: Results) -> Fraction {
   claim if succeeds { truth.change(request, results) == result.numerator.value() }
   claim if succeeds { result.denominator == results.units_per_peso }
 
-  in_pesos(movement_of(request, results).change(), results)
+  movement_of(request, results).change()
 }
 
 pub fn basis(request: Request) -> Basis {
@@ -108,6 +109,7 @@ fn city_movement(city: City, measure: Measure, request: Request) -> Movement {
   Movement {
     current: city.total(measure, current_period(request)),
     earlier: city.total(measure, earlier_period(request)),
+    denominator: Integer.from_int(1),
   }
 }
 
@@ -122,7 +124,7 @@ fn score_of(city: City, measure: Measure, request: Request) -> Fraction? {
     :total => Fraction.whole(city.total(measure, current_period(request)))
     :change(wanted) => {
       moved = city_movement(city, measure, request)
-      score_among(wanted, moved, Fraction.whole(moved.change()))
+      score_among(wanted, moved, moved.change())
     }
     :growth(wanted) => {
       moved = city_movement(city, measure, request)

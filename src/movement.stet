@@ -1,9 +1,10 @@
-// How a total moved from one period to another.
+// How a total or a ratio moved from one period to another.
 import big { Integer }
-import ./fraction { Fraction }
+import ./fraction { Fraction, exceeds }
 
-// Two unrounded totals, in the same unit.
-pub data Movement { earlier: Integer, current: Integer }
+// Two unrounded values, as numerators over one denominator.
+pub data Movement { earlier: Integer, current: Integer, denominator: Integer }
+  where denominator.sign() > 0
 
 pub type Direction = up | down | flat
 
@@ -12,10 +13,37 @@ pub type NoRate = from_zero | still_zero | from_negative
 
 pub type Growth = percent(Fraction) | no_rate(NoRate)
 
-pub fn Movement.change(self) -> Integer {
-  claim result.value() == @current.value() - @earlier.value()
+pub fn Movement.between(earlier: Fraction, current: Fraction) -> Movement {
+  // Neither value changes.
+  claim result.earlier.value() * earlier.denominator.value()
+    == earlier.numerator.value() * result.denominator.value()
+  claim result.current.value() * current.denominator.value()
+    == current.numerator.value() * result.denominator.value()
 
-  @current.sub(@earlier)
+  // A ratio is never said to have risen just because its sums did.
+  claim (result.direction() is :up) == exceeds(current, earlier)
+  claim (result.direction() is :down) == exceeds(earlier, current)
+
+  if earlier.denominator.compare(current.denominator) == 0 {
+    return Movement {
+      earlier: earlier.numerator,
+      current: current.numerator,
+      denominator: current.denominator,
+    }
+  }
+
+  Movement {
+    earlier: earlier.numerator.mul(current.denominator),
+    current: current.numerator.mul(earlier.denominator),
+    denominator: earlier.denominator.mul(current.denominator),
+  }
+}
+
+pub fn Movement.change(self) -> Fraction {
+  claim result.numerator.value() == @current.value() - @earlier.value()
+  claim result.denominator == @denominator
+
+  Fraction { numerator: @current.sub(@earlier), denominator: @denominator }
 }
 
 pub fn Movement.direction(self) -> Direction {
@@ -40,7 +68,7 @@ pub fn Movement.growth(self) -> Growth {
   }
 
   if @earlier.sign() > 0 {
-    :percent(Fraction { numerator: @change().mul_int(100), denominator: @earlier })
+    :percent(Fraction { numerator: @change().numerator.mul_int(100), denominator: @earlier })
   } else if @earlier.sign() < 0 {
     :no_rate(:from_negative)
   } else if @current.is_zero() {
