@@ -1,12 +1,12 @@
 // Finds the unrounded numbers that a tag is about.
-import big { Integer }
 import ./fraction { Fraction }
 import ./movement { Direction, Movement }
 import ./period { Period }
 import ./problem { Problem }
+import ./quantity { Formula, Quantity }
 import ./ranking { Basis, End, Entry, Place }
 import ./request { Request }
-import ./results { City, Measure, Results }
+import ./results { City, Results }
 import ./truth
 
 fn parse_period(text: Str) -> Period {
@@ -21,23 +21,21 @@ fn current_period(request: Request) -> Period {
 }
 
 // A tag that names no city is about all of them.
-fn total_in(period: Period, request: Request, results: Results) -> Integer {
-  claim if succeeds { truth.sum_over(period, request, results) == result.value() }
+fn value_in(period: Period, request: Request, results: Results) -> Fraction? {
+  claim if succeeds {
+    truth.is_value(result, truth.own_value(period, request, results))
+  }
 
-  measure = results.measure(request.get("measure"))
-  name = request.get("city") else return results.total(measure, period)
-  results.city(name).total(measure, period)
+  formula = Quantity(request, results).during(period, results)
+  name = request.get("city") else return formula.in_all_cities(results)
+  formula.in_city(results.city(name))
 }
 
-fn in_pesos(take amount: Integer, results: Results) -> Fraction {
-  Fraction { numerator: amount, denominator: results.units_per_peso }
-}
+// Returns none if there's no ratio.
+pub fn total(request: Request, results: Results) -> Fraction? {
+  claim if succeeds { truth.is_value(result, truth.current(request, results)) }
 
-pub fn total(request: Request, results: Results) -> Fraction {
-  claim if succeeds { truth.current(request, results) == result.numerator.value() }
-  claim if succeeds { result.denominator == results.units_per_peso }
-
-  in_pesos(total_in(current_period(request), request, results), results)
+  value_in(current_period(request), request, results)
 }
 
 fn earlier_period(request: Request) -> Period {
@@ -60,22 +58,14 @@ pub fn check_lengths(request: Request) {
   }
 }
 
-pub fn movement_of(request: Request, results: Results) -> Movement {
-  claim if succeeds { truth.current(request, results) == result.current.value() }
-  claim if succeeds { truth.earlier(request, results) == result.earlier.value() }
+// Returns none if either period has no ratio.
+pub fn movement_of(request: Request, results: Results) -> Movement? {
+  claim if succeeds { truth.is_move(result, truth.movement(request, results)) }
+  claim if succeeds { (result is none) == truth.lacks_a_ratio(request, results) }
 
-  Movement {
-    current: total_in(current_period(request), request, results),
-    earlier: total_in(earlier_period(request), request, results),
-    denominator: results.units_per_peso,
-  }
-}
-
-pub fn change(request: Request, results: Results) -> Fraction {
-  claim if succeeds { truth.change(request, results) == result.numerator.value() }
-  claim if succeeds { result.denominator == results.units_per_peso }
-
-  movement_of(request, results).change()
+  current = total(request, results)
+  earlier = value_in(earlier_period(request), request, results)
+  Movement.between(try earlier, try current)
 }
 
 pub fn basis(request: Request) -> Basis {
@@ -105,29 +95,37 @@ fn score_among(wanted: Direction?, moved: Movement, score: Fraction) -> Fraction
   if wanted is none { score } else if wanted == moved.direction() { score.abs() } else { none }
 }
 
-fn city_movement(city: City, measure: Measure, request: Request) -> Movement {
-  Movement {
-    current: city.total(measure, current_period(request)),
-    earlier: city.total(measure, earlier_period(request)),
-    denominator: Integer.from_int(1),
+// A basis, with the periods that it uses, which are looked up once for all cities.
+type Scoring =
+  | total(current: Formula)
+  | change(among: Direction?, current: Formula, earlier: Formula)
+  | growth(among: Direction?, current: Formula, earlier: Formula)
+
+fn Scoring.new(request: Request, results: Results) -> Scoring {
+  measured = Quantity(request, results)
+  ranked_by = basis(request)
+  current = measured.during(current_period(request), results)
+  match ranked_by {
+    :total => :total(current)
+    :change(wanted) => :change(wanted, current, measured.during(earlier_period(request), results))
+    :growth(wanted) => :growth(wanted, current, measured.during(earlier_period(request), results))
   }
 }
 
-fn score_of(city: City, measure: Measure, request: Request) -> Fraction? {
-  spec expected = truth.contender(city, measure, request)
-  claim if succeeds { (result is none) == (expected is none) }
-  claim if succeeds and result is some(score) {
-    expected == truth.as_contender(Entry { city: city.name, score })
-  }
+fn city_movement(city: City, current: Formula, earlier: Formula) -> Movement? {
+  (now, before) = (current.in_city(city), earlier.in_city(city))
+  Movement.between(try before, try now)
+}
 
-  match basis(request) {
-    :total => Fraction.whole(city.total(measure, current_period(request)))
-    :change(wanted) => {
-      moved = city_movement(city, measure, request)
+fn score_of(city: City, scoring: Scoring) -> Fraction? {
+  match scoring {
+    :total(current) => current.in_city(city)
+    :change(wanted, current, earlier) => {
+      moved = try city_movement(city, current, earlier)
       score_among(wanted, moved, moved.change())
     }
-    :growth(wanted) => {
-      moved = city_movement(city, measure, request)
+    :growth(wanted, current, earlier) => {
+      moved = try city_movement(city, current, earlier)
       :percent(rate) = moved.growth() else return none
       score_among(wanted, moved, rate)
     }
@@ -140,12 +138,10 @@ pub fn entries(request: Request, results: Results) -> List<Entry> {
 
   claim if succeeds { truth.has_distinct_names(result) }
 
-  measure = results.measure(request.get("measure"))
+  scoring = Scoring(request, results)
   var ranked = List<Entry>()
   for _, city in results.cities {
-    if score_of(city, measure, request) is some(score) {
-      ranked.push(Entry { city: city.name, score })
-    }
+    if score_of(city, scoring) is some(score) { ranked.push(Entry { city: city.name, score }) }
   }
 
   ranked

@@ -3,10 +3,6 @@ import big { Integer }
 
 pub data Fraction { numerator: Integer, denominator: Integer } where denominator.sign() > 0
 
-pub fn Fraction.whole(take number: Integer) -> Fraction {
-  Fraction { numerator: number, denominator: Integer.from_int(1) }
-}
-
 pub fn Fraction.abs(self) -> Fraction { Fraction { ..self, numerator: @numerator.abs() } }
 
 pub spec fn exceeds(a: Fraction, b: Fraction) -> Bool {

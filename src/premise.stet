@@ -4,19 +4,20 @@ import ./facts
 import ./movement { Direction, Movement }
 import ./problem { Problem }
 import ./ranking { End, Entry, beats }
+import ./ratio { no_ratio }
 import ./request { Request }
 import ./results { Results }
 import ./truth
 
-pub fn direction_objection(assumed: Direction, moved: Movement) -> Text? {
-  spec change = moved.current.value() - moved.earlier.value()
-  claim (result is none) == match assumed {
-    :up => change > 0
-    :down => change < 0
-    :flat => change == 0
-  }
+pub fn direction_objection(assumed: Direction, movement: Movement?) -> Text? {
+  claim (result is none)
+    == (movement is some(moved) and match assumed {
+      :up => moved.current.value() > moved.earlier.value()
+      :down => moved.current.value() < moved.earlier.value()
+      :flat => moved.current.value() == moved.earlier.value()
+    })
 
-  actual = moved.direction()
+  actual = movement?.direction() else return no_ratio
   if actual == assumed { none } else { "the result is {actual.name}" }
 }
 

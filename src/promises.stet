@@ -1,6 +1,6 @@
 // What each kind of tag has to say after a refresh, in terms of the table. Only claims use this.
 import unicode
-import ./figure { Format }
+import ./figure { Dimension, Format }
 import ./flag { is_flagged, own_words }
 import ./fraction { Fraction }
 import ./phrases { RankWords, in_case_of, key }
@@ -23,14 +23,24 @@ pub spec fn agrees(
   example = unicode.trim(request.get("like") else body)
   match request.kind {
     :defaults => said.text == body and not said.reports_flag
-    :total => is_amount(said, truth.current(request, results), request, example, results, words)
-    :change => is_amount(said, truth.change(request, results), request, example, results, words)
+    :total => is_total(said, request, example, results, words)
+    :change => is_change(said, request, example, results, words)
     :growth => is_growth(said, request, example, results, words)
-    :direction => is_direction(said, truth.change(request, results), example, words)
+    :direction => is_direction(said, request, example, results, words)
     :rank => is_rank(said, request, example, results, words)
     :cities => names_holders(said, truth.holders(request, results), example, words)
     :tie => is_tie_word(said, truth.holders(request, results), example, words)
     :why => is_explanation(said, request, body, results, words)
+  }
+}
+
+spec fn dimension(request: Request) -> Dimension {
+  is_percent = request.ratio?.is_percent == true
+  match request.kind {
+    :growth => :percent
+    :total if is_percent => :percent
+    :change if is_percent => :points
+    else => :pesos
   }
 }
 
@@ -45,7 +55,7 @@ spec fn is_figure(
 ) -> Bool {
   shown = if request.get("unsigned") is none { numerator } else { numerator.abs() }
   Format.parse(example, words.notation) returns format
-    and format.dimension() == (if request.kind is :growth { :percent } else { :pesos })
+    and format.dimension() == dimension(request)
     and any value: Fraction {
       value.numerator.value() == shown
         and value.denominator.value() == denominator
@@ -53,16 +63,28 @@ spec fn is_figure(
     }
 }
 
-spec fn is_amount(
+spec fn is_total(
   said: Said,
-  amount: Int?,
   request: Request,
   example: Str,
   results: Results,
   words: WordList,
 ) -> Bool {
-  amount is some(units)
-    and is_figure(said.text, units, results.units_per_peso.value(), request, example, words)
+  value = truth.current(request, results) else return false
+  if value.divisor <= 0 { return is_only_flag(said, words) }
+  is_figure(said.text, value.dividend, value.divisor, request, example, words)
+    and not said.reports_flag
+}
+
+spec fn is_change(
+  said: Said,
+  request: Request,
+  example: Str,
+  results: Results,
+  words: WordList,
+) -> Bool {
+  moved = truth.movement(request, results) else return is_no_ratio(said, request, results, words)
+  is_figure(said.text, moved.now - moved.before, moved.divisor, request, example, words)
     and not said.reports_flag
 }
 
@@ -73,8 +95,8 @@ spec fn is_growth(
   results: Results,
   words: WordList,
 ) -> Bool {
-  current = truth.current(request, results) else return false
-  earlier = truth.earlier(request, results) else return false
+  moved = truth.movement(request, results) else return is_no_ratio(said, request, results, words)
+  (earlier, current) = (moved.before, moved.now)
   if said.reports_flag { return false }
   if earlier > 0 {
     return is_figure(said.text, 100 * (current - earlier), earlier, request, example, words)
@@ -93,15 +115,26 @@ spec fn is_growth(
     and every byte in said.text.bytes { byte != '%' and not ('0' <= byte <= '9') }
 }
 
-spec fn is_direction(said: Said, change: Int?, example: Str, words: WordList) -> Bool {
-  moved = change else return false
+spec fn is_direction(
+  said: Said,
+  request: Request,
+  example: Str,
+  results: Results,
+  words: WordList,
+) -> Bool {
   row = words.directions.get(key(example)) else return false
-  phrase = if moved > 0 { row.up } else if moved < 0 { row.down } else { row.flat }
+  moved = truth.movement(request, results) else return is_no_ratio(said, request, results, words)
+  change = moved.now - moved.before
+  phrase = if change > 0 { row.up } else if change < 0 { row.down } else { row.flat }
   said.text == in_case_of(example, phrase) and not said.reports_flag
 }
 
 spec fn is_only_flag(said: Said, words: WordList) -> Bool {
   said.text == words.flag and said.reports_flag
+}
+
+spec fn is_no_ratio(said: Said, request: Request, results: Results, words: WordList) -> Bool {
+  truth.lacks_a_ratio(request, results) and is_only_flag(said, words)
 }
 
 // The phrase for the city's place, or none if no phrase of this ranking is true of it.

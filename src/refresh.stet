@@ -1,12 +1,12 @@
 // Brings every tag of a commentary up to date.
 import ./document { Document, Tag, interleaved, is_cleanly_split }
 import ./facts
-import ./figure { Notation }
+import ./figure { Dimension, Notation }
 import ./premise
 import ./problem { Problem }
 import ./promises { Said, agrees }
 import ./request { Kind, Request }
-import ./results { Results }
+import ./results { Results, name_key }
 import ./spacing { in_spacing_of, reads_as }
 import ./stray
 import ./truth
@@ -33,6 +33,12 @@ spec fn is_read_as(tag: Tag, request: Request, defaults: Map<Text, Text>) -> Boo
   }
 }
 
+// The request has a ratio exactly when its measure is the name of one.
+spec fn has_her_ratio(request: Request, words: WordList) -> Bool {
+  name = request.values.get("measure") else return request.ratio is none
+  request.ratio == words.ratios.get(name_key(name))
+}
+
 spec fn is_true(
   update: Update,
   defaults: Map<Text, Text>,
@@ -48,6 +54,7 @@ spec fn is_true(
 
   is_shown
     and is_read_as(update.before, update.request, defaults)
+    and has_her_ratio(update.request, words)
     and truth.compares_fairly(update.request)
     and agrees(said, update.request, update.before.body, results, words)
 }
@@ -155,6 +162,7 @@ fn update_tag(
   }
 
   request.inherit(defaults)
+  request.look_up_ratio(words.ratios)
   check_figure_is_whole(request.kind, around, words.notation)
   facts.check_lengths(request)
   worded = word(request, tag.body, results, words)
@@ -185,8 +193,15 @@ fn word(request: Request, body: Str, results: Results, words: WordList) -> wordi
   is_unsigned = request.is_unsigned()
   match request.kind {
     :defaults => wording.Wording { text: body }
-    :total => wording.amount(facts.total(request, results), is_unsigned, example, words)
-    :change => wording.amount(facts.change(request, results), is_unsigned, example, words)
+    :total => {
+      dimension: Dimension = if request.is_percent() { :percent } else { :pesos }
+      wording.amount(facts.total(request, results), dimension, is_unsigned, example, words)
+    }
+    :change => {
+      dimension: Dimension = if request.is_percent() { :points } else { :pesos }
+      change = facts.movement_of(request, results)?.change()
+      wording.amount(change, dimension, is_unsigned, example, words)
+    }
     :growth => wording.growth(facts.movement_of(request, results), is_unsigned, example, words)
     :direction => wording.direction(facts.movement_of(request, results), example, words)
     :rank => word_rank(request, example, results, words)

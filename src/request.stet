@@ -2,6 +2,8 @@
 import scan
 import unicode
 import ./problem { Problem }
+import ./ratio { Ratio }
+import ./results { name_key }
 
 // `accepts` lists the attributes that a kind of tag may have.
 pub table Kind | accepts: Str {
@@ -17,7 +19,7 @@ pub table Kind | accepts: Str {
 }
 
 // `without_like` is the tag's attributes as they were written, apart from any like=.
-pub data Request { kind: Kind, values: Map<Text, Text>, without_like: Text }
+pub data Request { kind: Kind, values: Map<Text, Text>, without_like: Text, ratio: Ratio? = none }
 
 const spaces = ascii_set_where(c => c.is_space())
 const name_ends = ascii_set_where(c => c.is_space() or c == '=')
@@ -89,6 +91,7 @@ pub fn Request.example(self, body: Str) -> Text { unicode.trim(@get("like") else
 
 pub fn Request.is_unsigned(self) -> Bool { @values.has("unsigned") }
 pub fn Request.is_uneven(self) -> Bool { @values.has("uneven") }
+pub fn Request.is_percent(self) -> Bool { @ratio is some(ratio) and ratio.is_percent }
 
 // Fills in whatever the tag doesn't say for itself.
 pub fn Request.inherit(edit self, defaults: Map<Text, Text>) {
@@ -100,4 +103,9 @@ pub fn Request.inherit(edit self, defaults: Map<Text, Text>) {
   for name, value in defaults {
     if not @values.has(name) { @values[name] = value }
   }
+}
+
+// A ratio beats a column of the same name.
+pub fn Request.look_up_ratio(edit self, ratios: Map<Text, Ratio>) {
+  @ratio = if @get("measure") is some(name) { ratios.get(name_key(name)) } else { none }
 }

@@ -21,6 +21,8 @@ pub type Results {
 }
   // So no two cities have the same name.
   claim are_keyed_by_name(@cities)
+  // So a plain column always has a value.
+  claim @units_per_peso.value() > 0
 
 spec fn are_keyed_by_name(cities: Map<Text, City>) -> Bool {
   every key, city in cities { name_key(city.name) returns _ and name_key(city.name) == key }

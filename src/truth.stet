@@ -1,10 +1,11 @@
 // Says what a tag is about, straight from its attributes and the table's cells. Only claims use
-// this. It repeats facts.stet on purpose, so that one slip can't change both.
-import ./movement { Direction }
+// this. It repeats facts.stet and quantity.stet on purpose, so that one slip can't change both.
+import ./fraction { Fraction }
+import ./movement { Direction, Movement }
 import ./period { Period }
 import ./ranking { Basis, End, Entry, ties, true_place }
 import ./request { Request }
-import ./results { City, Measure, Results }
+import ./results { City, Results }
 
 pub spec fn own_period(request: Request) -> Period? { Period.parse(try request.get("month")) }
 
@@ -20,30 +21,90 @@ pub spec fn compares_fairly(request: Request) -> Bool {
   own.length() == other.length() or request.get("uneven") is not none
 }
 
-// The tag's measure over a period, in its city or else in all of them.
-pub spec fn sum_over(period: Period, request: Request, results: Results) -> Int? {
-  measure = try results.measure_called(request.get("measure"))
-  name = request.get("city") else return results.sum(measure, period)
-  (try results.city_called(name)).sum(measure, period)
+// A column over a period, in one city or else in all of them.
+spec fn sum_of(column: Str?, city: City?, period: Period, results: Results) -> Int? {
+  measure = try results.measure_called(column)
+  if city is some(one) { one.sum(measure, period) } else { results.sum(measure, period) }
 }
 
-pub spec fn current(request: Request, results: Results) -> Int? {
-  sum_over(try own_period(request), request, results)
+// There's no ratio if the divisor is zero or less.
+pub spec data Quotient { dividend: Int, divisor: Int }
+
+// What the tag measures, in one city or else in all of them.
+pub spec fn value(city: City?, period: Period, request: Request, results: Results) -> Quotient? {
+  if request.ratio is some(ratio) {
+    factor = if ratio.is_percent { 100 } else { 1 }
+    return Quotient {
+      dividend: factor * (try sum_of(ratio.dividend, city, period, results)),
+      divisor: try sum_of(ratio.divisor, city, period, results),
+    }
+  }
+
+  own = try sum_of(request.get("measure"), city, period, results)
+  Quotient { dividend: own, divisor: results.units_per_peso.value() }
 }
 
-pub spec fn earlier(request: Request, results: Results) -> Int? {
-  sum_over(try compared_period(request), request, results)
+pub spec fn own_value(period: Period, request: Request, results: Results) -> Quotient? {
+  name = request.get("city") else return value(none, period, request, results)
+  city = try results.city_called(name)
+  value(city, period, request, results)
 }
 
-pub spec fn change(request: Request, results: Results) -> Int? {
-  (try current(request, results)) - (try earlier(request, results))
+pub spec fn current(request: Request, results: Results) -> Quotient? {
+  own_value(try own_period(request), request, results)
+}
+
+pub spec fn earlier(request: Request, results: Results) -> Quotient? {
+  own_value(try compared_period(request), request, results)
+}
+
+pub spec fn is_value(found: Fraction?, expected: Quotient?) -> Bool {
+  exact = expected else return false
+  fraction = found else return exact.divisor <= 0
+  fraction.numerator.value() == exact.dividend and fraction.denominator.value() == exact.divisor
+}
+
+// Two values, as dividends over one divisor.
+pub spec data Move { before: Int, now: Int, divisor: Int }
+
+pub spec fn move_between(before: Quotient, now: Quotient) -> Move? {
+  if before.divisor <= 0 or now.divisor <= 0 { return none }
+  if before.divisor == now.divisor {
+    return Move { before: before.dividend, now: now.dividend, divisor: now.divisor }
+  }
+
+  Move {
+    before: before.dividend * now.divisor,
+    now: now.dividend * before.divisor,
+    divisor: before.divisor * now.divisor,
+  }
+}
+
+pub spec fn movement(request: Request, results: Results) -> Move? {
+  move_between(try earlier(request, results), try current(request, results))
+}
+
+pub spec fn is_move(found: Movement?, expected: Move?) -> Bool {
+  moved = found else return expected is none
+  expected == Move {
+    before: moved.earlier.value(),
+    now: moved.current.value(),
+    divisor: moved.denominator.value(),
+  }
+}
+
+// One of the two periods that the tag compares has no ratio.
+pub spec fn lacks_a_ratio(request: Request, results: Results) -> Bool {
+  current(request, results) is some(now)
+    and earlier(request, results) is some(before)
+    and (now.divisor <= 0 or before.divisor <= 0)
 }
 
 pub spec fn has_moved(direction: Direction, request: Request, results: Results) -> Bool {
-  change(request, results) is some(moved) and match direction {
-    :up => moved > 0
-    :down => moved < 0
-    :flat => moved == 0
+  movement(request, results) is some(moved) and match direction {
+    :up => moved.now > moved.before
+    :down => moved.now < moved.before
+    :flat => moved.now == moved.before
   }
 }
 
@@ -86,33 +147,34 @@ spec fn move_among(among: Direction?, moved: Int) -> Int? {
   }
 }
 
-pub spec fn contender(city: City, measure: Measure, request: Request) -> Contender? {
-  now = city.sum(measure, try own_period(request))
+pub spec fn contender(city: City, request: Request, results: Results) -> Contender? {
+  name = city.name
+  now = try value(city, try own_period(request), request, results)
+  if now.divisor <= 0 { return none }
   match try basis(request) {
-    :total => Contender { name: city.name, numerator: now, denominator: 1 }
+    :total => Contender { name, numerator: now.dividend, denominator: now.divisor }
     :change(among) => {
-      before = city.sum(measure, try compared_period(request))
-      Contender { name: city.name, numerator: try move_among(among, now - before), denominator: 1 }
+      moved = try move_between(try value(city, try compared_period(request), request, results), now)
+      change = try move_among(among, moved.now - moved.before)
+      Contender { name, numerator: change, denominator: moved.divisor }
     }
     :growth(among) => {
-      before = city.sum(measure, try compared_period(request))
-      if before <= 0 { return none }
-      moved = try move_among(among, now - before)
-      Contender { name: city.name, numerator: 100 * moved, denominator: before }
+      moved = try move_between(try value(city, try compared_period(request), request, results), now)
+      if moved.before <= 0 { return none }
+      change = try move_among(among, moved.now - moved.before)
+      Contender { name, numerator: 100 * change, denominator: moved.before }
     }
   }
 }
 
 // All the cities in the tag's ranking, in the table's order.
 pub spec fn field(request: Request, results: Results) -> [Contender] {
-  measure = results.measure_called(request.get("measure")) else return []
-  results.cities.values().filter_map(city => contender(city, measure, request))
+  results.cities.values().filter_map(city => contender(city, request, results))
 }
 
 // The tag's own city, if it takes part.
 pub spec fn own_contender(request: Request, results: Results) -> Contender? {
-  measure = try results.measure_called(request.get("measure"))
-  contender(try results.city_called(try request.get("city")), measure, request)
+  contender(try results.city_called(try request.get("city")), request, results)
 }
 
 pub spec fn is_ahead(a: Contender, b: Contender, end: End) -> Bool {

@@ -1,4 +1,5 @@
 // Writes what each kind of tag should say. `example` is text of the writer's that shows her style.
+// A value or a movement is none where there's no ratio.
 import text_search
 import ./figure { Dimension, Format }
 import ./flag { is_flagged, own_words }
@@ -7,6 +8,7 @@ import ./movement { Movement }
 import ./phrases { NoPercentage, RankWords, in_case_of, key }
 import ./problem { Problem }
 import ./ranking { Basis, Entry }
+import ./ratio { no_ratio }
 import ./results { name_key }
 import ./word_list { WordList }
 
@@ -14,23 +16,30 @@ import ./word_list { WordList }
 // that a rise is written with a plus sign. `flag` says why the writer has to look at it.
 pub data Wording { text: Text, loses_style: Bool = false, flag: Text? = none }
 
-fn in_format(value: Fraction, is_unsigned: Bool, format: Format, words: WordList) -> Wording {
+fn in_format(value: Fraction?, is_unsigned: Bool, format: Format, words: WordList) -> Wording {
   if is_unsigned and format.shows_plus() {
     fail Problem("an unsigned figure can't have a plus sign")
   }
 
-  text = format.write(if is_unsigned { value.abs() } else { value })
+  exact = value else return unwritable(no_ratio, words)
+  text = format.write(if is_unsigned { exact.abs() } else { exact })
   shows_format = (Format.parse(text, words.notation) == format) catch _ { false }
   Wording { text, loses_style: not shows_format }
 }
 
-pub fn amount(pesos: Fraction, is_unsigned: Bool, example: Str, words: WordList) -> Wording {
-  in_format(pesos, is_unsigned, format_for(:pesos, example, words), words)
+pub fn amount(
+  value: Fraction?,
+  dimension: Dimension,
+  is_unsigned: Bool,
+  example: Str,
+  words: WordList,
+) -> Wording {
+  in_format(value, is_unsigned, format_for(dimension, example, words), words)
 }
 
-pub fn growth(movement: Movement, is_unsigned: Bool, example: Str, words: WordList) -> Wording {
+pub fn growth(movement: Movement?, is_unsigned: Bool, example: Str, words: WordList) -> Wording {
   // Growth from zero or less is written with no number and no percent sign.
-  claim if succeeds and movement.earlier.value() <= 0 {
+  claim if succeeds and movement is some(moved) and moved.earlier.value() <= 0 {
     every byte in result.text.bytes { byte != '%' and not ('0' <= byte <= '9') }
   }
 
@@ -41,7 +50,12 @@ pub fn growth(movement: Movement, is_unsigned: Bool, example: Str, words: WordLi
     format_for(:percent, example, words)
   }
 
-  match movement.growth() {
+  moved = movement else {
+    known = format else return unwritable(no_ratio, words)
+    return in_format(none, is_unsigned, known, words)
+  }
+
+  match moved.growth() {
     :no_rate(reason) => {
       // Her capitals are only copied if the phrase is still no percentage with them.
       phrase = words.no_rate.pick(reason)
@@ -72,9 +86,10 @@ fn not_listed(example: Str, section: Str) -> Problem {
   Problem("\"{example}\" isn't in the word list under {section}")
 }
 
-pub fn direction(movement: Movement, example: Str, words: WordList) -> Wording {
+pub fn direction(movement: Movement?, example: Str, words: WordList) -> Wording {
   choices = words.directions.get(key(example)) else fail not_listed(example, "[direction]")
-  phrase = choices.pick(movement)
+  moved = movement else return unwritable(no_ratio, words)
+  phrase = choices.pick(moved)
   Wording {
     text: in_case_of(example, phrase),
     loses_style: words.directions.get(key(phrase)) != choices,
@@ -112,7 +127,7 @@ pub fn rank(
   }
 }
 
-// No phrase would be true, so the flag takes the place of the stale one.
+// No phrase or figure would be true, so the flag takes the place of the stale one.
 pub fn unwritable(reason: Str, words: WordList) -> Wording {
   Wording { text: words.flag, loses_style: true, flag: reason }
 }

@@ -1,0 +1,53 @@
+// Works out the exact value of what a tag measures. Columns are added up, and only then divided.
+import big { Integer }
+import ./fraction { Fraction }
+import ./period { Period }
+import ./request { Request }
+import ./results { City, Measure, Results }
+
+pub type Quantity = column(Measure) | ratio(dividend: Measure, divisor: Measure, is_percent: Bool)
+
+pub fn Quantity.new(request: Request, results: Results) -> Quantity {
+  ratio = request.ratio else return :column(results.measure(request.get("measure")))
+  :ratio(results.measure(ratio.dividend), results.measure(ratio.divisor), ratio.is_percent)
+}
+
+// A fixed divisor is the same for every city.
+type Divisor = fixed(Integer) | column(Measure)
+
+// A quantity in one period.
+pub type Formula { period: Period, dividend: Measure, divisor: Divisor, is_percent: Bool = false }
+
+pub fn Quantity.during(self, period: Period, results: Results) -> Formula {
+  match self {
+    :column(dividend) => Formula { period, dividend, divisor: :fixed(results.units_per_peso) }
+    :ratio(dividend, divisor, is_percent) => Formula {
+      period,
+      dividend,
+      divisor: :column(divisor),
+      is_percent,
+    }
+  }
+}
+
+// Returns none if there's no ratio.
+pub fn Formula.in_city(self, city: City) -> Fraction? {
+  @divide(city.total(@dividend, @period), match @divisor {
+    :fixed(number) => number
+    :column(measure) => city.total(measure, @period)
+  })
+}
+
+// Every city counts, even one that has no ratio of its own.
+pub fn Formula.in_all_cities(self, results: Results) -> Fraction? {
+  @divide(results.total(@dividend, @period), match @divisor {
+    :fixed(number) => number
+    :column(measure) => results.total(measure, @period)
+  })
+}
+
+fn Formula.divide(self, take dividend: Integer, take divisor: Integer) -> Fraction? {
+  if divisor.sign() <= 0 { return none }
+  numerator = if @is_percent { dividend.mul_int(100) } else { dividend }
+  Fraction { numerator, denominator: divisor }
+}
