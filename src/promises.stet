@@ -35,7 +35,7 @@ pub spec fn agrees(
 }
 
 spec fn dimension(request: Request) -> Dimension {
-  is_percent = request.ratio?.is_percent == true
+  is_percent = request.ratio?.is_percent == true or request.get("share") is not none
   match request.kind {
     :growth => :percent
     :total if is_percent => :percent

@@ -2,13 +2,25 @@
 import big { Integer }
 import ./fraction { Fraction }
 import ./period { Period }
+import ./problem { Problem }
 import ./request { Request }
 import ./results { City, Measure, Results }
 
-pub type Quantity = column(Measure) | ratio(dividend: Measure, divisor: Measure, is_percent: Bool)
+pub type Quantity =
+  | column(Measure)
+  | ratio(dividend: Measure, divisor: Measure, is_percent: Bool)
+  | share(Measure)
 
 pub fn Quantity.new(request: Request, results: Results) -> Quantity {
-  ratio = request.ratio else return :column(results.measure(request.get("measure")))
+  ratio = request.ratio else {
+    measure = results.measure(request.get("measure"))
+    return if request.is_share() { :share(measure) } else { :column(measure) }
+  }
+
+  if request.is_share() {
+    fail Problem("a share needs measure= to be a column, and not a ratio")
+  }
+
   :ratio(results.measure(ratio.dividend), results.measure(ratio.divisor), ratio.is_percent)
 }
 
@@ -21,6 +33,12 @@ pub type Formula { period: Period, dividend: Measure, divisor: Divisor, is_perce
 pub fn Quantity.during(self, period: Period, results: Results) -> Formula {
   match self {
     :column(dividend) => Formula { period, dividend, divisor: :fixed(results.units_per_peso) }
+    :share(dividend) => Formula {
+      period,
+      dividend,
+      divisor: :fixed(results.total(dividend, period)),
+      is_percent: true,
+    }
     :ratio(dividend, divisor, is_percent) => Formula {
       period,
       dividend,

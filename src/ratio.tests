@@ -128,3 +128,30 @@ test "a ranking by total doesn't use the earlier period, unless its words assume
   expect run("<fig rank city=A>top riser</fig>", rows, rising).flags()
     == ["\"top riser\" assumes up, but {no_ratio}"]
 }
+
+fn share_of_profit(kind: Str, city: Str, body: Str) -> Text {
+  "<fig {kind} share measure=profit city={city}>{body}</fig>"
+}
+
+test "a share may be negative or over 100%" {
+  text = share_of_profit("total", "A", "1%") + share_of_profit("total", "B", "1%")
+  expect run(text, ["A 0/0 50/0", "B 0/0 -10/0"]).visible() == "125%, -25%"
+}
+
+test "a city can grow and still lose share" {
+  text = share_of_profit("direction", "A", "rose") + share_of_profit("change", "A", "1 bp")
+  expect run(text, ["A 1/0 2/0", "B 1/0 6/0"]).visible() == "fell, -2,500 bps"
+}
+
+test "nobody has a share of nothing, or of a loss" {
+  text = share_of_profit("total", "A", "1%") + "<fig cities share measure=profit>A</fig>"
+  expect run(text, ["A 0/0 5/0", "B 0/0 {each(-5, -6)}/0"]).visible() == "[CHECK], [CHECK]"
+}
+
+test "a share needs every city's number, and can't be of a ratio" {
+  expect refusal(share_of_profit("total", "A", "1%"), ["A 1/1 1/1", "B 1/1 /1"])
+    == "profit on line 5 of the results isn't a number like 1234.56"
+  expect refusal(
+    "<fig {each("total city=A", "cities", "growth city=A measure=markup")} share>1%</fig>"
+  ) == "a share needs measure= to be a column, and not a ratio"
+}

@@ -8,14 +8,14 @@ import ./results { name_key }
 // `accepts` lists the attributes that a kind of tag may have.
 pub table Kind | accepts: Str {
   defaults     | "measure month"
-  total        | "measure month city like"
-  change       | "measure month city vs uneven unsigned like"
-  growth       | "measure month city vs uneven unsigned like"
-  direction    | "measure month city vs uneven like"
-  rank         | "measure month city vs uneven by among like"
-  cities       | "measure month vs uneven by among place from"
-  tie          | "measure month vs uneven by among place from like"
-  why          | "measure month city vs uneven by among assumes"
+  total        | "measure share month city like"
+  change       | "measure share month city vs uneven unsigned like"
+  growth       | "measure share month city vs uneven unsigned like"
+  direction    | "measure share month city vs uneven like"
+  rank         | "measure share month city vs uneven by among like"
+  cities       | "measure share month vs uneven by among place from"
+  tie          | "measure share month vs uneven by among place from like"
+  why          | "measure share month city vs uneven by among assumes"
 }
 
 // `without_like` is the tag's attributes as they were written, apart from any like=.
@@ -51,6 +51,10 @@ pub fn Request.parse(attributes: Str) -> Request {
   }
 
   if request.is_uneven() and request.get("vs") is none { fail Problem("uneven needs vs=") }
+  if request.is_share() and kind is not :cities | :tie and request.get("city") is none {
+    fail Problem("a share needs city=")
+  }
+
   request
 }
 
@@ -72,7 +76,7 @@ fn Request.set(edit self, name: Str, take value: Text?) {
   }
 
   if @values.has(name) { fail Problem("this tag has {name} twice") }
-  if name is "unsigned" | "uneven" {
+  if name is "unsigned" | "uneven" | "share" {
     if value is not none { fail Problem("{name} takes no value") }
     @values[name] = ""
   } else {
@@ -91,7 +95,8 @@ pub fn Request.example(self, body: Str) -> Text { unicode.trim(@get("like") else
 
 pub fn Request.is_unsigned(self) -> Bool { @values.has("unsigned") }
 pub fn Request.is_uneven(self) -> Bool { @values.has("uneven") }
-pub fn Request.is_percent(self) -> Bool { @ratio is some(ratio) and ratio.is_percent }
+pub fn Request.is_share(self) -> Bool { @values.has("share") }
+pub fn Request.is_percent(self) -> Bool { @ratio?.is_percent else @is_share() }
 
 // Fills in whatever the tag doesn't say for itself.
 pub fn Request.inherit(edit self, defaults: Map<Text, Text>) {

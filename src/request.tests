@@ -12,7 +12,8 @@ test "values may be bare or quoted, and like= can be taken out" {
 }
 
 test "a mistyped tag is refused, and not taken to be about all cities" {
-  expect refusal(" total cty=León") == `a total tag can't have "cty", only: measure month city like`
+  expect refusal(" total cty=León")
+    == `a total tag can't have "cty", only: measure share month city like`
   expect refusal(" total city=San Luis").starts_with(`a total tag can't have "Luis"`)
   expect refusal(" total city") == "city needs = and a value"
   expect refusal(" total city=A city=B") == "this tag has city twice"
@@ -26,6 +27,19 @@ test "uneven takes no value, and goes with vs= and nothing else" {
   expect (refusal(" {kind.name} uneven vs=2026-10") == "accepted") == takes_vs
   expect refusal(" {kind.name} uneven").contains("uneven")
   expect refusal(" growth vs=2026-10 uneven={each("", "yes")}") == "uneven takes no value"
+}
+
+test "share takes no value, goes on any tag but defaults, and needs a city where one can be named" {
+  kind = each(Kind.all)
+  expect refusal(" {kind.name} share") == match kind {
+    :defaults => `a defaults tag can't have "share", only: measure month`
+    :cities | :tie => "accepted"
+    else => "a share needs city="
+  }
+
+  expect (refusal(" {kind.name} share city=A") == "accepted")
+    == (kind is not :defaults | :cities | :tie)
+  expect refusal(" total city=A share={each("", "yes")}") == "share takes no value"
 }
 
 table Spelling | quote: Str | gap: Str {

@@ -32,7 +32,9 @@ pub spec data Quotient { dividend: Int, divisor: Int }
 
 // What the tag measures, in one city or else in all of them.
 pub spec fn value(city: City?, period: Period, request: Request, results: Results) -> Quotient? {
+  is_share = request.get("share") is not none
   if request.ratio is some(ratio) {
+    if is_share { return none }
     factor = if ratio.is_percent { 100 } else { 1 }
     return Quotient {
       dividend: factor * (try sum_of(ratio.dividend, city, period, results)),
@@ -41,7 +43,12 @@ pub spec fn value(city: City?, period: Period, request: Request, results: Result
   }
 
   own = try sum_of(request.get("measure"), city, period, results)
-  Quotient { dividend: own, divisor: results.units_per_peso.value() }
+  if not is_share {
+    return Quotient { dividend: own, divisor: results.units_per_peso.value() }
+  }
+
+  whole = try sum_of(request.get("measure"), none, period, results)
+  Quotient { dividend: 100 * own, divisor: whole }
 }
 
 pub spec fn own_value(period: Period, request: Request, results: Results) -> Quotient? {
