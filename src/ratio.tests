@@ -155,3 +155,26 @@ test "a share needs every city's number, and can't be of a ratio" {
     "<fig {each("total city=A", "cities", "growth city=A measure=markup")} share>1%</fig>"
   ) == "a share needs measure= to be a column, and not a ratio"
 }
+
+// With so few values, zeros and losses are common.
+type Amount = Int where -1 <= it <= 3
+data Row { amounts: [Amount; 4] }
+
+fn rows_of(rows: [Row]) -> List<Text> {
+  var lines = List<Text>()
+  for index, row in rows {
+    [a, b, c, d] = row.amounts
+    lines.push("C{index} {a}/{b} {c}/{d}")
+  }
+
+  lines
+}
+
+test "a ratio that comes and goes leaves no trace" (first: [Row; 2], last: [Row; 2]) {
+  text = margin_tags
+    + "<fig change unsigned>by 2 percentage points</fig><fig total measure=markup>($1200.5)</fig>"
+    + "<fig rank city=C0>Highest</fig><fig why assumes=flat> so</fig>"
+    + share_of_profit("change", "C1", "−1000 basis points")
+  adjusted = run(text, rows_of(first)).source()
+  expect run(adjusted, rows_of(last)).visible() == run(text, rows_of(last)).visible()
+}
