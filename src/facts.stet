@@ -132,6 +132,16 @@ fn score_of(city: City, scoring: Scoring) -> Fraction? {
   }
 }
 
+proof fn score_is_true(city: City, scoring: Scoring, request: Request, results: Results) {
+  require Scoring(request, results) returns made and made == scoring
+
+  spec expected = truth.contender(city, request, results)
+  claim if score_of(city, scoring) returns found { (found is none) == (expected is none) }
+  claim if score_of(city, scoring) returns some(score) {
+    expected == truth.as_contender(Entry { city: city.name, score })
+  }
+}
+
 // Returns the cities that take part in a tag's ranking, in the table's order.
 pub fn entries(request: Request, results: Results) -> List<Entry> {
   claim if succeeds { truth.as_field(result) == truth.field(request, results) }
@@ -141,6 +151,7 @@ pub fn entries(request: Request, results: Results) -> List<Entry> {
   scoring = Scoring(request, results)
   var ranked = List<Entry>()
   for _, city in results.cities {
+    proof score_is_true(city, scoring, request, results)
     if score_of(city, scoring) is some(score) { ranked.push(Entry { city: city.name, score }) }
   }
 
