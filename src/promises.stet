@@ -195,3 +195,24 @@ spec fn is_explanation(
     and is_flagged(said.text, words.flag) == said.reports_flag
     and said.reports_flag != truth.premise_holds(request, results)
 }
+
+// Whatever the rules above say, a ratio that isn't there gets no figure, direction or place.
+pub proof fn no_ratio_says_nothing(
+  said: Said,
+  request: Request,
+  body: Str,
+  results: Results,
+  words: WordList,
+) {
+  require agrees(said, request, body, results, words)
+  require request.kind is not :defaults | :cities | :tie
+
+  spec compares = request.kind is :change | :growth | :direction
+    or (request.kind is :rank | :why and truth.basis(request) != :total)
+    or (request.kind is :why and request.get("assumes") is some("up" | "down" | "flat"))
+  spec lacks_ratio = (truth.current(request, results) is some(now) and now.divisor <= 0)
+    or (compares and truth.earlier(request, results) is some(before) and before.divisor <= 0)
+  claim if lacks_ratio {
+    said.reports_flag and (request.kind is :why or said.text == words.flag)
+  }
+}

@@ -1,6 +1,6 @@
 // Works out the exact value of what a tag measures. Columns are added up, and only then divided.
 import big { Integer }
-import ./fraction { Fraction }
+import ./fraction { Fraction, exceeds }
 import ./period { Period }
 import ./problem { Problem }
 import ./request { Request }
@@ -68,4 +68,31 @@ fn Formula.divide(self, take dividend: Integer, take divisor: Integer) -> Fracti
   if divisor.sign() <= 0 { return none }
   numerator = if @is_percent { dividend.mul_int(100) } else { dividend }
   Fraction { numerator, denominator: divisor }
+}
+
+// These cities' dividends come to at most `limit` times their divisors.
+pub spec fn Formula.is_within(self, limit: Fraction, cities: [City]) -> Bool {
+  :column(divisor) = @divisor else return false
+  factor = limit.denominator.value() * if @is_percent { 100 } else { 1 }
+  factor * cities.sum(city => city.sum(@dividend, @period))
+    <= limit.numerator.value() * cities.sum(city => city.sum(divisor, @period))
+}
+
+// Margins of 21% and 6% never come to 27%: if no city's ratio is over a limit, nor is the whole's.
+pub proof fn ratios_never_add_up(formula: Formula, results: Results, limit: Fraction) {
+  require formula.divisor is :column(_)
+  require every city in results.cities.values() { formula.is_within(limit, [city]) }
+  claim if formula.in_all_cities(results) returns some(whole) { not exceeds(whole, limit) }
+
+  stay_within_together(formula, results.cities.values(), limit)
+}
+
+proof fn stay_within_together(formula: Formula, cities: [City], limit: Fraction) {
+  require formula.divisor is :column(_)
+  require every city in cities { formula.is_within(limit, [city]) }
+  claim formula.is_within(limit, cities)
+
+  if cities.size > 0 {
+    stay_within_together(formula, cities[..cities.size - 1], limit)
+  }
 }

@@ -155,6 +155,9 @@ spec fn move_among(among: Direction?, moved: Int) -> Int? {
 }
 
 pub spec fn contender(city: City, request: Request, results: Results) -> Contender? {
+  // Only a real fraction is ever ranked.
+  claim if result is some(ranked) { ranked.denominator > 0 }
+
   name = city.name
   now = try value(city, try own_period(request), request, results)
   if now.divisor <= 0 { return none }
