@@ -4,7 +4,8 @@ Refreshes the figures in your commentary from a table of results, and corrects t
 
     stet build
     cp example/commentary.md tmp/november.md
-    tmp/main tmp/november.md example/results.csv words/en.txt
+    cat words/en.txt example/ratios.txt > tmp/words.txt
+    tmp/main tmp/november.md example/results.csv tmp/words.txt
 
 That rewrites the commentary in place, and lists what changed:
 
@@ -14,9 +15,10 @@ That rewrites the commentary in place, and lists what changed:
     line 9: FLAG: this explanation assumes up, but the result is down
     line 11: by 1,184.6% → from zero
     line 12: Ciudad de México → Ciudad de México and Monterrey (tied)
+    line 14: 13.6% → 11.9%
     …
 
-Add `--check` to see that list and change nothing. The exit code is 1 if something is flagged or a check finds something out of date, 2 if the commentary couldn't be refreshed, and otherwise 0. For Spanish, try example/comentario.md with words/es.txt. All three files have to be UTF-8.
+Add `--check` to see that list and change nothing. The exit code is 1 if something is flagged or a check finds something out of date, 2 if the commentary couldn't be refreshed, and otherwise 0. For Spanish, try example/comentario.md with words/es.txt in place of words/en.txt. All three files have to be UTF-8.
 
 ## The commentary
 Write in Markdown or HTML, where readers don't see the tags:
@@ -29,16 +31,17 @@ What you put in a tag sets its style: the symbol, scale, decimals and sign of a 
 | Tag | Holds | Also takes |
 |-|-|-|
 | `defaults` | nothing, and sets `month` and `measure` for the tags after it. It's refused in a `<!-- comment -->` | |
-| `total` | an amount | `city` |
-| `change`, `growth` | a difference in pesos, or in percent | `city`, `vs`, `unsigned` |
+| `total` | an amount, or a percentage for a percent ratio | `city` |
+| `change`, `growth` | a difference in pesos or points, or in percent | `city`, `vs`, `unsigned` |
 | `direction` | a word such as rose | `city`, `vs` |
 | `rank` | a city's place, such as second largest | `city` (required), `by`, `among`, `vs` |
 | `cities` | the names of the cities in a place | `place`, `from`, `by`, `among`, `vs` |
 | `tie` | a word that agrees with those names, such as was or were | the same as `cities` |
 | `why` | an explanation, or its first words if it has tags of its own | `assumes` (required), `city`, `by`, `among`, `vs` |
 
-- `month=2026-11` or `month=2026-01..2026-11` is the period, and `measure` is a column of the table.
+- `month=2026-11` or `month=2026-01..2026-11` is the period, and `measure` is a column of the table, or one of your ratios.
 - `city="San Luis Potosí"` picks a city. Without it, a tag is about all cities together.
+- `share` makes any tag but `defaults` about the city's share of the measure.
 - `vs=2025-11` is the period to compare with. Without it, that's the period of the same length just before.
 - `uneven` lets `vs` have a different number of months from the tag's period, which is otherwise refused. It only goes on a tag that has `vs`.
 - `unsigned` drops the minus sign, for a figure that goes with a direction word.
@@ -50,7 +53,7 @@ What you put in a tag sets its style: the symbol, scale, decimals and sign of a 
 ## The results and the word list
 The results are a CSV file with columns `city` and `month` (or `ciudad` and `mes`), and one for each measure. Amounts are plain pesos with any number of decimals and no thousands marks: `1234.56`, or `1234,56` if the file is separated by semicolons. Each city needs one row for every month that a tag uses, so give a new city a 0 for the month before its launch.
 
-Copy words/en.txt or words/es.txt, and add your own verbs, rankings, currency labels and scales. If you write 1.234,56, set its `decimal mark` to `comma`. A peso figure with exactly three decimals, such as "$1.250 millones", is refused, since that usually means the wrong mark. A percentage may have three.
+Copy words/en.txt or words/es.txt, and add your own verbs, rankings, currency labels and scales. If you write 1.234,56, set its `decimal mark` to `comma`. A peso figure with exactly three decimals, such as "$1.250 millones", is refused, since that usually means the wrong mark. Percentages and points may have three.
 
 **List your cities there too.** Then a table is refused, with the city's name, if it has one that you haven't listed or no row at all for one that you have. Without the list, a subtotal called "Nacional" counts as a city, and a table that has lost a city just gives a smaller total. Names match whatever their case and accents, and their spelling and order in the commentary come from the table.
 
@@ -68,9 +71,43 @@ If a ranking's words say what it's by, give its section a `needs` row, and a `ra
 
 The shipped lists refuse "largest", "smallest", "highest", "lowest", "el/la mayor" and "el/la menor" with `among=all`, which would give "the largest decrease" to the city that fell least. Use `among=up` or `among=down`, or write "fastest-growing", "weakest", "el/la de mayor crecimiento" or "el/la más débil". If your copy of a list has no `needs` rows for those words, copy them in.
 
+## Ratios and shares
+Don't keep a column of margins or averages, since a column is added up. Name the ratio in your word list instead:
+
+    [ratios]
+    # name | column | divided by column | percent or amount
+    margin        | profit  | revenue | percent
+    average order | revenue | orders  | amount
+
+    [points]
+    # how many make a percentage point | singular | plural
+    1   | pp | pp
+    100 | bp | bps
+
+The shipped lists already have `[points]`. Any tag can then use the ratio, and a share needs no row:
+
+    The margin <fig direction measure=margin>fell</fig> <fig change measure=margin unsigned>133 bps</fig>.
+    The average order was <fig total measure="average order">$234.38</fig>.
+    Monterrey had <fig total share city=Monterrey measure=revenue>22.3%</fig> of revenue.
+
+Each of a ratio's two columns is added up over the tag's cities and months, and only then divided. A ratio beats a column of the same name, but its own two parts are always columns.
+
+A share is a percent ratio: the city's measure divided by that of all cities, in the same period. It may be negative or over 100%. Its measure has to be a column, and it needs `city` on any tag but `cities` and `tie`.
+
+| Tag | For a percent ratio or a share | For an amount ratio |
+|-|-|-|
+| `total` | a percentage | an amount |
+| `change` | points, so 20% to 21% is 1 pp | an amount |
+| `growth` | a percentage, so 20% to 21% is 5% | a percentage |
+
+Any other style is refused. Direction words, rankings and explanations go by the exact ratio.
+
+Where the divisor adds up to zero or less, as before a launch, there's no ratio. A figure or a direction word that uses that period becomes your flag, and returns in your style once there's a ratio. An explanation that assumes up, down or flat is flagged, and the city takes no part in a ranking. Its numbers still count towards the ratio for all cities.
+
 ## Limits
 It reads Markdown and HTML, but not Word files. None of these gets a warning:
 - **No `[cities]`.** A subtotal is then only noticed by the word Total or Subtotal, and a lost city isn't noticed unless a tag names it. So list your cities.
+- **A column of margins or averages.** It's added up like any other, unless a ratio has its name.
 - **A table that's cut short.** It needn't end with a line break, so one that's cut inside its last number gives a smaller number.
 - **A thousands mark in the table.** `1.234` in a table with commas, or `1,234` in one with semicolons, is a little over one peso.
 - **The wrong decimal mark, if a figure doesn't show it.** With `point`, "$980 millones" can become "$1,250 millones", and "1.250%" is a little over one percent.
@@ -83,10 +120,12 @@ It reads Markdown and HTML, but not Word files. None of these gets a warning:
 These are proved for any commentary that's refreshed, whatever the table and the word list. Each tag's totals add up the cells for its own city, measure and periods, with its defaults. The step that adds up cells refuses exactly when one is missing.
 - **Your cities.** If you list any, the table has exactly those.
 - **Periods.** The two that a tag compares have the same number of months, unless it has `uneven`.
-- **Direction words.** The tag gets the up, down or flat phrase of its row, as the unrounded totals say.
+- **Ratios and shares.** Each is one exact sum divided by another, and the rules below go by that value. If every city has a ratio, the one for all cities is never above the highest of them.
+- **No ratio.** A figure or a direction word gets the flag exactly when a divisor that it uses is zero or less. Such a city is in no ranking that uses that period, and no premise about that ratio holds.
+- **Direction words.** The tag gets the up, down or flat phrase of its row, as the unrounded values say.
 - **Ranks.** The tag gets the phrase for one more than the number of cities strictly ahead, by what the tag ranks by. That's the tied phrase exactly when another city is level. The words are never used for a ranking that their `needs` row leaves out. If the city takes no part, didn't move as they assume or is past their last place, the tag gets the flag.
 - **Leaders.** A `cities` tag names every city in its place, and if there are several, ends with your note for a tie. A `tie` tag gets its tied word exactly when there are several. An empty place gets the flag.
-- **Figures.** The value that goes to be written in your format is the exact total, change or growth. Growth from zero or less gets your words for that case, with no digit and no percent sign.
+- **Figures.** The value that goes to be written in your format is the exact total, ratio, change or growth, and the format is in pesos, percent or points, as that tag needs. Growth from zero or less gets your words for that case, with no digit and no percent sign.
 - **Explanations.** One starts with the flag, after any indent, exactly while its premise is false. Your own words and indent don't change, so flagging and then clearing it gives back just what you wrote.
 - **Prose.** The new text has the same runs of prose between its tags as the old, byte for byte. No `<fig …>`, even in capitals, is passed over as prose, and no tag runs past its first `</fig>`.
 - **The run.** What's saved is the refreshed text, in one update of one file, and `--check` writes no file. Every tag that's flagged above counts as a flag for the report, which prints one line for each change and each flag, and exits with 1 if there's a flag.
@@ -101,7 +140,7 @@ The proofs are about what's been read, and stop at these jobs, which are only te
 - That the run reports on the same refresh that it saved, and the wording of that report.
 - That a crash or a second run never leaves a half-written file.
 
-Totals, rankings and figures are also compared with separate plain models, on generated inputs.
+Totals, ratios, shares, rankings and figures are also compared with separate plain models, on generated inputs.
 
 The program can't tell what a word means. Tests check each phrase's column and each unit's size in words/en.txt and words/es.txt, but nothing checks that in your own list, or that your untagged words suit the tag beside them.
 

@@ -10,3 +10,6 @@ Monterrey, our <fig rank city=Monterrey>second largest</fig> market,
 
 Mérida <fig direction city=Mérida>grew</fig> <fig growth city=Mérida unsigned>by 1,184.6%</fig>.
 Refunds were highest in <fig cities measure=refunds>Ciudad de México</fig>.
+
+Our margin <fig direction measure=margin>rose</fig> <fig change measure=margin unsigned>by 40 bps</fig> to <fig total measure=margin>13.6%</fig>.
+Ciudad de México brought in <fig total share city="Ciudad de México">52.9%</fig> of revenue.

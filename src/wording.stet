@@ -51,6 +51,7 @@ pub fn growth(movement: Movement?, is_unsigned: Bool, example: Str, words: WordL
   }
 
   moved = movement else {
+    // A format is still checked, so that the flag doesn't hide a mistake in it.
     known = format else return unwritable(no_ratio, words)
     return in_format(none, is_unsigned, known, words)
   }

@@ -18,3 +18,16 @@ awk 'BEGIN {
 
 "$PROGRAM" note.md results.csv "$(dirname "$0")/../words/en.txt" > report
 test "$(sed 's/<[^>]*>//g' note.md | grep -cxF '$1,503,682,500 rose City 1')" = 100
+
+# Then 300 tags for ratios and shares. Every city makes the same profit, so the smallest has the best margin.
+awk '{ print $0 "," (NR == 1 ? "profit" : 500) }' results.csv > profits.csv
+cat "$(dirname "$0")/../words/en.txt" "$(dirname "$0")/../example/ratios.txt" > words.txt
+{
+  echo '<fig defaults month=2026-01..2026-12 measure=margin></fig>'
+  for _ in $(seq 100); do
+    echo '<fig total>1.0000%</fig> <fig cities></fig> <fig cities share measure=revenue by=change among=down></fig>'
+  done
+} > note.md
+
+"$PROGRAM" note.md profits.csv words.txt > report
+test "$(sed 's/<[^>]*>//g' note.md | grep -cxF '0.1995% City 1 City 500')" = 100

@@ -6,8 +6,9 @@ project=$(dirname "$0")/..
 # Refreshes a copy of an example, and compares what a reader then sees with standard input.
 expect_refreshed() {
   cp "$project/example/$1" .
+  cat "$project/words/$2" "$project/example/ratios.txt" > words.txt
   code=0
-  "$PROGRAM" "$1" "$project/example/results.csv" "$project/words/$2" > report || code=$?
+  "$PROGRAM" "$1" "$project/example/results.csv" words.txt > report || code=$?
   test "$code" = 1  # Each example has an explanation to flag.
   sed 's/<[^>]*>//g' "$1" | grep . > visible
   diff - visible
@@ -22,6 +23,8 @@ shrank by $512,480,
 [CHECK] thanks to the new grocery partners.
 Mérida grew from zero.
 Refunds were highest in Ciudad de México and Monterrey (tied).
+Our margin fell by 133 bps to 11.9%.
+Ciudad de México brought in 53.6% of revenue.
 END
 
 expect_refreshed comentario.md es.txt <<'END'
@@ -31,4 +34,6 @@ Monterrey, el tercer mayor mercado,
 cayó $512 mil,
 [REVISAR] gracias a los nuevos supermercados.
 Ciudad de México y Monterrey (en empate) tuvieron más reembolsos.
+El margen bajó 1.3 puntos porcentuales y quedó en 11.9%.
+Ciudad de México aportó el 53.6% de los ingresos.
 END
