@@ -1,7 +1,7 @@
 # Notes
 
 ## Open questions about the spec
-None.
+- Should an article just outside a tag, as in `a <fig growth>8.2%</fig> rise`, be refused or reported? It's untagged prose, so rule 4 forbids correcting it. For now it's left alone, with no warning.
 
 ## Rules that must always hold
 1. "Rose", "fell" and "was flat" agree with the unrounded data.
@@ -15,6 +15,8 @@ None.
 9. Periods of different lengths are never compared unless I say so.
 10. A ratio is always one exact sum divided by another, never a sum or an average of ratios, and is rounded only when it's written.
 11. Where there's no ratio, no figure, direction or place is given for it.
+12. With the `articles` setting, the article just before a figure, inside its tag, agrees with the number as it's written.
+13. An article never changes a figure's value, rounding or format.
 
 ## Other rules
 - She writes in UTF-8 Markdown or HTML, where a `<fig>` tag is hidden from readers.
@@ -50,3 +52,7 @@ None.
 - In `[ratios]`, "percent" and "amount" have to match exactly, and two names are the same whatever their case and accents. A column's name may have <, > or a quote.
 - A whole number of each unit in `[points]` makes a percentage point. Its names can't also be under `[percent]` or `[units]`.
 - Points aren't a scale, so "bps" straight after a tag is only prose.
+- A figure's article is the last one before its number that has a space after it. It may follow a label or an opening bracket, as in "by a 5%" and "(a 5%)". Any other "a" or "an" in the tag has to be a label, and stays as it is.
+- An article that's also under `[labels]` is still corrected.
+- An article's capitals come from her text, and not from the word list. "AN" stays while it's right, but once it has become "A", it comes back as "An".
+- Any row of `[settings]` whose first word is "articles", in any case, is the `articles` row. Its two words have only letters, since a digit or a sign would change the figure, and have to differ by more than their case.
