@@ -1,6 +1,7 @@
 // Learns how a figure is written from one example, and writes other values in the same way.
 import big { Integer }
 import unicode
+import ./article { Articles }
 import ./fraction { Fraction }
 import ./problem { Problem }
 
@@ -24,7 +25,12 @@ pub data Unit {
 }
 
 // All that the writer uses in figures. A label, such as $ or MXN, doesn't affect the value.
-pub data Notation { marks: Marks, units: List<Unit>, labels: List<Text> }
+pub data Notation {
+  marks: Marks,
+  units: List<Unit>,
+  labels: List<Text>,
+  articles: Articles? = none,
+}
 
 // As in -$5 M, $(5) M and ($5 M).
 type Negative = minus(Char) | brackets_to_number | brackets_to_end

@@ -1,5 +1,6 @@
 // Reads the writer's word list. It has [sections] of rows, whose cells are separated by bars.
 import unicode
+import ./article { Articles }
 import ./figure { Marks, Notation, Scale, Unit }
 import ./flag { Flag }
 import ./movement { Direction }
@@ -50,6 +51,7 @@ pub fn WordList.parse(text: Str) -> WordList {
       marks: read_marks(settings),
       units: read_units(sections),
       labels: cells_under(sections, :labels),
+      articles: read_articles(settings),
     },
     conjunction: setting(settings, "and").cells[1],
     tie_note: setting(settings, "tied").cells[1],
@@ -80,6 +82,9 @@ fn read_sections(text: Str) -> List<Section> {
       sections.push(Section { heading })
       continue
     }
+
+    // This row's own check comes first, so that any mistake in it is reported by its name.
+    if sections.last()?.heading is some(:settings) and row.is_articles() { _ = row.articles() }
 
     // Words are written into the commentary and its tags, where these have a meaning. Her cities
     // and ratios are only matched, and a table may have such marks in its names.
@@ -125,6 +130,32 @@ fn read_marks(settings: [Row]) -> Marks {
 fn read_no_rate(settings: [Row], name: Str) -> NoPercentage {
   row = setting(settings, name)
   NoPercentage.of(row.cells[1]) else fail row.problem("this can't have a digit or a percent sign")
+}
+
+// The row is optional, so it mustn't be passed over for a capital or a missing bar.
+fn Row.is_articles(self) -> Bool { key(@cells[0]).cut(' ').0 == "articles" }
+
+fn Row.articles(self) -> Articles {
+  if @cells.map(cell => unicode.nfc(unicode.lower(cell))) is ["articles", first, second]
+      and is_word(first)
+      and is_word(second)
+      and key(first) != key(second) {
+    return Articles { first, second }
+  }
+
+  fail @problem("expected two different single words, as in: articles | a | an")
+}
+
+fn is_word(text: Str) -> Bool {
+  not text.is_empty() and text.char_list().all(c => unicode.is_letter(c))
+}
+
+fn read_articles(settings: [Row]) -> Articles? {
+  match settings.filter(row => row.is_articles()) {
+    [] => none
+    [row] => row.articles()
+    [_, second, ..] => fail second.problem(`[settings] has "articles" twice`)
+  }
 }
 
 fn read_ratios(rows: [Row]) -> Map<Text, Ratio> {

@@ -113,6 +113,31 @@ test "a setting has one clear value" {
   }
 }
 
+test "articles are optional, and are read in any case" {
+  expect WordList.parse(spanish).notation.articles is none
+
+  row = each("articles | a | an", "Articles|A|AN")
+  expect WordList.parse("[settings]\n{row}\n{spanish}").notation.articles
+    == Articles { first: "a", second: "an" }
+}
+
+test "the articles row needs two different single words" {
+  too_few = ["", " |", " | a", " | a |", " | | an", " a an", " a | an"]
+  too_many = [" | a | an | the", " | a | an |", " | a | an odd", " | a\u{a0}big | an"]
+  the_same = [" | a | a", " | a | A"]
+  not_words = [" | a | 8", " | - | an", " | a | an(", ` | "a" | "an"`, " | a | <an>"]
+  for rest in too_few[..] + too_many + the_same + not_words {
+    expect refusal("[settings]\narticles{rest}")
+      == "2: expected two different single words, as in: articles | a | an"
+  }
+}
+
+test "the articles row can't be repeated, and only counts under [settings]" {
+  expect refusal("[settings]\narticles | a | an\n".repeat(2))
+    == `4: [settings] has "articles" twice`
+  expect refusal("[labels]\narticles") == "accepted"
+}
+
 test "a malformed or repeated unit of points is refused" {
   expect refusal("[points]\n" + each("1 | a", "1 | a | b | c"))
     == "2: expected: how many make a percentage point | singular | plural"
