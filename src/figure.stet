@@ -62,8 +62,15 @@ pub fn Format.parse(example: Str, notation: Notation) -> Format {
     )
   }
 
+  // The format keeps her article as it keeps a label, but that one word needn't be listed.
+  around = "{head.lead} {head.symbol} {tail.rest}"
+  var words = unicode.words(around)
+  if notation.articles?.find(example) is some(found) and words.find(found.word) is some(at) {
+    _ = words.remove(at)
+  }
+
   // An unknown word may be a scale, and ignoring it would put the figure out by thousands.
-  for word in unicode.words("{head.lead} {head.symbol} {tail.rest}") {
+  for word in words {
     if not notation.labels.has(word) {
       fail Problem("\"{word}\" in \"{example}\" isn't a unit or a label in the word list")
     }
@@ -72,7 +79,7 @@ pub fn Format.parse(example: Str, notation: Notation) -> Format {
   Format { head, digits, tail }
 }
 
-fn is_sign(c: Char) -> Bool { c is '+' | '-' | '−' | '–' | '(' }
+pub fn is_sign(c: Char) -> Bool { c is '+' | '-' | '−' | '–' | '(' }
 
 // Also returns the text after the number, without a closing bracket that belongs to the sign.
 fn parse_head(before: Str, after: Str) -> (Head, Text) {

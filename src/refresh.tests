@@ -257,6 +257,64 @@ test "points straight after a tag aren't taken for a scale" {
   expect visible(refreshed("<fig total>9</fig> BP stations", ["A 1 2"])) == "2 BP stations"
 }
 
+// Returns the new text of a total's tag, which mustn't have needed a like=.
+fn total_as(example: Str, amount: Str, word_list: Str = english) -> Text {
+  text = refreshed("<fig total>{example}</fig>", ["A 0 {amount}"], word_list)
+  expect text.starts_with("<fig total>")
+  visible(text)
+}
+
+test "an article suits the whole part of the rounded number" {
+  text = "<fig total>{each("a $1.0", "an $1.0", "a 1000.0", "an MXN 1 000.0")}</fig>"
+  for amount in ["8", "85", "11.9", "18500", "11000", "800000", "7.96", "10.95", "17999.99"] {
+    expect visible(refreshed(text, ["A 0 {amount}"])).starts_with("an ")
+  }
+
+  for amount in ["0", "0.8", "1.1", "1.8", "110", "1800", "7.94", "8.96", "11.95", "180000"] {
+    expect visible(refreshed(text, ["A 0 {amount}"])).starts_with("a ")
+  }
+}
+
+test "an article keeps her capital and her spacing" {
+  expect total_as("A $5", "8") == "An $8"
+  expect total_as(each("An $8", "AN $8"), "5") == "A $5"
+  expect total_as("AN $8", "11") == "AN $11"
+  expect total_as("a MXN 5", "8") == "an MXN 8"
+
+  gap = each("  ", "\u{a0}", "\r\n\t")
+  expect total_as("{gap}a{gap}$8{gap}", "8") == "{gap}an{gap}$8{gap}"
+}
+
+test "an article is found after a label or a bracket" {
+  expect total_as("by a $5", "8") == "by an $8"
+  expect total_as("(an $8)", "-8") == "(a $8)"
+  expect visible(refreshed("<fig total>(a $5)</fig>", ["A 0 8"])) == "an $8"
+}
+
+test "only the article just before the figure changes, even if it's a label too" {
+  labeled = "{english}[labels]\na | A$ | month"
+  expect total_as("a $5 a month", "8", labeled) == "an $8 a month"
+  expect total_as("a a $5", "8", labeled) == "a an $8"
+  expect total_as("A$ 5", "8", labeled) == "A$ 8"
+}
+
+test "any other a or an still has to be a label" {
+  (example, word_list) =
+    each(("$5 a", english), ("a an $5", english), ("a-$5", english), ("a $5", spanish))
+  expect refusals("<fig total>{example}</fig>", word_list: word_list)
+    == ["1: \"a\" in \"{example}\" isn't a unit or a label in the word list"]
+}
+
+test "an article outside its tag is prose, and stays" {
+  expect refreshed("a <fig total>$5</fig>", ["A 0 8"]) == "a <fig total>$8</fig>"
+}
+
+test "an article goes with its figure, and returns with it" {
+  launched = refreshed("<fig growth>A  6.4%</fig>", ["A 0 185"])
+  expect launched == `<fig growth like="A  6.4%">From zero</fig>`
+  expect refreshed(launched, ["A 100 185"]) == "<fig growth>An  85.0%</fig>"
+}
+
 test "a rank word follows its city, and says when it's tied" {
   text = "<fig rank city=A>largest</fig>, <fig rank city=A>smallest</fig>"
   expect visible(refreshed(text, ["A 0 5.000001", "B 0 5", "C 0 1"])) == "largest, third smallest"
@@ -422,6 +480,7 @@ const english_tags = """
   <fig direction city=C>Climbed</fig> <fig growth unsigned>by 1,000%</fig>
   <fig rank city=A by=growth among=all>FASTEST-GROWING</fig> <fig cities place=2>B</fig>
   <fig tie place=2>Led</fig> <fig why city=B assumes=top> as ever</fig>
+  <fig total>An ($8)</fig> <fig change city=A>an +8</fig> <fig growth>a 5%</fig>
   """
 
 const spanish_tags = """
@@ -437,12 +496,28 @@ test "earlier adjustments leave no trace in the commentary" (first: Table, last:
   }
 }
 
+test "a tag with an article is the same but for that word, even in its like=" (amounts: Table) {
+  for (kind, style) in [
+    ("total city=A", "($1200)"),
+    ("total", "MXN 1.0k"),
+    ("change", "+$ 5"),
+    ("change unsigned", "1 peso"),
+    ("growth city=Z", "−2.50%"),
+  ] {
+    rows = amounts.rows() + ["Z 11 {amounts.amounts[0] * 10}"]
+    with_article = refreshed("<fig {kind}>an {style}</fig>", rows)
+    expect with_article.replace("an ", "").replace("a ", "")
+      == refreshed("<fig {kind}>{style}</fig>", rows)
+  }
+}
+
 // One of each kind of tag whose text the program writes, as its attributes and its text.
 const written_tags: List<(Text, Text)> = [
   ("total city=A", "1.5 thousand pesos"),
   ("change", "- $5"),
   ("change", "( $5 )"),
   ("growth city=B", "+ 2 per cent"),
+  ("growth unsigned", "An 8%"),
   ("direction city=C", "Was flat"),
   ("rank city=A by=growth among=up", "second largest"),
   ("cities place=2", "B"),

@@ -114,6 +114,7 @@ test "a setting has one clear value" {
 }
 
 test "articles are optional, and are read in any case" {
+  expect WordList.parse(english).notation.articles == Articles { first: "a", second: "an" }
   expect WordList.parse(spanish).notation.articles is none
 
   row = each("articles | a | an", "Articles|A|AN")

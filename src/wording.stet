@@ -1,6 +1,7 @@
 // Writes what each kind of tag should say. `example` is text of the writer's that shows her style.
 // A value or a movement is none where there's no ratio.
 import text_search
+import ./article
 import ./figure { Dimension, Format }
 import ./flag { is_flagged, own_words }
 import ./fraction { Fraction }
@@ -24,7 +25,9 @@ fn in_format(value: Fraction?, is_unsigned: Bool, format: Format, words: WordLis
   exact = value else return unwritable(no_ratio, words)
   text = format.write(if is_unsigned { exact.abs() } else { exact })
   shows_format = (Format.parse(text, words.notation) == format) catch _ { false }
-  Wording { text, loses_style: not shows_format }
+
+  // The article is corrected last, since a new one is no loss of style.
+  Wording { text: article.corrected(text, words.notation), loses_style: not shows_format }
 }
 
 pub fn amount(

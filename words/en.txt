@@ -9,6 +9,8 @@ flag          | [CHECK]
 from zero     | from zero
 still zero    | at zero
 from negative | from a negative base
+# Inside a figure's tag, either word becomes the one that suits it: a 6.4% rise, an 8.2% rise.
+articles      | a | an
 
 # List your cities like this, without the #, and a table with a subtotal or a lost city is refused.
 # [cities]
