@@ -146,3 +146,42 @@ test "a peso figure's marks are never read the other way around" (style: Style) 
     }
   }
 }
+
+const below_twenty = "zero one two three four five six seven eight nine ten eleven twelve thirteen "
+  + "fourteen fifteen sixteen seventeen eighteen nineteen"
+
+const tens = "twenty thirty forty fifty sixty seventy eighty ninety"
+
+fn first_spoken_word(number: Int) -> Text {
+  if number >= 1000 { return first_spoken_word(number / 1000) }
+  if number >= 100 { return first_spoken_word(number / 100) }
+  if number >= 20 { return tens.words().list()[number / 10 - 2] }
+  below_twenty.words().list()[number]
+}
+
+type Leading = Int where 0 <= it <= 99
+type Zeros = Int where 0 <= it <= 12
+
+test "an article suits the figure as it's read aloud, and changes nothing else" (
+  style: Style,
+  leading: Leading,
+  zeros: Zeros,
+) {
+  english = Notation { ..notation(style.marks), articles: Articles { first: "a", second: "an" } }
+  for hers in ["a", "an"] {
+    format = Format.parse("{hers} {style.spell(7_654_321, is_negative: true)}", english)
+    for start in [leading + 1, -leading - 1, 8, 11, 18, -18] {
+      // The value is half of the last digit short of this count, and only reaches it by rounding.
+      count = start.abs() * 10.pow(zeros)
+      value = Fraction {
+        numerator: Integer.from_int(start.sign() * (2 * count - 1)).mul_int(style.scaled.scale),
+        denominator: Integer.from_int(2 * 10.pow(style.places)),
+      }
+
+      spoken = if start < 0 { "minus" } else { first_spoken_word(count / 10.pow(style.places)) }
+      wanted = if spoken.starts_with("e") { "an" } else { "a" }
+      expect article.corrected(format.write(value), english)
+        == "{wanted} {style.spell(count, is_negative: start < 0)}"
+    }
+  }
+}
