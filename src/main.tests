@@ -446,6 +446,185 @@ test "a margin's change needs points, and a share needs a city" with scenarios {
   })
 }
 
+const with_articles = """
+  [settings]
+  decimal mark | point
+  and | and
+  tied | (tied)
+  flag | [CHECK]
+  from zero | from zero
+  still zero | at zero
+  from negative | from a negative base
+  articles | a | an
+  [percent]
+  %
+  [units]
+  1000000 | million | million
+  [points]
+  100 | bp | bp
+  [ratios]
+  margin | profit | revenue | percent
+  [labels]
+  $ | MXN
+  """
+
+test "an article follows the rounded figure, in pesos, percent or points" with scenarios {
+  note = """
+    <fig defaults month=2026-11 measure=revenue></fig>
+    Revenue saw <fig growth unsigned>a 6.4%</fig> rise, or <fig growth>an 8.25%</fig> one to be exact.
+    <fig change unsigned>A $6.4 million</fig> gain made it <fig total>an MXN 85.0 million</fig> month.
+    We had <fig total measure=margin>an 11.5%</fig> margin, after <fig change measure=margin unsigned>a 30 bp</fig> move.
+    """
+
+  results = """
+    city,month,revenue,profit
+    León,2026-10,100000000,11200000
+    León,2026-11,107960000,12955200
+    """
+
+  with_tool(() => {
+    write_inputs(note, results, with_articles)
+    expect_report(command, 0, """
+      line 2: a 6.4% → an 8.0%
+      line 2: an 8.25% → a 7.96%
+      line 3: A $6.4 million → An $8.0 million
+      line 3: an MXN 85.0 million → a MXN 108.0 million
+      line 4: an 11.5% → a 12.0%
+      line 4: a 30 bp → an 80 bp
+      6 updated, 0 flagged
+      """)
+  })
+}
+
+test "11 and 18 take an only before whole groups of three digits" with scenarios {
+  note = """
+    <fig defaults month=2026-11 measure=revenue></fig>
+    <fig total city=León>a $5</fig>
+    <fig total city=Puebla>a $5000</fig>
+    <fig total city=Mérida>an $8</fig>
+    <fig total city=Toluca>An $8</fig>
+    <fig total city=Cancún>an $8.0 million</fig>
+    <fig total city=Cancún>a $5</fig>
+    """
+
+  results = """
+    city,month,revenue,profit
+    León,2026-10,1,0
+    León,2026-11,18500,0
+    Puebla,2026-10,1,0
+    Puebla,2026-11,11000,0
+    Mérida,2026-10,1,0
+    Mérida,2026-11,1800,0
+    Toluca,2026-10,1,0
+    Toluca,2026-11,110,0
+    Cancún,2026-10,1,0
+    Cancún,2026-11,800000,0
+    """
+
+  with_tool(() => {
+    write_inputs(note, results, with_articles)
+    expect_report(command, 0, """
+      line 2: a $5 → an $18,500
+      line 3: a $5000 → an $11000
+      line 4: an $8 → a $1,800
+      line 5: An $8 → A $110
+      line 6: an $8.0 million → a $0.8 million
+      line 7: a $5 → an $800,000
+      6 updated, 0 flagged
+      """)
+  })
+}
+
+test "a figure with a sign or brackets takes the first article" with scenarios {
+  note = """
+    <fig defaults month=2026-11 measure=revenue></fig>
+    <fig growth city=León>an 11.0%</fig>
+    <fig growth city=León unsigned>a 5.0%</fig>
+    <fig change city=León>a ($5)</fig>
+    <fig growth city=Puebla>a +5.0%</fig>
+    <fig growth city=Puebla>a -5.0%</fig>
+    """
+
+  results = """
+    city,month,revenue,profit
+    León,2026-10,100,0
+    León,2026-11,92,0
+    Puebla,2026-10,100,0
+    Puebla,2026-11,118,0
+    """
+
+  with_tool(() => {
+    write_inputs(note, results, with_articles)
+    expect_report(command, 0, """
+      line 2: an 11.0% → a -8.0%
+      line 3: a 5.0% → an 8.0%
+      line 4: a ($5) → a ($8)
+      line 5: a +5.0% → a +18.0%
+      line 6: a -5.0% → an 18.0%
+      5 updated, 0 flagged
+      """)
+  })
+}
+
+test "an article gives way to words or a flag, and returns with its figure" with scenarios {
+  note = """
+    <fig defaults month=2026-11 measure=revenue></fig>
+    <fig growth unsigned>A 6.4%</fig>
+    <fig total measure=margin month=2026-10>an 11.0%</fig>
+    """
+
+  results = """
+    city,month,revenue,profit
+    Mérida,2026-10,0,-10
+    Mérida,2026-11,185,20
+    """
+
+  with_tool(() => {
+    write_inputs(note, results, with_articles)
+    expect_report(command, 1, """
+      line 2: A 6.4% → From zero
+      line 3: an 11.0% → [CHECK]
+      line 3: FLAG: there is no ratio, as its divisor is zero or less
+      2 updated, 1 flagged
+      """)
+
+    write_file("results.csv", results.replace(",0,-10", ",100,9"))
+    expect_report(command, 0, """
+      line 2: From zero → An 85.0%
+      line 3: [CHECK] → a 9.0%
+      2 updated, 0 flagged
+      """)
+  })
+}
+
+test "a check reports a wrong article before a right number" with scenarios {
+  note =
+    "{november}It was <fig growth unsigned>a 8.2%</fig> rise, and <fig change>an $82</fig> gain."
+  with_tool(() => {
+    write_inputs(note, "city,month,revenue\nLeón,2026-10,1000\nLeón,2026-11,1082", with_articles)
+    expect_report("{command} --check", 1, "line 2: a 8.2% → an 8.2%\n1 out of date, 0 flagged")
+    expect read_file("note.md") == note
+  })
+}
+
+test "without the articles row, a is a label like any other" with scenarios {
+  with_tool(() => {
+    write_inputs(
+      "{november}Subió <fig total>a $6.4 million</fig>.\n",
+      "city,month,revenue\nLeón,2026-10,1000000\nLeón,2026-11,8200000",
+      with_articles.replace("articles | a | an\n", "") + "\na",
+    )
+    expect_report(command, 0, "line 2: a $6.4 million → a $8.2 million\n1 updated, 0 flagged")
+  })
+}
+
+test "an articles row with one word is refused" with scenarios {
+  with_tool(() => {
+    write_inputs("{november}<fig total>$5</fig>", words: with_articles.replace("| a | an", "| a"))
+    expect_refusal("words.txt:9: expected two different single words, as in: articles | a | an")
+  })
+}
+
 test "a wrong or missing file is named" with scenarios {
   with_tool(() => {
     expect run_command("later.csv results.csv words.txt")
