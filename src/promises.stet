@@ -1,5 +1,6 @@
 // What each kind of tag has to say after a refresh, in terms of the table. Only claims use this.
 import unicode
+import ./article
 import ./figure { Dimension, Format }
 import ./flag { is_flagged, own_words }
 import ./fraction { Fraction }
@@ -44,7 +45,7 @@ spec fn dimension(request: Request) -> Dimension {
   }
 }
 
-// The text is this exact fraction, written in the example's format.
+// The text is this exact fraction, written in the example's format, with the article that suits it.
 spec fn is_figure(
   text: Text,
   numerator: Int,
@@ -59,7 +60,7 @@ spec fn is_figure(
     and any value: Fraction {
       value.numerator.value() == shown
         and value.denominator.value() == denominator
-        and text == format.write(value)
+        and article.is_corrected(text, format.write(value), words.notation)
     }
 }
 
@@ -88,7 +89,7 @@ spec fn is_change(
     and not said.reports_flag
 }
 
-spec fn is_growth(
+pub spec fn is_growth(
   said: Said,
   request: Request,
   example: Str,

@@ -202,13 +202,27 @@ fn word(request: Request, body: Str, results: Results, words: WordList) -> wordi
       change = facts.movement_of(request, results)?.change()
       wording.amount(change, dimension, is_unsigned, example, words)
     }
-    :growth => wording.growth(facts.movement_of(request, results), is_unsigned, example, words)
+    :growth => word_growth(request, example, results, words)
     :direction => wording.direction(facts.movement_of(request, results), example, words)
     :rank => word_rank(request, example, results, words)
     :cities => wording.cities(facts.holders(request, results), example, words)
     :tie => wording.tie(facts.holders(request, results), example, words)
     :why => wording.explanation(premise.objection(request, results), body, words)
   }
+}
+
+fn word_growth(
+  request: Request,
+  example: Str,
+  results: Results,
+  words: WordList,
+) -> wording.Wording {
+  require request.kind is :growth
+  claim if succeeds {
+    promises.is_growth(as_said(result), request, example, results, words)
+  }
+
+  wording.growth(facts.movement_of(request, results), request.is_unsigned(), example, words)
 }
 
 fn word_rank(request: Request, example: Str, results: Results, words: WordList) -> wording.Wording {
