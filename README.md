@@ -71,6 +71,23 @@ If a ranking's words say what it's by, give its section a `needs` row, and a `ra
 
 The shipped lists refuse "largest", "smallest", "highest", "lowest", "el/la mayor" and "el/la menor" with `among=all`, which would give "the largest decrease" to the city that fell least. Use `among=up` or `among=down`, or write "fastest-growing", "weakest", "el/la de mayor crecimiento" or "el/la más débil". If your copy of a list has no `needs` rows for those words, copy them in.
 
+## "A" or "an"
+Put the article inside a `total`, `change` or `growth` tag, with a space after it:
+
+    Revenue saw <fig growth unsigned>a 6.4%</fig> rise.
+
+It then becomes the one that suits the refreshed figure, as in "an 8.2% rise". That needs this optional row under `[settings]`, with two different single words. words/en.txt has it, so add it to an older copy of your own. Neither word has to be under `[labels]`.
+
+    articles | a | an
+
+- The second word is for a number whose whole part starts with 8, or is 11 or 18, alone or followed by groups of three digits: 85, 11.9, 18,500 and 11000. Any other number gets the first: 0.8, 110 and 1,800.
+- It goes by the number as it's written, so 7.96% is "an 8.0%" or "a 7.96%".
+- A symbol or a label before the number doesn't count: "an $8.2 million", "a MXN 5.0 million".
+- A figure with a plus, a minus or brackets gets the first: "a -8.0%".
+- Your capital and your spacing stay, so "A" becomes "An".
+
+A wrong article is an update like any other, even if the number was right. When a figure gives way to your flag or to "from zero", its article goes with it, and returns with it.
+
 ## Ratios and shares
 Don't keep a column of margins or averages, since a column is added up. Name the ratio in your word list instead:
 
@@ -113,6 +130,8 @@ It reads Markdown and HTML, but not Word files. None of these gets a warning:
 - **The wrong decimal mark, if a figure doesn't show it.** With `point`, "$980 millones" can become "$1,250 millones", and "1.250%" is a little over one percent.
 - **A ranking with no `needs` or `assumes` row.** It suits any tag, so a list without them lets "fastest-growing" rank by total, and "smallest" go with `among=all`. A `cities`, `tie` or `why` tag may always have `among=all`, so check your words around it.
 - **A city with no growth rate.** Growth from zero or a negative base is given in words, and that city stays out of rankings by growth. So another city is "fastest-growing" in the month of a launch.
+- **An article outside its tag.** In `a <fig growth>8.2%</fig>`, it's your prose, and is never corrected. Move it inside.
+- **A label between an article and its number.** The article still goes by the number, so if "further" is a label, you can get "an further 8%". Keep both words outside the tag.
 - **An edit to a tag that has `like=`.** It's replaced, and listed like any other change. Delete the `like=` to keep your style.
 - **A flag after markup,** such as `**` or `&nbsp;`. It counts as one of your own words, and isn't cleared.
 
@@ -126,6 +145,7 @@ These are proved for any commentary that's refreshed, whatever the table and the
 - **Ranks.** The tag gets the phrase for one more than the number of cities strictly ahead, by what the tag ranks by. That's the tied phrase exactly when another city is level. The words are never used for a ranking that their `needs` row leaves out. If the city takes no part, didn't move as they assume or is past their last place, the tag gets the flag.
 - **Leaders.** A `cities` tag names every city in its place, and if there are several, ends with your note for a tie. A `tie` tag gets its tied word exactly when there are several. An empty place gets the flag.
 - **Figures.** The value that goes to be written in your format is the exact total, ratio, change or growth, and the format is in pesos, percent or points, as that tag needs. Growth from zero or less gets your words for that case, with no digit and no percent sign.
+- **Articles.** The article that's found in a figure becomes the one that suits the sign and digits as they're written. Every other byte of the figure stays as your format wrote it. Finding the article is only tested.
 - **Explanations.** One starts with the flag, after any indent, exactly while its premise is false. Your own words and indent don't change, so flagging and then clearing it gives back just what you wrote.
 - **Prose.** The new text has the same runs of prose between its tags as the old, byte for byte. No `<fig …>`, even in capitals, is passed over as prose, and no tag runs past its first `</fig>`.
 - **The run.** What's saved is the refreshed text, in one update of one file, and `--check` writes no file. Every tag that's flagged above counts as a flag for the report, which prints one line for each change and each flag, and exits with 1 if there's a flag.
@@ -134,13 +154,13 @@ A tag's text may differ from those words in its spacing, which stays yours. That
 
 The proofs are about what's been read, and stop at these jobs, which are only tested:
 - Reading the table, the word list, a tag's attributes and a period, and matching a name or a word.
-- Reading your format, and writing a figure in it. The rounding step is proved to give the nearest last digit, but not the text that's made from it.
+- Reading your format, and writing a figure in it, in the same way with or without an article. The rounding step is proved to give the nearest last digit, but not the text that's made from it.
 - Copying your capitals and spacing, the "and" between tied cities, and keeping a tag's attributes and its `like=` for the next refresh.
 - That a valid commentary is accepted, and that one is refused for a sign or a scale just outside a tag, for pesos with three decimals or for a `defaults` tag in a comment.
 - That the run reports on the same refresh that it saved, and the wording of that report.
 - That a crash or a second run never leaves a half-written file.
 
-Totals, ratios, shares, rankings and figures are also compared with separate plain models, on generated inputs.
+Totals, ratios, shares, rankings, figures and articles are also compared with separate plain models, on generated inputs.
 
 The program can't tell what a word means. Tests check each phrase's column and each unit's size in words/en.txt and words/es.txt, but nothing checks that in your own list, or that your untagged words suit the tag beside them.
 
