@@ -136,28 +136,32 @@ It reads Markdown and HTML, but not Word files. None of these gets a warning:
 - **A flag after markup,** such as `**` or `&nbsp;`. It counts as one of your own words, and isn't cleared.
 
 ## How sure it is
-These are proved for any commentary that's refreshed, whatever the table and the word list. Each tag's totals add up the cells for its own city, measure and periods, with its defaults. The step that adds up cells refuses exactly when one is missing.
+These are proved for any commentary that's refreshed, whatever the table and the word list.
+- **Sums.** Each tag adds up the numbers for its own city, measure and months. Where it names no measure or month, those come from the last `defaults` tag before it.
 - **Your cities.** If you list any, the table has exactly those.
 - **Periods.** The two that a tag compares have the same number of months, unless it has `uneven`.
 - **Ratios and shares.** Each is one exact sum divided by another, and the rules below go by that value. If every city has a ratio, the one for all cities is never above the highest of them.
 - **No ratio.** A figure or a direction word gets the flag exactly when a divisor that it uses is zero or less. Such a city is in no ranking that uses that period, and no premise about that ratio holds.
 - **Direction words.** The tag gets the up, down or flat phrase of its row, as the unrounded values say.
-- **Ranks.** The tag gets the phrase for one more than the number of cities strictly ahead, by what the tag ranks by. That's the tied phrase exactly when another city is level. The words are never used for a ranking that their `needs` row leaves out. If the city takes no part, didn't move as they assume or is past their last place, the tag gets the flag.
+- **Ranks.** The tag gets the phrase for the city's place, so with two cities ahead, it's third. It gets the tied phrase exactly when another city is level. The words are never used for a ranking that their `needs` row leaves out. The tag gets the flag if the city isn't in the ranking, didn't move as the words assume, or has a place that your list has no phrase for.
 - **Leaders.** A `cities` tag names every city in its place, and if there are several, ends with your note for a tie. A `tie` tag gets its tied word exactly when there are several. An empty place gets the flag.
-- **Figures.** The value that goes to be written in your format is the exact total, ratio, change or growth, and the format is in pesos, percent or points, as that tag needs. Growth from zero or less gets your words for that case, with no digit and no percent sign.
-- **Articles.** The article that's found in a figure becomes the one that suits the sign and digits as they're written. Every other byte of the figure stays as your format wrote it. Finding the article is only tested.
-- **Explanations.** One starts with the flag, after any indent, exactly while its premise is false. Your own words and indent don't change, so flagging and then clearing it gives back just what you wrote.
-- **Prose.** The new text has the same runs of prose between its tags as the old, byte for byte. No `<fig …>`, even in capitals, is passed over as prose, and no tag runs past its first `</fig>`.
-- **The run.** What's saved is the refreshed text, in one update of one file, and `--check` writes no file. Every tag that's flagged above counts as a flag for the report, which prints one line for each change and each flag, and exits with 1 if there's a flag.
+- **Figures.** Each is written from the exact total, ratio, change or growth, and in pesos, percent or points, as its tag needs. Growth from zero or less gets your words for that case, with no digit and no percent sign.
+- **Articles.** With the `articles` row, an article that's found inside a figure's tag becomes the one that suits the written sign and digits. Correcting it changes nothing else in the figure. Finding the article is only tested.
+- **Explanations.** An explanation starts with the flag, after any indent, exactly while what it assumes is false. Your own words and indent don't change, so flagging and then clearing it gives back just what you wrote.
+- **Prose.** Everything outside your tags stays the same, byte for byte. No `<fig …>`, even in capitals, is passed over as prose, and no tag runs past its first `</fig>`.
+- **The run.** It saves at most once, and only the whole refreshed text. `--check` writes no file. The report has a line for each changed text and each flagged tag, and its exit code is 1 if any tag is flagged.
 
-A tag's text may differ from those words in its spacing, which stays yours. That only spaces are added to its ends is checked on every run.
+A tag keeps your spaces and line breaks around its new words. Every run checks that nothing else is kept with them.
 
-The proofs are about what's been read, and stop at these jobs, which are only tested:
+These jobs are only tested, so a mistake in one could still give a wrong word or figure:
 - Reading the table, the word list, a tag's attributes and a period, and matching a name or a word.
-- Reading your format, and writing a figure in it, in the same way with or without an article. The rounding step is proved to give the nearest last digit, but not the text that's made from it.
-- Copying your capitals and spacing, the "and" between tied cities, and keeping a tag's attributes and its `like=` for the next refresh.
-- That a valid commentary is accepted, and that one is refused for a sign or a scale just outside a tag, for pesos with three decimals or for a `defaults` tag in a comment.
-- That the run reports on the same refresh that it saved, and the wording of that report.
+- Reading your format, and writing a figure's sign, digits and scale in it, in the same way with or without an article. Only the arithmetic of rounding is proved.
+- Writing the chosen word or article in your capitals. The proofs say which word is chosen, but not that this step keeps it.
+- Keeping your spacing, a tag's attributes and its `like=` for the next refresh, and writing the "and" between tied cities.
+- That a tag which needs a missing number is refused, and never counts it as 0. That's only proved of the step that adds up.
+- That a valid commentary is accepted, and that one is refused for pesos with three decimals or for a `defaults` tag in a comment.
+- Refusing a sign or a scale just outside a tag. Some are missed (see REVIEWS.md), so check that yours are inside.
+- That a run without `--check` does save your commentary, that it reports on what it saved, and the wording of that report.
 - That a crash or a second run never leaves a half-written file.
 
 Totals, ratios, shares, rankings, figures and articles are also compared with separate plain models, on generated inputs.
