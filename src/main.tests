@@ -625,6 +625,37 @@ test "an articles row with one word is refused" with scenarios {
   })
 }
 
+const two_cities = """
+  city,month,revenue,refunds,profit
+  León,2026-10,100000000,500000,1000000
+  León,2026-11,108200000,800000,-250000
+  Puebla,2026-10,50000000,300000,2000000
+  Puebla,2026-11,45000000,800000,3000000
+  """
+
+// Line 9 is the last of its settings.
+const with_scales = with_articles.replace("[points]", "1000000 | M | M\n[points]")
+
+fn write_revenue_note(note: Str, results: Str = two_cities, words: Str = with_scales) {
+  write_inputs("<fig defaults month=2026-11 measure=revenue></fig>\n{note}\n", results, words)
+}
+
+test "a tag that's wrapped in a quotation doesn't lose its attributes" with scenarios {
+  note = each(
+    "> Refunds were highest in <fig cities\n> measure=refunds>León and Puebla (tied)</fig>.",
+    "> Puebla did well, <fig why assumes=up\n> city=Puebla>thanks to grocers</fig>.",
+    "> <fig defaults month=2026-11\n> measure=profit></fig>\n> Profit was <fig total>$5</fig>.",
+  )
+
+  with_tool(() => {
+    write_revenue_note(note)
+    expect_refusal(
+      "note.md:2: this tag ends at a > that starts a line, as in a quotation; "
+        + "put all of its <fig …> on one line"
+    )
+  })
+}
+
 test "a wrong or missing file is named" with scenarios {
   with_tool(() => {
     expect run_command("later.csv results.csv words.txt")
