@@ -38,9 +38,19 @@ spec fn has_opening(text: [u8]) -> Bool {
   any at in 0..text.size { opens_at(text, at) }
 }
 
-// Its attributes end at the first >, and its body at the first </fig>, so it holds no prose.
+// What comes next is first on its line, after any indent.
+spec fn ends_with_new_line(text: [u8]) -> Bool {
+  any at in 0..text.size {
+    text[at] == '\n' and every later in at + 1..text.size { text[later] is ' ' | '\t' }
+  }
+}
+
+// Its attributes end at the first >, and its body at the first </fig>, so it holds no prose. That >
+// can't be a quotation's, so its body holds no attributes.
 spec fn ends_at_once(tag: Tag) -> Bool {
-  not tag.attributes.bytes.has('>') and not tag.body.contains("</fig>")
+  not tag.attributes.bytes.has('>')
+    and not tag.body.contains("</fig>")
+    and not ends_with_new_line(tag.attributes)
 }
 
 // No tag is taken for prose and left stale, and no prose is taken for part of a tag.

@@ -564,6 +564,43 @@ test "rewrapping a tag's text never makes it out of date" (amounts: Table) {
   }
 }
 
+// Each of these says something else without its last attribute.
+const narrowed_tags: List<(Text, Text)> = [
+  ("defaults month=2026-10", ""),
+  ("total city=A", "$1"),
+  ("change city=B unsigned", "$1"),
+  ("growth vs=2026-10 city=B", "1%"),
+  ("direction city=B", "rose"),
+  ("rank city=A by=change among=down", "largest"),
+  ("cities from=bottom", "A"),
+  ("tie place=3", "was"),
+  ("why assumes=up city=B", "so"),
+]
+
+test "wrapping a tag never changes what it's about, and is refused in a quotation" (
+  indent: List<Gap>,
+  is_crlf: Bool,
+) {
+  rows = ["A 10 30", "B 10 5"]
+  quote = each("", ">", "> > ")
+  wrap = "{if is_crlf { "\r" } else { "" }}\n{indent.map(gap => gap.text).join("")}{quote}"
+  for (attributes, body) in narrowed_tags {
+    rest = ">{body}</fig> <fig total>$1</fig>"
+    expected = visible(refreshed("<fig {attributes}{rest}", rows))
+    words = "<fig {attributes}".words().list()
+    for cut in 1..words.size {
+      text = "{words[..cut].join(" ")}{wrap}{words[cut..].join(" ")}{rest}"
+      if quote != "" {
+        expect refusals(text, rows) is [problem] and problem.contains("quotation")
+      } else if indent.has(:hard) {
+        expect not refusals(text, rows).is_empty()  // A no-break space can't separate attributes.
+      } else {
+        expect visible(refreshed(text, rows)) == expected
+      }
+    }
+  }
+}
+
 test "every phrase from the word list is written with her capitals" (amounts: Table) {
   for (attributes, phrase) in [
     ("direction city=A", "held steady"),
