@@ -17,6 +17,7 @@
 11. Where there's no ratio, no figure, direction or place is given for it.
 12. With the `articles` setting, the article just before a figure, inside its tag, agrees with the number as it's written.
 13. An article never changes a figure's value, rounding or format.
+14. Wrapping a tag never silently changes what it's about.
 
 ## Other rules
 - She writes in UTF-8 Markdown or HTML, where a `<fig>` tag is hidden from readers.
@@ -44,6 +45,7 @@
 - A word that's in several rows of the word list belongs to the first, and has to mean the same in each.
 - Tags don't nest, and those in code blocks and comments are refreshed like any other. A tag that holds `<fig` or `</fig`, in any case, is refused.
 - But a `defaults` tag that starts between a `<!--` and the next `-->` is refused, even if those marks are in other tags or in code. A `<!--` that's never closed hides nothing, and nor does `<!-->`.
+- A tag whose opening `<fig …>` ends at a ">" that's first on its line, after any indent, is refused, in HTML too.
 - A Spanish "y" between tied cities becomes "e" before the sound of an i.
 - A tag needs every number in both sums of its ratio, in each period that it uses, even if a divisor turns out to be zero. So a share needs every city's number.
 - A wrong style or an unlisted word is refused even while there's no ratio.

@@ -1,4 +1,5 @@
 // Splits a commentary into its prose and its tags, and puts it back together.
+import unicode
 import ./problem { Problem }
 
 // This is written as <fig attributes>body</fig>. The attributes keep the space before them.
@@ -96,6 +97,14 @@ fn read_tag(text: Str, line: Int) -> (Tag, Str) {
   }
 
   (attributes, some(body)) = inside.cut_text(">") else fail Problem("this tag has no >").at(line)
+  (_, gap) = unicode.split_suffix_where(attributes, c => c.is_space())
+  if gap.has('\n') {
+    fail Problem(
+      "this tag ends at a > that starts a line, as in a quotation; "
+        + "put all of its <fig …> on one line"
+    ).at(line)
+  }
+
   (Tag { line, attributes, body }, rest)
 }
 

@@ -41,6 +41,11 @@ test "two mistyped tags don't turn the prose between them into one tag's text" {
     == "1: this tag needs its </fig> before the next tag starts"
 }
 
+test "a tag can't end at the start of a line even in HTML, but its text may have a > there" {
+  expect refusal("<p>\n<fig total\n  >$5</fig></p>").starts_with("2: this tag ends at a >")
+  expect refusal("> <fig why\n  assumes=up >thanks to\n> grocers</fig>") == "accepted"
+}
+
 fn commented(text: Str) -> List<Int> {
   Document.parse(text.replace("#", "<fig a></fig>")).tags_in_comments().keys()
 }
