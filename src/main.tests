@@ -656,6 +656,29 @@ test "a tag that's wrapped in a quotation doesn't lose its attributes" with scen
   })
 }
 
+test "a mistyped needs or assumes row doesn't keep the runner-up first" with scenarios {
+  rows = each(
+    "needs by=growth among=up | by=growth among=all\nassumes | up",
+    "needs: | by=growth among=up\nassumes | up",
+    "assume | up",
+  )
+
+  places =
+    "fastest-growing | joint fastest-growing\nsecond fastest-growing | joint second fastest-growing"
+  with_tool(() => {
+    write_revenue_note(
+      "Puebla was the <fig rank city=Puebla by=growth among=up>fastest-growing</fig> city.",
+      two_cities.replace("45000000", "52000000"),
+      "{with_scales}\n[rank from top]\n{rows}\n{places}\n",
+    )
+
+    expect_refusal(
+      "words.txt:22: this isn't a place; expected a row such as "
+        + `"needs | by=growth among=up" or "assumes | up"`
+    )
+  })
+}
+
 test "a wrong or missing file is named" with scenarios {
   with_tool(() => {
     expect run_command("later.csv results.csv words.txt")
