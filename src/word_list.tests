@@ -69,6 +69,46 @@ test "however a place's number is marked, it keeps its place or the list is refu
   expect words.ranks.get("top")?.places.map(place => place.sole) == ["top", second, "third"]
 }
 
+// Returns the row with each character in turn left out, or with `typed` in its place or before it.
+fn slips(row: Str, typed: Str) -> List<Text> {
+  var found = List<Text>()
+  for at in 0..row.size {
+    for rest in [copy row[at + 1..], typed + row[at + 1..], typed + row[at..]] {
+      found.push(row[..at] + rest)
+    }
+  }
+
+  found
+}
+
+const least_settings = """
+  [settings]
+  decimal mark | point
+  and | and
+  tied | (tied)
+  flag | [CHECK]
+  from zero | from zero
+  still zero | at zero
+  from negative | from a negative base
+  """
+
+test "no slip in a needs or assumes row moves a place" (typed: Ascii, is_between: Bool) {
+  (first, second) = ("top | joint top", "next | joint next")
+  for row in [
+    "needs | by=total",
+    "needs | by=growth among=up | by=growth among=all",
+    "assumes | up",
+    "assumes | down",
+    "Assumes | Flat",
+  ] {
+    for slip in slips(row, "{Char(typed)}") {
+      rows = if is_between { "{first}\n{slip}\n{second}" } else { "{slip}\n{first}\n{second}" }
+      words = WordList.parse("{least_settings}\n[rank from top]\n{rows}") catch _ { continue }
+      expect words.ranks.get("top")?.places.map(place => place.sole) == ["top", "next"]
+    }
+  }
+}
+
 test "a ranking's sense has to be clear" {
   start = "[rank from top]\na | b\n"
   expect refusal(start + each("needs", "needs | by=growth", "needs | by=total | size"))
