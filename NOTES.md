@@ -42,6 +42,7 @@
 - Cities and measures match whatever their case and accents. Words match whatever their case, and units and labels have to match exactly.
 - An empty `[cities]` checks nothing, and a city may be listed twice. A name with a bar in it can't be listed.
 - A line of the word list that starts with # is a comment, except that in a ranking # and a digit is a place, such as #2.
+- In a ranking, a row that has an "=", or whose last cell is just up, down or flat, in any case, is refused unless it's a well-formed `needs` or `assumes` row.
 - A word that's in several rows of the word list belongs to the first, and has to mean the same in each.
 - Tags don't nest, and those in code blocks and comments are refreshed like any other. A tag that holds `<fig` or `</fig`, in any case, is refused.
 - But a `defaults` tag that starts between a `<!--` and the next `-->` is refused, even if those marks are in other tags or in code. A `<!--` that's never closed hides nothing, and nor does `<!-->`.

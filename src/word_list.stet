@@ -275,6 +275,18 @@ fn read_sense(rows: [Row]) -> Sense {
   sense
 }
 
+// If a mistyped needs or assumes row were taken for a place, it would move all the later ones down.
+fn Row.place_words(self) -> TieWords {
+  ends_with_direction = Direction.from_name(key(@cells[@cells.size - 1])) is not none
+  if ends_with_direction or @cells.any(cell => cell.has('=')) {
+    fail @problem(
+      `this isn't a place; expected a row such as "needs | by=growth among=up" or "assumes | up"`
+    )
+  }
+
+  @tie_words()
+}
+
 fn read_ranks(sections: [Section]) -> Map<Text, RankWords> {
   var index = Index<RankWords> {}
   for section in sections {
@@ -282,7 +294,7 @@ fn read_ranks(sections: [Section]) -> Map<Text, RankWords> {
     end: End = if section.heading is :rank_from_top { :top } else { :bottom }
     sense = read_sense(section.rows)
     rows = section.rows.filter(row => key(row.cells[0]) is not "needs" | "assumes")
-    words = RankWords { end, sense, places: rows.map(row => row.tie_words()) }
+    words = RankWords { end, sense, places: rows.map(row => row.place_words()) }
     for place, row in rows { index.add(row, words, rank: (end, place, sense)) }
   }
 

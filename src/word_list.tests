@@ -109,6 +109,13 @@ test "no slip in a needs or assumes row moves a place" (typed: Ascii, is_between
   }
 }
 
+test "only a ranking's rows can't have an = or end with a direction" {
+  expect refusal("[rank from bottom]\n" + each("=1 | level", "last | =1", "went | DOWN", "flat"))
+    .starts_with("2: this isn't a place")
+  expect refusal("[rank from top]\nup | level\nrunner-up | joint runner up") == "accepted"
+  expect refusal("[tie]\nalone = 1 | up") == "accepted"
+}
+
 test "a ranking's sense has to be clear" {
   start = "[rank from top]\na | b\n"
   expect refusal(start + each("needs", "needs | by=growth", "needs | by=total | size"))
