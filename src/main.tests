@@ -679,6 +679,27 @@ test "a mistyped needs or assumes row doesn't keep the runner-up first" with sce
   })
 }
 
+test "a row under [settings] that isn't one is refused, and not ignored" with scenarios {
+  (rows, line) = each(
+    ("articles | a | an\n# [cities]\nLeón | Puebla", 11),
+    ("articles: a | an", 9),
+    ("article | a | an", 9),
+  )
+
+  with_tool(() => {
+    write_revenue_note(
+      "Revenue was <fig total>$151.4 million</fig>.",
+      "{two_cities}\nNacional,2026-11,153200000,1600000,2750000\n",
+      with_scales.replace("articles | a | an", rows),
+    )
+
+    expect_refusal(
+      "words.txt:{line}: this row is under [settings], which only has: "
+        + "decimal mark, and, tied, flag, from zero, still zero, from negative, articles"
+    )
+  })
+}
+
 test "a wrong or missing file is named" with scenarios {
   with_tool(() => {
     expect run_command("later.csv results.csv words.txt")
