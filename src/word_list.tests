@@ -160,6 +160,17 @@ test "a setting has one clear value" {
   }
 }
 
+test "any row under [settings] changes the list, or is refused" (typed: Ascii, other: Text) {
+  without = WordList.parse(least_settings)
+  rows = ["articles | a | an", "flag | OJO", "Toluca | Puebla"]
+  for row in rows.flat_map(row => slips(row, "{Char(typed)}")) + [other, "{other} | {other}"] {
+    line = unicode.trim(row)
+    if line.is_empty() or line.starts_with("#") or line.starts_with("[") { continue }
+    words = WordList.parse("{least_settings}\n{row}") catch _ { continue }
+    expect words != without
+  }
+}
+
 test "articles are optional, and are read in any case" {
   expect WordList.parse(english).notation.articles == Articles { first: "a", second: "an" }
   expect WordList.parse(spanish).notation.articles is none
