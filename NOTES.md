@@ -18,6 +18,7 @@
 12. With the `articles` setting, the article just before a figure, inside its tag, agrees with the number as it's written.
 13. An article never changes a figure's value, rounding or format.
 14. Wrapping a tag never silently changes what it's about.
+15. No row under `[settings]` is silently ignored.
 
 ## Other rules
 - She writes in UTF-8 Markdown or HTML, where a `<fig>` tag is hidden from readers.
@@ -58,4 +59,5 @@
 - A figure's article is the last one before its number that has a space after it. It may follow a label or an opening bracket, as in "by a 5%" and "(a 5%)". Any other "a" or "an" in the tag has to be a label, and stays as it is.
 - An article that's also under `[labels]` is still corrected.
 - An article's capitals come from her text, and not from the word list. "AN" stays while it's right, but once it has become "A", it comes back as "An".
-- Any row of `[settings]` whose first word is "articles", in any case, is the `articles` row. Its two words have only letters, since a digit or a sign would change the figure, and have to differ by more than their case.
+- A row under `[settings]` that isn't one of the eight settings is refused. Their names have to match exactly, but "articles" may be in any case.
+- The `articles` row's two words have only letters, since a digit or a sign would change the figure, and have to differ by more than their case.

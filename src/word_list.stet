@@ -38,6 +38,17 @@ table Heading      | text: Str {
   rank_from_bottom | "[rank from bottom]"
 }
 
+table SettingName | text: Str {
+  decimal_mark    | "decimal mark"
+  conjunction     | "and"
+  tied            | "tied"
+  flag            | "flag"
+  from_zero       | "from zero"
+  still_zero      | "still zero"
+  from_negative   | "from negative"
+  articles        | "articles"
+}
+
 type Row { line: Int, cells: List<Text> }
 type Section { heading: Heading, rows: List<Row> = [] }
 
@@ -53,13 +64,13 @@ pub fn WordList.parse(text: Str) -> WordList {
       labels: cells_under(sections, :labels),
       articles: read_articles(settings),
     },
-    conjunction: setting(settings, "and").cells[1],
-    tie_note: setting(settings, "tied").cells[1],
-    flag: setting(settings, "flag").cells[1],
+    conjunction: setting(settings, :conjunction).cells[1],
+    tie_note: setting(settings, :tied).cells[1],
+    flag: setting(settings, :flag).cells[1],
     no_rate: NoRateWords {
-      from_zero: read_no_rate(settings, "from zero"),
-      still_zero: read_no_rate(settings, "still zero"),
-      from_negative: read_no_rate(settings, "from negative"),
+      from_zero: read_no_rate(settings, :from_zero),
+      still_zero: read_no_rate(settings, :still_zero),
+      from_negative: read_no_rate(settings, :from_negative),
     },
     directions: read_directions(rows_under(sections, :direction)),
     ties: read_ties(rows_under(sections, :tie)),
@@ -83,8 +94,8 @@ fn read_sections(text: Str) -> List<Section> {
       continue
     }
 
-    // This row's own check comes first, so that any mistake in it is reported by its name.
-    if sections.last()?.heading is some(:settings) and row.is_articles() { _ = row.articles() }
+    // A setting's own check comes first, so that a mistake in its row is reported by its name.
+    if sections.last()?.heading is some(:settings) { row.check_setting() }
 
     // Words are written into the commentary and its tags, where these have a meaning. Her cities
     // and ratios are only matched, and a table may have such marks in its names.
@@ -115,19 +126,28 @@ fn cells_under(sections: [Section], heading: Heading) -> List<Text> {
   rows_under(sections, heading).flat_map(row => row.cells)
 }
 
-fn setting(settings: [Row], name: Str) -> Row {
-  [row] = settings.filter(each => each.cells[0] == name)
-    else fail Problem("[settings] needs exactly one row for \"{name}\"")
+fn Row.check_setting(self) {
+  if @is_articles() {
+    _ = @articles()
+  } else if not SettingName.all.any(name => name.text == @cells[0]) {
+    names = SettingName.all.map(name => name.text).join(", ")
+    fail @problem("this row is under [settings], which only has: {names}")
+  }
+}
+
+fn setting(settings: [Row], name: SettingName) -> Row {
+  [row] = settings.filter(each => each.cells[0] == name.text)
+    else fail Problem("[settings] needs exactly one row for \"{name.text}\"")
   if row.cells.size != 2 { fail row.problem("expected: name | value") }
   row
 }
 
 fn read_marks(settings: [Row]) -> Marks {
-  row = setting(settings, "decimal mark")
+  row = setting(settings, :decimal_mark)
   Marks.from_name(row.cells[1]) else fail row.problem("the decimal mark is point or comma")
 }
 
-fn read_no_rate(settings: [Row], name: Str) -> NoPercentage {
+fn read_no_rate(settings: [Row], name: SettingName) -> NoPercentage {
   row = setting(settings, name)
   NoPercentage.of(row.cells[1]) else fail row.problem("this can't have a digit or a percent sign")
 }
