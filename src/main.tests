@@ -700,6 +700,26 @@ test "a row under [settings] that isn't one is refused, and not ignored" with sc
   })
 }
 
+test "a scale isn't missed for the markup around it" with scenarios {
+  (after, scale) = each(
+    (" **million**", "million"),
+    ("M/month", "M"),
+    ("k/day", "k"),
+    ("-million", "million"),
+    ("&#160;million", "million"),
+    ("</a> million", "million"),
+    ("](x) million", "million"),
+    (" <small>million</small>", "million"),
+    ("\n> million", "million"),
+  )
+
+  with_tool(() => {
+    words = "{with_scales}\n[units]\n1000 | k | k"
+    write_revenue_note("> Revenue was <fig total>$151.4</fig>{after}.", words: words)
+    expect_refusal("note.md:2: the scale \"{scale}\" has to go inside the tag, with its figure")
+  })
+}
+
 test "a wrong or missing file is named" with scenarios {
   with_tool(() => {
     expect run_command("later.csv results.csv words.txt")
