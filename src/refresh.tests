@@ -150,6 +150,53 @@ test "wherever a figure's tag is closed, a reader gets the same amount or it's r
   }
 }
 
+// Markup that a reader doesn't see.
+table Wrapper | opening: Str         | closing: Str {
+  stars       | "**"                 | "**"
+  underscore  | "_"                  | "_"
+  bold        | "<b>"                | "</b>"
+  strong      | "<STRONG>"           | "</STRONG>"
+  italic      | "<em\nlang=en>"      | "</em >"
+  small       | "<small>"            | "</small>"
+  span        | `<span class="a-1">` | "</span>"
+  anchor      | `<a href="/a?b=1">`  | "</a>"
+  link        | "["                  | "](a_(b).md)"
+  reference   | "["                  | "][1]"
+  comment     | "<!-- a > b -->"     | "<!---->"
+}
+
+fn openings(wrappers: [Wrapper]) -> Text { wrappers.map(each => each.opening).join("") }
+fn closings(wrappers: [Wrapper]) -> Text { wrappers.reversed().map(each => each.closing).join("") }
+
+const spaces: List<Text> = [" ", "\u{a0}", "&nbsp;", "&#160;", "&#x202f;", "\r\n  ", "\n> > "]
+
+const new_blocks: List<Text> = [
+  " | ", "|", "</td><td>", "\n\n", "\r\n>\r\n> ", "</p>\n<p>", "</li><li>", "\n* ", "\n- ",
+]
+
+test "a scale is refused in any markup, unless it's in the next cell or paragraph" (
+  around_tag: List<Wrapper>,
+  around_scale: List<Wrapper>,
+) {
+  (results, words) = (results_of(["A 1 2"]), WordList.parse(english))
+  for gap in spaces + ["", "-", "&#8209;"] + new_blocks {
+    for (kind, scale) in [("total", "million"), ("change", "M/month"), ("total", "k.")] {
+      text = "{defaults}{openings(around_tag)}<fig {kind}>$1</fig>{closings(around_tag)}{gap}"
+        + "{openings(around_scale)}{scale}{closings(around_scale)}"
+      expect is_refused_for("scale", text, results, words) != new_blocks.has(gap)
+    }
+  }
+}
+
+fn is_refused_for(word: Str, text: Str, results: Results, words: WordList) -> Bool {
+  _ = commentary(text, results, words) catch Refused(refused) {
+    expect refused.problems is [problem] and problem.message.contains(word)
+    return true
+  }
+
+  false
+}
+
 test "a sign that's left outside its tag is refused" {
   expect refusals("Sales: -<fig change>$5</fig>", ["A 100 110"])
     == [`1: the sign "-" has to go inside the tag, with its figure`]
