@@ -38,7 +38,8 @@
 - A flag only counts at the start of an explanation, after any indent, and before a plain space, a line break or the tag's end. Anywhere else it's one of her own words. An indent is any spaces (no-break ones too), tabs and line breaks.
 - A doubled flag stays while its premise fails. Then both go, and any indent before or between them stays.
 - If any tag is wrong, nothing is written. That includes a word or a scale that isn't in the word list, and a peso figure with exactly three decimals, whatever its scale, which suggests the wrong decimal mark.
-- A `total` or `change` is refused if a scale such as "million" comes straight after its tag, and a `change` or `growth` if a plus or minus comes straight before it. A sign that's joined to an earlier word or tag, as in a range, or that's the file's first character, is left alone. So is a minus before a `total`, as when she shows a cost.
+- A `total` or `change` is refused if a scale such as "million" comes straight after its tag, as a reader sees it. A line that starts with ">" continues the paragraph, even if the line before isn't quoted.
+- A `change` or `growth` is refused if a plus or minus comes straight before it. A sign that's joined to an earlier word or tag, as in a range, or that's the file's first character, is left alone. So is a minus before a `total`, as when she shows a cost.
 - A table is refused if it repeats a city and month, or has a row with the word Total or Subtotal in its name. A missing row or number is an error only if a tag needs it.
 - Cities and measures match whatever their case and accents. Words match whatever their case, and units and labels have to match exactly.
 - An empty `[cities]` checks nothing, and a city may be listed twice. A name with a bar in it can't be listed.

@@ -2,9 +2,8 @@
 // A reader would take them with the new figure, which would then be wrong.
 import unicode
 import ./figure { Unit }
+import ./markup
 import ./phrases { key }
-
-const emphasis_ends: List<Text> = ["*", "_", "</b>", "</strong>", "</i>", "</em>", "</span>"]
 
 // Returns the sign that ends the prose before a figure, with at most a label after it. A dash that
 // doesn't start a word isn't one, since it may join a range.
@@ -20,16 +19,12 @@ pub fn sign_before(prose: Str, labels: [Text]) -> Char? {
 
 // Returns the scale that comes first in the prose after a figure, if one does.
 pub fn scale_after(prose: Str, units: [Unit]) -> Text? {
-  var rest = prose
-  while emphasis_ends.first_where(mark => rest.starts_with(mark)) is some(mark) {
-    rest = rest.trim_prefix(mark)
-  }
+  pieces = markup.pieces(prose)
+  first = try pieces.find_where(piece => not piece.is_hidden())
+  is_hyphenated = pieces[first..] is [:shown('-' | '‐' | '‑'), next, ..] and not next.is_space()
 
-  (gap, _) = unicode.split_prefix_where(rest, c => c.is_space())
-  is_new_paragraph = gap.count("\n") > 1
-  if is_new_paragraph { return none }
-
-  words = key(rest.replace("&nbsp;", " "))
+  // Markup ends a word, so that a footnote's number doesn't hide the scale before it.
+  words = key(markup.as_text(pieces[first + Int(is_hyphenated)..], hidden: " "))
   for unit in units.filter(each => each.scale > 1) {
     for name in [unit.singular, unit.plural] {
       if starts_with_word(words, key(name)) { return name }
@@ -39,10 +34,11 @@ pub fn scale_after(prose: Str, units: [Unit]) -> Text? {
   none
 }
 
-// A scale of one letter may also begin an abbreviation, such as M.N., m/m or M&A.
+// A scale of one letter may also begin an abbreviation, such as M.N., m/m or M&A, but not M/month.
 fn starts_with_word(text: Str, word: Str) -> Bool {
   rest = text.strip_prefix(word) else return false
   match rest.char_list() {
+    ['/', _, second, ..] if unicode.is_letter(second) => true
     ['.' | '/' | '&' | '-', next, ..] if word.size == 1 => not unicode.is_letter(next)
     [next, ..] => not unicode.is_letter(next) and not next.is_digit()
     [] => true

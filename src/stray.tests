@@ -18,6 +18,16 @@ test "other words after a figure aren't taken for a scale" {
     is none
 }
 
+test "a scale of one letter is found before a slash and a word, but not a single letter" {
+  expect scale_after(each("M/mes", " M/año", "**M**/mo", "M/12", "-M"), units) == "M"
+  expect scale_after(each(" m/m.", " *m/m*", " m/m a", " M/d", " M&amp;A", " m-o-m"), units) is none
+}
+
+test "a footnote doesn't hide a scale, and a dash with a space doesn't join one" {
+  expect scale_after(" millones" + each("<sup>1</sup>", "[1]", "[^a]", "*"), units) == "millones"
+  expect scale_after(each("- mil", " - mil", "—mil", "-militar"), units) is none
+}
+
 test "a sign is found past a currency symbol and bold marks" {
   expect sign_before(each("by -", "(-$", "<td>-", "\n**-", " -**"), ["$"]) == '-'
 }
