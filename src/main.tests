@@ -720,6 +720,43 @@ test "a scale isn't missed for the markup around it" with scenarios {
   })
 }
 
+fn stray_sign(sign: Str) -> Text {
+  "note.md:2: the sign \"{sign}\" has to go inside the tag, with its figure"
+}
+
+test "a sign isn't missed for its spelling, or the markup around it" with scenarios {
+  (before, sign, after) = each(
+    ("–", "–", ""),
+    ("–<b>", "–", "</b>"),
+    ("&minus;", "−", ""),
+    ("+<b>", "+", "</b>"),
+    ("-<strong>", "-", "</strong>"),
+    ("\"-", "-", "\""),
+    ("[-", "-", "]"),
+    ("\\-", "-", ""),
+    ("-MXN ", "-", ""),
+  )
+
+  with_tool(() => {
+    write_revenue_note("Growth was {before}<fig growth>2.0%</fig>{after}.")
+    expect_refusal(stray_sign(sign))
+  })
+}
+
+test "a sign before a total isn't doubled, and doesn't reverse a margin" with scenarios {
+  (sign, tag) = each(
+    ("-", "<fig total city=León measure=profit>$180,000</fig>"),
+    ("-", "<fig total city=León measure=margin>12%</fig>"),
+    ("-", "<fig total city=Puebla measure=margin>12%</fig>"),
+    ("+", "<fig total city=Puebla measure=profit>$5</fig>"),
+  )
+
+  with_tool(() => {
+    write_revenue_note("It made {sign}{tag}.")
+    expect_refusal(stray_sign(sign))
+  })
+}
+
 test "a wrong or missing file is named" with scenarios {
   with_tool(() => {
     expect run_command("later.csv results.csv words.txt")
