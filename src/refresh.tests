@@ -1,3 +1,4 @@
+import sim
 import unicode
 
 const english: Str = embed "../words/en.txt"
@@ -211,6 +212,81 @@ test "wherever a figure's tag is opened, a reader gets the true sign or it's ref
     shown = visible(refreshed(text, ["A 100 {november}"])) catch Refused(_) { continue }
     expect shown.count("-") + shown.count("−") == if november < 100 { 1 } else { 0 }
     expect november > 100 or not shown.contains("+")
+  }
+}
+
+const minuses: List<Text> = ["-", "−", "–", "‑", "\\-", "&minus;", "&ndash;", "&#8722;"]
+const pluses: List<Text> = ["+", "\\+", "&plus;", "&#x2B;"]
+
+table Currency | text: Str {
+  unnamed      | ""
+  symbol       | "MX$"
+  escaped      | "\\$"
+  code         | "MXN "
+  wrapped      | "MXN\n> "
+  both         | "MXN&nbsp;$"
+}
+
+// The cities' sales are 5, 0 and just below 0, and the ratios have the same signs.
+const signed_sales = """
+  city,month,sales,base
+  A,2026-10,1,1
+  A,2026-11,5,1
+  B,2026-10,1,1
+  B,2026-11,0,1
+  C,2026-10,1,1
+  C,2026-11,-0.001,1
+  """
+
+const ratios = "[ratios]\nmargin | sales | base | percent\naverage | sales | base | amount"
+
+// With each tag is whether it may be a cost.
+const signed_tags: List<(Text, Bool)> = [
+  ("<fig total measure=sales city=A>1</fig>", true),
+  ("<fig total measure=sales city=B>1</fig>", true),
+  ("<fig total measure=sales city=C>1</fig>", false),
+  ("<fig total measure=average city=A>1</fig>", true),
+  ("<fig total measure=average city=C>(1)</fig>", false),
+  ("<fig total measure=margin city=A>1%</fig>", false),
+  ("<fig total measure=sales share city=B>1%</fig>", false),
+  ("<fig change measure=sales city=A>1</fig>", false),
+  ("<fig change measure=margin city=B unsigned>1 pp</fig>", false),
+  ("<fig growth measure=sales city=A>1%</fig>", false),
+]
+
+test "any sign is refused in any markup, unless it's the minus of a cost" (
+  around_sign: List<Wrapper>,
+  around_tag: List<Wrapper>,
+  currency: Currency,
+) {
+  (results, words) = (Results.parse(signed_sales), WordList.parse("{english}\n{ratios}"))
+  start = sim.one_of(["", "was ", "\n>", "was(", "was \"", "«", "was[", "5|", "5<td>", "so—", "$"])
+  for sign in minuses + pluses {
+    before = "{start}{openings(around_sign)}{sign}{currency.text}{openings(around_tag)}"
+    for (tag, may_be_cost) in signed_tags {
+      is_cost = may_be_cost and minuses.has(sign)
+      expect is_refused_for("sign", "{defaults}{before}{tag}", results, words) != is_cost
+    }
+  }
+}
+
+test "a bullet, a range, a dash and a sign in another cell stay prose in any markup" (
+  wrappers: List<Wrapper>,
+) {
+  (results, words) = (results_of(["A 1 2"]), WordList.parse(english))
+  (opening, closing) = (openings(wrappers), closings(wrappers))
+  var befores: List<Text> = ["so —", "so &mdash;", "so --", "so +/-"]
+  for dash in minuses {
+    for low in ["2", "2%", "$2 million", "($2)", "<fig growth>1%</fig>"] {
+      befores.push("from {opening}{low}{closing}{dash}")
+    }
+
+    befores.append((spaces + new_blocks).map(gap => "\n{dash}{gap}"))
+  }
+
+  for before in befores {
+    text = "{defaults}{before}{opening}<fig growth>1%</fig>{closing}"
+    expect not is_refused_for("sign", text, results, words)
   }
 }
 
