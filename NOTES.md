@@ -39,7 +39,9 @@
 - A doubled flag stays while its premise fails. Then both go, and any indent before or between them stays.
 - If any tag is wrong, nothing is written. That includes a word or a scale that isn't in the word list, and a peso figure with exactly three decimals, whatever its scale, which suggests the wrong decimal mark.
 - A `total` or `change` is refused if a scale such as "million" comes straight after its tag, as a reader sees it. A line that starts with ">" continues the paragraph, even if the line before isn't quoted.
-- A `change` or `growth` is refused if a plus or minus comes straight before it. A sign that's joined to an earlier word or tag, as in a range, or that's the file's first character, is left alone. So is a minus before a `total`, as when she shows a cost.
+- A `total`, `change` or `growth` is refused if a plus or any minus comes straight before it, as a reader sees it, even at the start of the file. The exception is a minus before a `total` in pesos whose unrounded amount isn't negative, or which gets the flag for having no ratio.
+- A sign that's joined to an earlier word, number or tag is left alone, as in a range. But where HTML or a link's bracket comes between them, as in `<b>León</b>-`, it's only joined to a figure or a tag.
+- A label may stand between a sign and its tag. One in lower case with a space after it, as in "–un <fig …>", makes the dash prose.
 - A table is refused if it repeats a city and month, or has a row with the word Total or Subtotal in its name. A missing row or number is an error only if a tag needs it.
 - Cities and measures match whatever their case and accents. Words match whatever their case, and units and labels have to match exactly.
 - An empty `[cities]` checks nothing, and a city may be listed twice. A name with a bar in it can't be listed.

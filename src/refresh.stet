@@ -5,7 +5,7 @@ import ./figure { Dimension, Notation }
 import ./premise
 import ./problem { Problem }
 import ./promises { Said, agrees }
-import ./request { Kind, Request }
+import ./request { Request }
 import ./results { Results, name_key }
 import ./spacing { in_spacing_of, reads_as }
 import ./stray
@@ -112,6 +112,7 @@ fn update_all(parsed: Document, results: Results, words: WordList) -> List<Updat
     around = Around {
       before: parsed.prose[at],
       after: parsed.prose[at + 1],
+      follows_tag: parsed.tags.get(at - 1)?.body.is_empty() == false,
       is_comment: commented.has(at),
     }
 
@@ -124,12 +125,22 @@ fn update_all(parsed: Document, results: Results, words: WordList) -> List<Updat
   updates
 }
 
-// The prose on each side of a tag, and whether the tag is in a comment.
-type Around { before: Str, after: Str, is_comment: Bool }
+// The prose on each side of a tag, whether the prose before it follows another tag's text, and
+// whether the tag is in a comment.
+type Around { before: Str, after: Str, follows_tag: Bool, is_comment: Bool }
 
-// A total may have a minus outside it, since that's how a cost is often shown.
-fn check_figure_is_whole(kind: Kind, around: Around, notation: Notation) {
-  if kind is :change | :growth and stray.sign_before(around.before, notation.labels) is some(sign) {
+// A cost is often shown as a minus before an amount of pesos, unless that has a sign of its own.
+fn may_be_cost(request: Request, results: Results) -> Bool {
+  request.kind is :total
+    and not request.is_percent()
+    and facts.total(request, results)?.numerator.sign() != -1
+}
+
+fn check_figure_is_whole(request: Request, around: Around, results: Results, notation: Notation) {
+  kind = request.kind
+  if kind is :total | :change | :growth
+      and stray.sign_before(around.before, around.follows_tag, notation) is some(sign)
+      and (sign == '+' or not may_be_cost(request, results)) {
     fail Problem("the sign \"{sign}\" has to go inside the tag, with its figure")
   }
 
@@ -163,7 +174,7 @@ fn update_tag(
 
   request.inherit(defaults)
   request.look_up_ratio(words.ratios)
-  check_figure_is_whole(request.kind, around, words.notation)
+  check_figure_is_whole(request, around, results, words.notation)
   facts.check_lengths(request)
   worded = word(request, tag.body, results, words)
   if request.kind is :defaults { defaults = copy request.values }

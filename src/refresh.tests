@@ -290,6 +290,12 @@ test "a bullet, a range, a dash and a sign in another cell stay prose in any mar
   }
 }
 
+test "a minus before an average that isn't there leaves it to be flagged" {
+  text = "-<fig total measure=average>$1</fig>"
+  words = "{english}[ratios]\naverage | sales | sales | amount"
+  expect visible(refreshed(text, ["A 0 0"], words)) == "-[CHECK]"
+}
+
 const revenue_rose = "Revenue <fig direction>rose</fig> <fig growth unsigned>by 2.0%</fig>"
 
 test "the direction word and the growth follow the unrounded data" {

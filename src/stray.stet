@@ -1,27 +1,68 @@
 // Finds the parts of a figure that were left outside its tag, as in -<fig change>$5</fig> million.
 // A reader would take them with the new figure, which would then be wrong.
 import unicode
-import ./figure { Unit }
-import ./markup
+import ./figure { Notation, Unit }
+import ./markup { Piece }
 import ./phrases { key }
 
-// Returns the sign that ends the prose before a figure, with at most a label after it. A dash that
-// doesn't start a word isn't one, since it may join a range.
-pub fn sign_before(prose: Str, labels: [Text]) -> Char? {
-  (earlier, last_word) =
-    unicode.split_suffix_where(prose, c => not c.is_space() and c is not '(' | '|' | '>')
-  if earlier.is_empty() { return none }
+// Returns the sign that ends the prose before a figure, with at most a currency after it. The prose
+// may follow another tag's text, which can start a range as a number can.
+pub fn sign_before(prose: Str, follows_tag: Bool, notation: Notation) -> Char? {
+  pieces = markup.pieces(if follows_tag { "0{prose}" } else { prose })
+  at = try pieces.find_last_where(piece => piece is :shown(c) and (c == '+' or is_minus(c)))
+  :shown(sign) = pieces[at] else panic("it was found by its character")
+  if not is_currency(markup.as_text(pieces[at + 1..]), notation.labels) { return none }
+  if is_joined_to(pieces[..at], notation) { none } else { sign }
+}
 
-  var rest = unicode.trim_where(last_word, c => c is '*' | '_')
-  sign = try rest.next_char()
-  if sign is '+' | '-' | '−' and (rest.is_empty() or labels.has(rest)) { sign } else { none }
+fn is_hyphen(c: Char) -> Bool { c is '-' | '‐' | '‑' }
+fn is_minus(c: Char) -> Bool { is_hyphen(c) or c is '−' | '–' | '‒' }
+
+// A dash with a space after it is prose, and so is one that opens an aside, as in "–un 5% más–".
+fn is_currency(text: Str, labels: [Text]) -> Bool {
+  if text.is_empty() or labels.has(text) { return true }
+  words = unicode.words(text)
+  words.first() is some(first)
+    and text.starts_with(first)
+    and not first.char_list().all(c => unicode.is_lower(c))
+    and words.all(word => labels.has(word))
+}
+
+// A dash that's joined to what comes before it may be in a range, a word or a longer dash.
+fn is_joined_to(earlier: [Piece], notation: Notation) -> Bool {
+  seen = markup.as_text(earlier)
+  (text, _) =
+    unicode.split_suffix_where(without_symbol(seen), c => c is '"' | '\'' | '“' | '‘' | '«')
+  last = text.char_list().last() else return false
+  if last.is_space() or last is '(' | '|' | '>' | '—' | ':' | '=' | '~' { return false }
+
+  // HTML may set a heading apart from its figure, so it only joins one figure to another.
+  last_shown = earlier.find_last_where(piece => not piece.is_hidden()) else return false
+  earlier[last_shown + 1..].all(piece => piece is :stars) or ends_with_figure(text, notation)
+}
+
+// A currency's symbol may come before the sign, as in MX$-5.
+fn without_symbol(text: Str) -> Str {
+  (rest, symbol) = unicode.split_suffix_where(text, c => unicode.category(c) is :currency_symbol)
+  if symbol.is_empty() {
+    text
+  } else {
+    unicode.split_suffix_where(rest, c => unicode.is_upper(c)).0
+  }
+}
+
+fn ends_with_figure(text: Str, notation: Notation) -> Bool {
+  (_, word) =
+    unicode.split_suffix_where(text.trim_suffix(")"), c => not c.is_space() and not c.is_digit())
+  names = notation.units.flat_map(unit => [unit.singular, unit.plural]) + notation.labels
+  word.is_empty() or names.any(name => unicode.words(name).has(word))
 }
 
 // Returns the scale that comes first in the prose after a figure, if one does.
 pub fn scale_after(prose: Str, units: [Unit]) -> Text? {
   pieces = markup.pieces(prose)
   first = try pieces.find_where(piece => not piece.is_hidden())
-  is_hyphenated = pieces[first..] is [:shown('-' | '‐' | '‑'), next, ..] and not next.is_space()
+  is_hyphenated = pieces[first..] is [:shown(c), next, ..] and is_hyphen(c) and not next.is_space()
 
   // Markup ends a word, so that a footnote's number doesn't hide the scale before it.
   words = key(markup.as_text(pieces[first + Int(is_hyphenated)..], hidden: " "))

@@ -28,10 +28,26 @@ test "a footnote doesn't hide a scale, and a dash with a space doesn't join one"
   expect scale_after(each("- mil", " - mil", "—mil", "-militar"), units) is none
 }
 
+const notation = Notation { marks: :point, units, labels: ["$", "MXN", "un"] }
+
+fn sign(prose: Str, follows_tag: Bool = false) -> Char? {
+  sign_before(prose, follows_tag, notation)
+}
+
 test "a sign is found past a currency symbol and bold marks" {
-  expect sign_before(each("by -", "(-$", "<td>-", "\n**-", " -**"), ["$"]) == '-'
+  expect sign(each("by -", "(-$", "<td>-", "\n**-", " -**", " -**MXN** ", " MX$-")) == '-'
 }
 
 test "a bullet, a range and a dash aren't taken for a sign" {
-  expect sign_before(each("", "\n- ", "-", " 5-", " --", " —", " -so "), ["$"]) is none
+  expect sign(each("", "\n- ", " 5-", " --", " —", " -so ", " - MXN ", " –un ", " +IVA ")) is none
+  expect sign(each(`"5"-`, "5$-", "MXN 5–MXN ", "5 <small>millones</small>–", "**mid**-")) is none
+}
+
+test "a sign may start the file, but after a tag it's in a range" {
+  expect sign(each("-", "\u{feff}-")) == '-'
+  expect sign(each("-", "</b>–<b>"), follows_tag: true) is none
+}
+
+test "HTML doesn't join a sign to a heading" {
+  expect sign(each("<b>León</b>-", "<span>Growth.</span><span>-")) == '-'
 }
