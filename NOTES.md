@@ -1,7 +1,7 @@
 # Notes
 
 ## Open questions about the spec
-- Should an article just outside a tag, as in `a <fig growth>8.2%</fig> rise`, be refused or reported? It's untagged prose, so rule 4 forbids correcting it. For now it's left alone, with no warning.
+None.
 
 ## Rules that must always hold
 1. "Rose", "fell" and "was flat" agree with the unrounded data.
@@ -60,6 +60,8 @@
 - A whole number of each unit in `[points]` makes a percentage point. Its names can't also be under `[percent]` or `[units]`.
 - Points aren't a scale, so "bps" straight after a tag is only prose.
 - A figure's article is the last one before its number that has a space after it. It may follow a label or an opening bracket, as in "by a 5%" and "(a 5%)". Any other "a" or "an" in the tag has to be a label, and stays as it is.
+- With the `articles` row, an article just before a figure's tag is reported as a flag if it doesn't suit the refreshed number, unless the tag shows no number or has its own article. It's never corrected, and no flag goes into her text.
+- That article is a whole word, so not the end of "Puebla" or "M&A". Only spaces, one line break, and bold and italic marks may follow it. A space may be written `&nbsp;`, and a line break may have a quotation's ">".
 - An article that's also under `[labels]` is still corrected.
 - An article's capitals come from her text, and not from the word list. "AN" stays while it's right, but once it has become "A", it comes back as "An".
 - A row under `[settings]` that isn't one of the eight settings is refused. Their names have to match exactly, but "articles" may be in any case.
