@@ -70,6 +70,15 @@ fn starts_with_vowel(text: Str, decimal: Ascii) -> Bool {
   whole is ['8', ..] or (whole is ['1', '1' | '8', ..] and whole.size % 3 == 2)
 }
 
+// `word` is one of the articles, and the other one suits the figure, which has none of its own.
+pub fn Articles.is_wrong_before(self, word: Str, figure: Str, decimal: Ascii) -> Bool {
+  spec unsuited = if takes_second(figure, decimal) { @first } else { @second }
+  claim result == (key(word) == key(unsuited) and has_digit(figure) and @find(figure) is none)
+
+  other = if starts_with_vowel(figure, decimal) { @first } else { @second }
+  key(word) == key(other) and figure.bytes.any(byte => byte.is_digit()) and @find(figure) is none
+}
+
 // `shown` is `written`, byte for byte, except that its article is the one that suits it.
 pub spec fn is_corrected(shown: Text, written: Str, notation: Notation) -> Bool {
   opaque

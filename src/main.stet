@@ -88,6 +88,7 @@ fn on_one_line(text: Str) -> Text { printf.replace_control_chars(unicode.words(t
 fn report(refreshed: Refreshed, is_check: Bool) -> u8 {
   spec changes = refreshed.updates.count(update => update.before.body != update.after.body)
   spec flags = refreshed.updates.count(update => update.flag is not none)
+    + refreshed.updates.count(update => update.wrong_article is not none)
   claim result == if flags > 0 or (is_check and changes > 0) { 1 } else { 0 }
   claim Console.print.calls.size == changes + flags + 1
 
@@ -103,6 +104,13 @@ fn report(refreshed: Refreshed, is_check: Bool) -> u8 {
 
     if update.flag is some(reason) {
       Console.print(on_one_line("line {line}: FLAG: {reason}"))
+      flagged += 1
+    }
+
+    if update.wrong_article is some(word) {
+      Console.print(
+        on_one_line("line {line}: FLAG: \"{word}\" before this tag doesn't suit its figure")
+      )
       flagged += 1
     }
   }

@@ -757,6 +757,61 @@ test "a sign before a total isn't doubled, and doesn't reverse a margin" with sc
   })
 }
 
+test "an article outside its tag is reported on every run, and stays as it is" with scenarios {
+  note = """
+    León saw a <fig growth city=León>6.4%</fig> rise.
+    An **<fig growth city=Puebla unsigned>8.0%</fig>** fall hit Puebla.
+    That made a <fig change>$8.0 million</fig> gain.
+    Refunds cost Puebla <fig total city=Puebla measure=refunds>$5</fig>.
+    """
+
+  with_tool(() => {
+    write_revenue_note(note)
+    expect_report(command, 1, """
+      line 2: 6.4% → 8.2%
+      line 2: FLAG: "a" before this tag doesn't suit its figure
+      line 3: 8.0% → 10.0%
+      line 3: FLAG: "An" before this tag doesn't suit its figure
+      line 4: $8.0 million → $3.2 million
+      line 5: $5 → $800,000
+      4 updated, 2 flagged
+      """)
+
+    expect read_file("note.md")
+        ?.contains("León saw a <fig growth city=León>8.2%</fig> rise.\nAn **<")
+      == true
+    expect_report("{command} --check", 1, """
+      line 2: FLAG: "a" before this tag doesn't suit its figure
+      line 3: FLAG: "An" before this tag doesn't suit its figure
+      0 out of date, 2 flagged
+      """)
+  })
+}
+
+test "quotations, bullets, ranges, costs and table cells are still refreshed" with scenarios {
+  note = """
+    > León grew, <fig why assumes=up city=León>thanks to
+    > grocers</fig>.
+
+    - <fig growth>1.0%</fig> in all – <fig change>$5</fig> m/m.
+    - Growth ran at 2–<fig growth city=León>6.4%</fig>, and refunds were -<fig total measure=refunds>$5</fig> M.N.
+
+    <table><tr><td>-</td><td><fig change city=Puebla>$5</fig></td><td>M</td></tr></table>
+    """
+
+  with_tool(() => {
+    write_revenue_note(note)
+    expect_report(command, 0, """
+      line 5: 1.0% → 2.1%
+      line 5: $5 → $3,200,000
+      line 6: 6.4% → 8.2%
+      line 6: $5 → $1,600,000
+      line 8: $5 → -$5,000,000
+      5 updated, 0 flagged
+      """)
+  })
+}
+
 test "a wrong or missing file is named" with scenarios {
   with_tool(() => {
     expect run_command("later.csv results.csv words.txt")

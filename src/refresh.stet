@@ -17,6 +17,7 @@ pub data Update {
   before: Tag,
   after: Tag,
   flag: Text?,
+  wrong_article: Text?,         // her word before the tag, if it doesn't suit the new figure
   request: ProofOnly<Request>,  // what the tag asks for, with its defaults filled in
   unspaced: ProofOnly<Text>,    // its new text, before that's given her spacing
 }
@@ -149,6 +150,20 @@ fn check_figure_is_whole(request: Request, around: Around, results: Results, not
   }
 }
 
+// An article outside the tag is her prose, so it's only reported.
+fn wrong_article(
+  request: Request,
+  worded: wording.Wording,
+  before: Str,
+  notation: Notation,
+) -> Text? {
+  // A flag or a city's name may have a digit too.
+  if request.kind is not :total | :change | :growth or worded.flag is not none { return none }
+  articles = try notation.articles
+  hers = try stray.word_before(before)
+  if articles.is_wrong_before(hers, worded.text, notation.marks.decimal) { hers } else { none }
+}
+
 fn update_tag(
   tag: Tag,
   around: Around,
@@ -188,6 +203,7 @@ fn update_tag(
     before: tag,
     after: Tag { line: tag.line, attributes: request.without_like + like, body },
     flag: worded.flag,
+    wrong_article: wrong_article(request, worded, around.before, words.notation),
     request: proof_only(request),
     unspaced: proof_only(unspaced),
   }

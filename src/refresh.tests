@@ -438,6 +438,52 @@ test "an article outside its tag is prose, and stays" {
   expect refreshed("a <fig total>$5</fig>", ["A 0 8"]) == "a <fig total>$8</fig>"
 }
 
+fn wrong_articles(text: Str, rows: [Str] = ["A 0 8"], word_list: Str = english) -> List<Text> {
+  commentary(defaults + text, results_of(rows), WordList.parse(word_list)).updates
+    .filter_map(update => update.wrong_article)
+}
+
+test "an article outside its tag is reported exactly when it would be corrected inside" (
+  amount: i16,
+) {
+  rows = ["A 100 {amount}"]
+  (kind, style) = each(("total", "$1"), ("total", "MXN 1.0k"), ("change", "+1"), ("growth", "(1%)"))
+  for hers in ["a", "An"] {
+    is_kept = visible(refreshed("<fig {kind}>{hers} {style}</fig>", rows)).starts_with("{hers} ")
+    expect wrong_articles("{hers} <fig {kind}>{style}</fig>", rows)
+      == if is_kept { [] } else { [hers] }
+  }
+}
+
+test "an article is found past spaces, one line break, and bold and italic marks" {
+  for start in ["", "saw ", "(", "\"", "'", "so—", "so--", "<p>", "|", "[", "\n> ", "**", "<i>"] {
+    for gap in spaces + ["\t ", "** ", " _", "</i>\n<strong>", " <b>*"] {
+      expect wrong_articles("{start}A{gap}<fig total>$5</fig>") == ["A"]
+    }
+  }
+}
+
+test "no other word or gap makes an article" {
+  for before in ["Puebla ", "M&A ", "M&amp;A ", "n/a ", "S.A ", "5a ", "Garci\u{301}a ", "</a> "] {
+    expect wrong_articles("{before}<fig total>$5</fig>").is_empty()
+  }
+
+  for gap in new_blocks + [", ", ". ", " (", " [", " -", " $", " <small>", "\n<b>\n", " new "] {
+    expect wrong_articles("a{gap}<fig total>$5</fig>").is_empty()
+  }
+}
+
+test "an article isn't reported without a number or the articles row, or if the tag has its own" {
+  expect wrong_articles("an <fig growth>5%</fig>").is_empty()
+  expect wrong_articles("a <fig total>a $5</fig>").is_empty()
+  expect wrong_articles("a <fig total>$5</fig>", word_list: spanish).is_empty()
+  expect wrong_articles("a <fig cities></fig> a <fig why assumes=up>8 ads</fig>", ["8 0 8"])
+    .is_empty()
+
+  words = english.replace("[CHECK]", "[CHECK 8]") + "[ratios]\nr | sales | sales | amount"
+  expect wrong_articles("a <fig total measure=r>$5</fig>", ["A 0 0"], words).is_empty()
+}
+
 test "an article goes with its figure, and returns with it" {
   launched = refreshed("<fig growth>A  6.4%</fig>", ["A 0 185"])
   expect launched == `<fig growth like="A  6.4%">From zero</fig>`

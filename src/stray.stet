@@ -85,3 +85,25 @@ fn starts_with_word(text: Str, word: Str) -> Bool {
     [] => true
   }
 }
+
+// Returns the word that ends the prose, past only spaces, one line break and bold or italic marks.
+pub fn word_before(prose: Str) -> Text? {
+  pieces = markup.pieces(prose)
+  start = pieces.find_last_where(piece => piece is :other_markup).map(at => at + 1) else 0
+  seen = markup.as_text(pieces[start..])
+  (text, gap) = unicode.split_suffix_where(seen, c => c.is_space())
+  if gap.count("\n") > 1 { return none }
+
+  // A mark between letters joins them, as in M&A and n/a, but a quote or a dash before them
+  // doesn't.
+  (_, joined) = unicode.split_suffix_where(text, c => is_in_word(c) or is_joiner(c))
+  (_, word) =
+    unicode.split_prefix_where(joined.cut_last_text("--").1 else joined, c => is_joiner(c))
+  if word.is_empty() { none } else { word }
+}
+
+fn is_in_word(c: Char) -> Bool {
+  unicode.is_letter(c) or c.is_digit() or unicode.category(c) is :nonspacing_mark
+}
+
+fn is_joiner(c: Char) -> Bool { is_hyphen(c) or c is '&' | '/' | '.' | '\'' | '’' }
