@@ -69,7 +69,7 @@ fn past_address(text: Str) -> Str? {
   if not text.starts_with("(") { return none }
 
   var depth = 0, rest = text
-  while rest.next_char() is some(c) {
+  while rest.next_char() is some(c) and c != ']' {
     if c == '(' { depth += 1 }
     if c == ')' { depth -= 1 }
     if depth == 0 { return rest }
@@ -80,18 +80,28 @@ fn past_address(text: Str) -> Str? {
 
 // The text is what follows a <.
 fn html_piece(text: Str) -> (Piece, Str)? {
-  if text.starts_with("!--") { return (:other_markup, try text.cut_text("-->").1) }
+  if text.starts_with("!--") {
+    return (:other_markup, try past_closing(text, "<!--", "-->"))
+  }
 
   (name, rest) =
     unicode.split_prefix_where(text.trim_prefix("/"), c => unicode.is_letter(c) or c.is_digit())
   if name.get(0)?.is_letter() != true { return none }
 
-  after = try rest.cut('>').1
+  after = try past_closing(rest, "<", ">")
   match name.lower_ascii() {
     "b" | "strong" | "i" | "em" => (:html_emphasis, after)
     other if appearance.separates_words(other) => (:edge, after)
     else => (:other_markup, after)
   }
+}
+
+// The search stops at the next opening, so that many unclosed marks don't each read to the end.
+fn past_closing(text: Str, opening: Str, closing: Str) -> Str? {
+  from text
+
+  (inside, some(_)) = text.cut_text(opening).0.cut_text(closing) else return none
+  text[inside.size + closing.size..]
 }
 
 // Writes `hidden` for each piece of markup, and a bar for an edge, since no word of hers has one.

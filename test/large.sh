@@ -31,3 +31,16 @@ cat "$(dirname "$0")/../words/en.txt" "$(dirname "$0")/../example/ratios.txt" > 
 
 "$PROGRAM" note.md profits.csv words.txt > report
 test "$(sed 's/<[^>]*>//g' note.md | grep -cxF '0.1995% City 1 City 500')" = 100
+
+# Then 20,000 figures in markup, each after the wrong article, and megabytes of marks that never close.
+awk 'BEGIN {
+  print "<fig defaults month=2026-12></fig>"
+  for (n = 0; n < 20000; n++) print "> An **<fig total city=\"City 1\">$1</fig>** [well-known](x) sum &amp; more"
+  for (n = 0; n < 200000; n++) print "a<b ]( <!--"
+  print "<fig total city=\"City 1\">$1</fig>"
+}' > note.md
+
+code=0
+"$PROGRAM" note.md results.csv words.txt > report || code=$?
+test "$code" = 1
+test "$(tail -n 1 report)" = '20001 updated, 20000 flagged'
