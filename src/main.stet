@@ -93,8 +93,12 @@ fn report(refreshed: Refreshed, is_check: Bool) -> u8 {
   claim Console.print.calls.size == changes + flags + 1
 
   var changed = 0, flagged = 0
-  for update in refreshed.updates {
+  for at, update in refreshed.updates {
     invariant Console.print.calls.size == changed + flagged
+    invariant changed == refreshed.updates[..at].count(each => each.before.body != each.after.body)
+    invariant flagged
+      == refreshed.updates[..at].count(each => each.flag is not none)
+        + refreshed.updates[..at].count(each => each.wrong_article is not none)
 
     line = update.before.line
     if update.before.body != update.after.body {
