@@ -50,10 +50,23 @@ What you put in a tag sets its style: the symbol, scale, decimals and sign of a 
 - `assumes` is `up`, `down`, `flat`, `top` or `bottom`. While that's false, the explanation starts with a visible `[CHECK]`, after any indent. To clear it, rewrite the explanation, correct `assumes` and refresh.
 - `like="…"` is added for you while a tag's text can't show your style, as when a percentage has become "from zero". It overrides the visible text's style, and goes away when it's no longer needed.
 
+A tag may wrap, but its opening `<fig …>` can't end at a ">" that's first on its line, since that may belong to a quotation. That's refused, in HTML too. An explanation's own words may still wrap in a quotation.
+
+## Beside a tag
+A sign or a scale that's left outside a tag would be read with the new figure, so these are refused:
+- **A plus or any minus before a `total`, `change` or `growth`,** including an en dash. One of your labels may come between, as in `-MXN <fig …>`, and a quote or a bracket may come first. To show a cost, you may put a minus before a `total` in pesos, while that amount isn't negative.
+- **A scale from your `[units]` after a `total` or `change`,** past any spaces and one line break, or joined by a hyphen. That includes "M/month".
+
+Both checks look past bold and italic marks, a link's brackets and address, comments, and HTML within a line, such as `<small>` or `</a>`. They read `&minus;`, `&#160;` and `\-` as a reader sees them, and pass over the ">" of a wrapped quotation.
+
+These stay prose: a bullet, a range such as `2–<fig …>`, an em dash, a dash with a space after it, "M.N.", "M&A", a slash between single letters ("m/m"), and anything in another cell or paragraph. [Limits](#limits) says what's still missed.
+
 ## The results and the word list
 The results are a CSV file with columns `city` and `month` (or `ciudad` and `mes`), and one for each measure. Amounts are plain pesos with any number of decimals and no thousands marks: `1234.56`, or `1234,56` if the file is separated by semicolons. Each city needs one row for every month that a tag uses, so give a new city a 0 for the month before its launch.
 
 Copy words/en.txt or words/es.txt, and add your own verbs, rankings, currency labels and scales. If you write 1.234,56, set its `decimal mark` to `comma`. A peso figure with exactly three decimals, such as "$1.250 millones", is refused, since that usually means the wrong mark. Percentages and points may have three.
+
+`[settings]` has only these rows, and any other is refused: `decimal mark`, `and`, `tied`, `flag`, `from zero`, `still zero`, `from negative` and the optional `articles`.
 
 **List your cities there too.** Then a table is refused, with the city's name, if it has one that you haven't listed or no row at all for one that you have. Without the list, a subtotal called "Nacional" counts as a city, and a table that has lost a city just gives a smaller total. Names match whatever their case and accents, and their spelling and order in the commentary come from the table.
 
@@ -68,6 +81,8 @@ If a ranking's words say what it's by, give its section a `needs` row, and a `ra
     needs   | by=growth among=up | by=growth among=all
     assumes | up
     fastest-growing | joint fastest-growing
+
+Any other row of a ranking is refused if it has an "=" or its last cell is just up, down or flat, so that a mistyped one isn't taken for a place.
 
 The shipped lists refuse "largest", "smallest", "highest", "lowest", "el/la mayor" and "el/la menor" with `among=all`, which would give "the largest decrease" to the city that fell least. Use `among=up` or `among=down`, or write "fastest-growing", "weakest", "el/la de mayor crecimiento" or "el/la más débil". If your copy of a list has no `needs` rows for those words, copy them in.
 
@@ -87,6 +102,12 @@ It then becomes the one that suits the refreshed figure, as in "an 8.2% rise". T
 - Your capital and your spacing stay, so "A" becomes "An".
 
 A wrong article is an update like any other, even if the number was right. When a figure gives way to your flag or to "from zero", its article goes with it, and returns with it.
+
+An article just before the tag is your prose, so it's never changed. If it doesn't suit the refreshed number, the report says so on every run, and the exit code is 1:
+
+    line 2: FLAG: "a" before this tag doesn't suit its figure
+
+That looks past only spaces, one line break, and bold and italic marks. There's no such line if the tag shows no number, or has its own article.
 
 ## Ratios and shares
 Don't keep a column of margins or averages, since a column is added up. Name the ratio in your word list instead:
@@ -130,10 +151,14 @@ It reads Markdown and HTML, but not Word files. None of these gets a warning:
 - **The wrong decimal mark, if a figure doesn't show it.** With `point`, "$980 millones" can become "$1,250 millones", and "1.250%" is a little over one percent.
 - **A ranking with no `needs` or `assumes` row.** It suits any tag, so a list without them lets "fastest-growing" rank by total, and "smallest" go with `among=all`. A `cities`, `tie` or `why` tag may always have `among=all`, so check your words around it.
 - **A city with no growth rate.** Growth from zero or a negative base is given in words, and that city stays out of rankings by growth. So another city is "fastest-growing" in the month of a launch.
-- **An article outside its tag.** In `a <fig growth>8.2%</fig>`, it's your prose, and is never corrected. Move it inside.
+- **A minus left outside a loss that has become a profit.** It looks just like a cost, so `-<fig total>$5</fig>` reads "-$7" for a profit of 7. Keep a loss's minus inside the tag.
+- **Other signs outside a tag.** These are missed: a sign that's joined to the word before it or has a space after it, one before a bracket or an unlisted currency, the word "minus", and brackets that mean a loss.
+- **Other scales outside a tag.** These are missed: a scale that isn't under `[units]`, or that's in round brackets, after a currency or a `<br>`, in a table's heading or shared with a later figure. So is a percent sign after a peso tag.
+- **An article that's further from its tag,** as in `a $<fig …>` or `a [<fig …>`. Move it inside.
 - **A label between an article and its number.** The article still goes by the number, so if "further" is a label, you can get "an further 8%". Keep both words outside the tag.
 - **An edit to a tag that has `like=`.** It's replaced, and listed like any other change. Delete the `like=` to keep your style.
-- **A flag after markup,** such as `**` or `&nbsp;`. It counts as one of your own words, and isn't cleared.
+- **A flag after markup,** such as `**`, `&nbsp;` or a quotation's ">". It counts as one of your own words, and isn't cleared.
+- **A quotation that wraps just after a flag.** Clearing the flag joins the two lines, and leaves the ">" in your sentence.
 
 ## How sure it is
 These are proved for any commentary that's refreshed, whatever the table and the word list.
@@ -148,19 +173,19 @@ These are proved for any commentary that's refreshed, whatever the table and the
 - **Figures.** Each is written from the exact total, ratio, change or growth, and in pesos, percent or points, as its tag needs. Growth from zero or less gets your words for that case, with no digit and no percent sign.
 - **Articles.** With the `articles` row, an article that's found inside a figure's tag becomes the one that suits the written sign and digits. Correcting it changes nothing else in the figure. Finding the article is only tested.
 - **Explanations.** An explanation starts with the flag, after any indent, exactly while what it assumes is false. Your own words and indent don't change, so flagging and then clearing it gives back just what you wrote.
-- **Prose.** Everything outside your tags stays the same, byte for byte. No `<fig …>`, even in capitals, is passed over as prose, and no tag runs past its first `</fig>`.
-- **The run.** It saves at most once, and only the whole refreshed text. `--check` writes no file. The report has a line for each changed text and each flagged tag, and its exit code is 1 if any tag is flagged.
+- **Prose.** Everything outside your tags stays the same, byte for byte. No `<fig …>`, even in capitals, is passed over as prose, and no tag runs past its first `</fig>`. No opening `<fig …>` ends at a ">" that starts a line, after any spaces or tabs.
+- **The run.** It saves at most once, and only the whole refreshed text. `--check` writes no file. The report has a line for each changed text, each flagged tag and each wrong article that was found before a tag, and its exit code is 1 if there's any such flag or article.
 
 A tag keeps your spaces and line breaks around its new words. Every run checks that nothing else is kept with them.
 
 These jobs are only tested, so a mistake in one could still give a wrong word or figure:
-- Reading the table, the word list, a tag's attributes and a period, and matching a name or a word.
+- Reading the table, the word list, a tag's attributes and a period, and matching a name or a word. That includes refusing an unknown setting or a mistyped `needs` or `assumes` row, and reading a wrapped tag's attributes.
 - Reading your format, and writing a figure's sign, digits and scale in it, in the same way with or without an article. Only the arithmetic of rounding is proved.
 - Writing the chosen word or article in your capitals. The proofs say which word is chosen, but not that this step keeps it.
 - Keeping your spacing, a tag's attributes and its `like=` for the next refresh, and writing the "and" between tied cities.
 - That a tag which needs a missing number is refused, and never counts it as 0. That's only proved of the step that adds up.
 - That a valid commentary is accepted, and that one is refused for pesos with three decimals or for a `defaults` tag in a comment.
-- Refusing a sign or a scale just outside a tag. Some are missed (see REVIEWS.md), so check that yours are inside.
+- Refusing a sign or a scale just outside a tag, and finding a wrong article there. Some are missed (see Limits), so check that yours are inside.
 - That a run without `--check` does save your commentary, that it reports on what it saved, and the wording of that report.
 - That a crash or a second run never leaves a half-written file.
 
