@@ -1,5 +1,5 @@
-// Finds the parts of a figure that were left outside its tag, as in -<fig change>$5</fig> million.
-// A reader would take them with the new figure, which would then be wrong.
+// Finds the parts of a figure that were left outside its tag, as in -<fig change>$5</fig> million
+// or a <fig growth>5%</fig>. A reader would take them with the new figure, which they may not suit.
 import unicode
 import ./figure { Notation, Unit }
 import ./markup { Piece }
@@ -94,8 +94,7 @@ pub fn word_before(prose: Str) -> Text? {
   (text, gap) = unicode.split_suffix_where(seen, c => c.is_space())
   if gap.count("\n") > 1 { return none }
 
-  // A mark between letters joins them, as in M&A and n/a, but a quote or a dash before them
-  // doesn't.
+  // A mark between letters joins them, as in M&A and n/a, unless it's a dash written as --.
   (_, joined) = unicode.split_suffix_where(text, c => is_in_word(c) or is_joiner(c))
   (_, word) =
     unicode.split_prefix_where(joined.cut_last_text("--").1 else joined, c => is_joiner(c))
