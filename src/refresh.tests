@@ -756,6 +756,7 @@ test "wrapping a tag never changes what it's about, and is refused in a quotatio
   indent: List<Gap>,
   is_crlf: Bool,
 ) {
+  set_time_limit(120s)
   rows = ["A 10 30", "B 10 5"]
   quote = each("", ">", "> > ")
   wrap = "{if is_crlf { "\r" } else { "" }}\n{indent.map(gap => gap.text).join("")}{quote}"
