@@ -1,8 +1,8 @@
 // Brings every tag of a commentary up to date.
+import ./choice
 import ./document { Document, Tag, interleaved, is_cleanly_split }
 import ./facts
-import ./figure { Dimension, Notation }
-import ./premise
+import ./figure { Notation }
 import ./problem { Problem }
 import ./promises { Said, agrees }
 import ./request { Request }
@@ -191,7 +191,7 @@ fn update_tag(
   request.look_up_ratio(words.ratios)
   check_figure_is_whole(request, around, results, words.notation)
   facts.check_lengths(request)
-  worded = word(request, tag.body, results, words)
+  worded = choice.word_tag(request, tag.body, results, words)
   if request.kind is :defaults { defaults = copy request.values }
 
   // The tag remembers the writer's style for as long as the visible text can't show it.
@@ -207,70 +207,4 @@ fn update_tag(
     request: proof_only(request),
     unspaced: proof_only(unspaced),
   }
-}
-
-spec fn as_said(worded: wording.Wording) -> Said {
-  Said { text: worded.text, reports_flag: worded.flag is not none }
-}
-
-fn word(request: Request, body: Str, results: Results, words: WordList) -> wording.Wording {
-  claim if succeeds { agrees(as_said(result), request, body, results, words) }
-
-  example = request.example(body)
-  is_unsigned = request.is_unsigned()
-  match request.kind {
-    :defaults => wording.Wording { text: body }
-    :total => {
-      dimension: Dimension = if request.is_percent() { :percent } else { :pesos }
-      wording.amount(facts.total(request, results), dimension, is_unsigned, example, words)
-    }
-    :change => {
-      dimension: Dimension = if request.is_percent() { :points } else { :pesos }
-      change = facts.movement_of(request, results)?.change()
-      wording.amount(change, dimension, is_unsigned, example, words)
-    }
-    :growth => word_growth(request, example, results, words)
-    :direction => wording.direction(facts.movement_of(request, results), example, words)
-    :rank => word_rank(request, example, results, words)
-    :cities => wording.cities(facts.holders(request, results), example, words)
-    :tie => wording.tie(facts.holders(request, results), example, words)
-    :why => wording.explanation(premise.objection(request, results), body, words)
-  }
-}
-
-fn word_growth(
-  request: Request,
-  example: Str,
-  results: Results,
-  words: WordList,
-) -> wording.Wording {
-  require request.kind is :growth
-  claim if succeeds {
-    promises.is_growth(as_said(result), request, example, results, words)
-  }
-
-  wording.growth(facts.movement_of(request, results), request.is_unsigned(), example, words)
-}
-
-fn word_rank(request: Request, example: Str, results: Results, words: WordList) -> wording.Wording {
-  claim if succeeds {
-    promises.is_rank(as_said(result), request, example, results, words)
-  }
-
-  entries = facts.entries(request, results)
-  index = facts.find_city(entries, request, results)
-  choices = wording.rank_words(facts.basis(request), example, words)
-  if index is not none
-      and choices.sense.assumes is some(assumed)
-      and premise.direction_objection(assumed, facts.movement_of(request, results))
-        is some(reason) {
-    return wording.unwritable("\"{example}\" assumes {assumed.name}, but {reason}", words)
-  }
-
-  proof if index is some(at) {
-    truth.places_agree(entries, entries[at], choices.end)
-    truth.ties_agree(entries, at)
-  }
-
-  wording.rank(entries, index, choices, example, words)
 }
