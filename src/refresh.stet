@@ -2,16 +2,14 @@
 import ./choice
 import ./document { Document, Tag, interleaved, is_cleanly_split }
 import ./facts
-import ./figure { Notation }
 import ./problem { Problem }
 import ./promises { Said, agrees }
 import ./request { Request }
 import ./results { Results, name_key }
 import ./spacing { in_spacing_of, reads_as }
-import ./stray
+import ./stray { Around }
 import ./truth
 import ./word_list { WordList }
-import ./wording
 
 pub data Update {
   before: Tag,
@@ -114,10 +112,10 @@ fn update_all(parsed: Document, results: Results, words: WordList) -> List<Updat
       before: parsed.prose[at],
       after: parsed.prose[at + 1],
       follows_tag: parsed.tags.get(at - 1)?.body.is_empty() == false,
-      is_comment: commented.has(at),
     }
 
-    updates.push(update_tag(tag, around, edit defaults, results, words)) catch e {
+    is_in_comment = commented.has(at)
+    updates.push(update_tag(tag, around, is_in_comment, edit defaults, results, words)) catch e {
       problems.push(e.at(tag.line))
     }
   }
@@ -126,47 +124,10 @@ fn update_all(parsed: Document, results: Results, words: WordList) -> List<Updat
   updates
 }
 
-// The prose on each side of a tag, whether the prose before it follows another tag's text, and
-// whether the tag is in a comment.
-type Around { before: Str, after: Str, follows_tag: Bool, is_comment: Bool }
-
-// A cost is often shown as a minus before an amount of pesos, unless that has a sign of its own.
-fn may_be_cost(request: Request, results: Results) -> Bool {
-  request.kind is :total
-    and not request.is_percent()
-    and facts.total(request, results)?.numerator.sign() != -1
-}
-
-fn check_figure_is_whole(request: Request, around: Around, results: Results, notation: Notation) {
-  kind = request.kind
-  if kind is :total | :change | :growth
-      and stray.sign_before(around.before, around.follows_tag, notation) is some(sign)
-      and (sign == '+' or not may_be_cost(request, results)) {
-    fail Problem("the sign \"{sign}\" has to go inside the tag, with its figure")
-  }
-
-  if kind is :total | :change and stray.scale_after(around.after, notation.units) is some(scale) {
-    fail Problem("the scale \"{scale}\" has to go inside the tag, with its figure")
-  }
-}
-
-// An article outside the tag is her prose, so it's only reported.
-fn wrong_article(
-  request: Request,
-  worded: wording.Wording,
-  before: Str,
-  notation: Notation,
-) -> Text? {
-  // A flag or a city's name may have a digit too.
-  if request.kind is not :total | :change | :growth or worded.flag is not none { return none }
-  articles = try notation.articles
-  hers = try stray.word_before(before)
-  if articles.is_wrong_before(hers, worded.text, notation.marks.decimal) { hers } else { none }
-}
-
 fn update_tag(
   tag: Tag,
   around: Around,
+  is_in_comment: Bool,
   edit defaults: Map<Text, Text>,
   results: Results,
   words: WordList,
@@ -183,13 +144,13 @@ fn update_tag(
   }
 
   var request = Request.parse(tag.attributes)
-  if request.kind is :defaults and around.is_comment {
+  if request.kind is :defaults and is_in_comment {
     fail Problem("this defaults tag is in a comment; delete it, or move it outside")
   }
 
   request.inherit(defaults)
   request.look_up_ratio(words.ratios)
-  check_figure_is_whole(request, around, results, words.notation)
+  stray.check_figure_is_whole(request, around, results, words.notation)
   facts.check_lengths(request)
   worded = choice.word_tag(request, tag.body, results, words)
   if request.kind is :defaults { defaults = copy request.values }
@@ -197,13 +158,17 @@ fn update_tag(
   // The tag remembers the writer's style for as long as the visible text can't show it.
   like = if worded.loses_style { " like=\"{request.example(tag.body)}\"" } else { "" }
   spec unspaced = worded.text
-  is_her_text = request.kind is :defaults | :why
-  body = if is_her_text { worded.text } else { in_spacing_of(tag.body, worded.text) }
+  body = if request.kind.keeps_her_text {
+    worded.text
+  } else {
+    in_spacing_of(tag.body, worded.text)
+  }
+
   Update {
     before: tag,
     after: Tag { line: tag.line, attributes: request.without_like + like, body },
     flag: worded.flag,
-    wrong_article: wrong_article(request, worded, around.before, words.notation),
+    wrong_article: stray.wrong_article(request, worded, around.before, words.notation),
     request: proof_only(request),
     unspaced: proof_only(unspaced),
   }

@@ -5,17 +5,31 @@ import ./problem { Problem }
 import ./ratio { Ratio }
 import ./results { name_key }
 
-// `accepts` lists the attributes that a kind of tag may have.
-pub table Kind | accepts: Str {
-  defaults     | "measure month"
-  total        | "measure share month city like"
-  change       | "measure share month city vs uneven unsigned like"
-  growth       | "measure share month city vs uneven unsigned like"
-  direction    | "measure share month city vs uneven like"
-  rank         | "measure share month city vs uneven by among like"
-  cities       | "measure share month vs uneven by among place from"
-  tie          | "measure share month vs uneven by among place from like"
-  why          | "measure share month city vs uneven by among assumes"
+// A figure may have a sign and an article, and one that `has_scale` may be in millions, say.
+// The program writes a tag's words, unless it `keeps_her_text`.
+pub table Kind | is_figure: Bool | has_scale: Bool | keeps_her_text: Bool {
+  defaults     | false           | false           | true
+  total        | true            | true            | false
+  change       | true            | true            | false
+  growth       | true            | false           | false
+  direction    | false           | false           | false
+  rank         | false           | false           | false
+  cities       | false           | false           | false
+  tie          | false           | false           | false
+  why          | false           | false           | true
+}
+
+// The attributes that a kind of tag may have.
+table accepted(kind: Kind) -> Str {
+  :defaults  => "measure month"
+  :total     => "measure share month city like"
+  :change    => "measure share month city vs uneven unsigned like"
+  :growth    => "measure share month city vs uneven unsigned like"
+  :direction => "measure share month city vs uneven like"
+  :rank      => "measure share month city vs uneven by among like"
+  :cities    => "measure share month vs uneven by among place from"
+  :tie       => "measure share month vs uneven by among place from like"
+  :why       => "measure share month city vs uneven by among assumes"
 }
 
 // `without_like` is the tag's attributes as they were written, apart from any like=.
@@ -71,8 +85,8 @@ fn read_value(edit scanner: scan.Scanner) -> Text? {
 }
 
 fn Request.set(edit self, name: Str, take value: Text?) {
-  if not @kind.accepts.words().has(name) {
-    fail Problem("a {@kind.name} tag can't have \"{name}\", only: {@kind.accepts}")
+  if not accepted(@kind).words().has(name) {
+    fail Problem("a {@kind.name} tag can't have \"{name}\", only: {accepted(@kind)}")
   }
 
   if @values.has(name) { fail Problem("this tag has {name} twice") }

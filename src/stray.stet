@@ -1,13 +1,55 @@
-// Finds the parts of a figure that were left outside its tag, as in -<fig change>$5</fig> million
-// or a <fig growth>5%</fig>. A reader would take them with the new figure, which they may not suit.
+// The rules for a sign, a scale or an article that was left outside its figure's tag, as in
+// -<fig change>$5</fig> million. A reader would take it with the new figure, which it may not suit.
 import unicode
+import ./facts
 import ./figure { Notation, Unit }
 import ./markup { Piece }
 import ./phrases { key }
+import ./problem { Problem }
+import ./request { Request }
+import ./results { Results }
+import ./wording { Wording }
+
+// The prose on each side of a tag, and whether the prose before it follows another tag's text.
+pub data Around { before: Str, after: Str, follows_tag: Bool }
+
+// Refuses a sign before a figure's tag, or a scale after it.
+pub fn check_figure_is_whole(
+  request: Request,
+  around: Around,
+  results: Results,
+  notation: Notation,
+) {
+  if request.kind.is_figure
+      and sign_before(around.before, around.follows_tag, notation) is some(sign)
+      and (sign == '+' or not may_be_cost(request, results)) {
+    fail Problem("the sign \"{sign}\" has to go inside the tag, with its figure")
+  }
+
+  if request.kind.has_scale and scale_after(around.after, notation.units) is some(scale) {
+    fail Problem("the scale \"{scale}\" has to go inside the tag, with its figure")
+  }
+}
+
+// A cost is often shown as a minus before an amount of pesos, unless that has a sign of its own.
+fn may_be_cost(request: Request, results: Results) -> Bool {
+  request.kind is :total
+    and not request.is_percent()
+    and facts.total(request, results)?.numerator.sign() != -1
+}
+
+// An article outside the tag is her prose, so it's only reported.
+pub fn wrong_article(request: Request, worded: Wording, before: Str, notation: Notation) -> Text? {
+  // A flag or a city's name may have a digit too.
+  if not request.kind.is_figure or worded.flag is not none { return none }
+  articles = try notation.articles
+  hers = try word_before(before)
+  if articles.is_wrong_before(hers, worded.text, notation.marks.decimal) { hers } else { none }
+}
 
 // Returns the sign that ends the prose before a figure, with at most a currency after it. The prose
 // may follow another tag's text, which can start a range as a number can.
-pub fn sign_before(prose: Str, follows_tag: Bool, notation: Notation) -> Char? {
+fn sign_before(prose: Str, follows_tag: Bool, notation: Notation) -> Char? {
   pieces = markup.pieces(if follows_tag { "0{prose}" } else { prose })
   at = try pieces.find_last_where(piece => piece is :shown(c) and (c == '+' or is_minus(c)))
   :shown(sign) = pieces[at] else panic("it was found by its character")
@@ -59,7 +101,7 @@ fn ends_with_figure(text: Str, notation: Notation) -> Bool {
 }
 
 // Returns the scale that comes first in the prose after a figure, if one does.
-pub fn scale_after(prose: Str, units: [Unit]) -> Text? {
+fn scale_after(prose: Str, units: [Unit]) -> Text? {
   pieces = markup.pieces(prose)
   first = try pieces.find_where(piece => not piece.is_hidden())
   is_hyphenated = pieces[first..] is [:shown(c), next, ..] and is_hyphen(c) and not next.is_space()
@@ -87,7 +129,7 @@ fn starts_with_word(text: Str, word: Str) -> Bool {
 }
 
 // Returns the word that ends the prose, past only spaces, one line break and bold or italic marks.
-pub fn word_before(prose: Str) -> Text? {
+fn word_before(prose: Str) -> Text? {
   pieces = markup.pieces(prose)
   start = pieces.find_last_where(piece => piece is :other_markup).map(at => at + 1) else 0
   seen = markup.as_text(pieces[start..])
