@@ -2,9 +2,8 @@
 import server/scenarios {
   CommandResult, check_all_or_nothing, check_concurrent, read_file, run_command, write_file,
 }
+import ./helpers { english, least_settings, spanish }
 
-const english: Str = embed "../words/en.txt"
-const spanish: Str = embed "../words/es.txt"
 const stale = "Sales  were\r\n<fig total month=2026-11>$1,000</fig>."
 const command = "note.md results.csv words.txt"
 
@@ -248,14 +247,7 @@ test "an indented flag isn't doubled while its premise fails" with scenarios {
 }
 
 const with_ratios = """
-  [settings]
-  decimal mark | point
-  and | and
-  tied | (tied)
-  flag | [CHECK]
-  from zero | from zero
-  still zero | at zero
-  from negative | from a negative base
+  {least_settings}
   [percent]
   %
   [units]
@@ -447,14 +439,7 @@ test "a margin's change needs points, and a share needs a city" with scenarios {
 }
 
 const with_articles = """
-  [settings]
-  decimal mark | point
-  and | and
-  tied | (tied)
-  flag | [CHECK]
-  from zero | from zero
-  still zero | at zero
-  from negative | from a negative base
+  {least_settings}
   articles | a | an
   [percent]
   %

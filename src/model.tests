@@ -1,9 +1,9 @@
 // Compares a refreshed commentary with one that's worked out directly from small numbers.
+import ./helpers { english }
 import ./refresh
 import ./results { Results }
 import ./word_list { WordList }
 
-const english: Str = embed "../words/en.txt"
 const month_names: List<Text> = ["2026-08", "2026-09", "2026-10", "2026-11", "2026-12", "2027-01"]
 
 // Without its needs rows, the list has words for every ranking, even with among=all.

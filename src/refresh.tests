@@ -1,41 +1,6 @@
 import sim
 import unicode
-
-const english: Str = embed "../words/en.txt"
-const spanish: Str = embed "../words/es.txt"
-const defaults = "<fig defaults month=2026-11></fig>"
-
-// Each row gives a city's sales in October and in November, as in "A 100 110".
-fn results_of(rows: [Str]) -> Results {
-  var text = "city,month,sales\n"
-  for row in rows {
-    [city, october, november] = row.words().list() else panic("a row has three words")
-    text.add("{city},2026-10,{october}\n{city},2026-11,{november}\n")
-  }
-
-  Results.parse(text)
-}
-
-// This also checks that a second refresh changes nothing.
-fn refreshed(text: Str, rows: [Str], word_list: Str = english) -> Text {
-  (results, words) = (results_of(rows), WordList.parse(word_list))
-  once = commentary(defaults + text, results, words).text
-  expect commentary(once, results, words).text == once
-  once.trim_prefix(defaults)
-}
-
-// Returns what a reader sees.
-fn visible(text: Str) -> Text {
-  text.split('<').map(part => part.cut('>').1 else part).join("")
-}
-
-fn refusals(text: Str, rows: [Str] = ["A 1 2"], word_list: Str = english) -> List<Text> {
-  _ = refreshed(text, rows, word_list) catch Refused(refused) {
-    return refused.problems.map(problem => "{problem.line else 0}: {problem.message}")
-  }
-
-  []
-}
+import ./helpers { defaults, english, refreshed, refusals, results_of, spanish, visible }
 
 test "a total is for one city or all, and for one month or several" {
   rows = ["A 100 1000.4", "B 200 2000.4"]

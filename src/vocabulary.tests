@@ -2,12 +2,10 @@
 // knows, so the meanings are written out again here. A new phrase in words/ needs a line here too.
 import unicode
 import ./figure { Unit }
+import ./helpers { english, spanish }
 import ./phrases { RankWords, Sense, TieWords, in_case_of }
 import ./ranking { End }
 import ./word_list { WordList }
-
-const english: Str = embed "../words/en.txt"
-const spanish: Str = embed "../words/es.txt"
 
 fn set(phrases: Str) -> Set<Text> { Set.of(phrases.split(',').map(each => copy each.trim())) }
 

@@ -1,5 +1,4 @@
-const english: Str = embed "../words/en.txt"
-const spanish: Str = embed "../words/es.txt"
+import ./helpers { english, least_settings, spanish }
 
 // Returns the message for the English list with these lines put before it.
 fn refusal(lines: Str) -> Text {
@@ -80,17 +79,6 @@ fn slips(row: Str, typed: Str) -> List<Text> {
 
   found
 }
-
-const least_settings = """
-  [settings]
-  decimal mark | point
-  and | and
-  tied | (tied)
-  flag | [CHECK]
-  from zero | from zero
-  still zero | at zero
-  from negative | from a negative base
-  """
 
 test "no slip in a needs or assumes row moves a place" (typed: Ascii, is_between: Bool) {
   (first, second) = ("top | joint top", "next | joint next")

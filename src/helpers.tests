@@ -1,0 +1,69 @@
+// What the tests of every rule share. The helpers that run the whole command are in main.tests.
+import ./refresh { Refreshed, Refused }
+import ./results { Results }
+import ./word_list { WordList }
+
+pub const english: Str = embed "../words/en.txt"
+pub const spanish: Str = embed "../words/es.txt"
+
+// The seven settings that every word list needs, on lines 2 to 8.
+pub const least_settings = """
+  [settings]
+  decimal mark | point
+  and | and
+  tied | (tied)
+  flag | [CHECK]
+  from zero | from zero
+  still zero | at zero
+  from negative | from a negative base
+  """
+
+pub const defaults = "<fig defaults month=2026-11></fig>"
+
+// Each row gives a city's sales in October and in November, as in "A 100 110", or its profit over
+// its sales, as in "A 1/5 2/8".
+pub fn results_of(rows: [Str]) -> Results {
+  var text = if rows.any(row => row.has('/')) {
+    "city,month,profit,sales\n"
+  } else {
+    "city,month,sales\n"
+  }
+
+  for row in rows {
+    [city, october, november] = row.words().list() else panic("a row has three words")
+    text.add("{city},2026-10,{october}\n{city},2026-11,{november}\n".replace("/", ","))
+  }
+
+  Results.parse(text)
+}
+
+// Refreshes a text about November, and checks that a second refresh changes nothing.
+fn refresh_twice(text: Str, rows: [Str], word_list: Str) -> Refreshed {
+  (results, words) = (results_of(rows), WordList.parse(word_list))
+  once = refresh.commentary(defaults + text, results, words)
+  expect refresh.commentary(once.text, results, words).text == once.text
+  once
+}
+
+pub fn refreshed(text: Str, rows: [Str], word_list: Str = english) -> Text {
+  refresh_twice(text, rows, word_list).text.trim_prefix(defaults)
+}
+
+// Returns the reason for each tag that's flagged.
+pub fn flags(text: Str, rows: [Str], word_list: Str = english) -> List<Text> {
+  refresh_twice(text, rows, word_list).updates.filter_map(update => update.flag)
+}
+
+// Returns each problem's line and message, or nothing if the text is accepted.
+pub fn refusals(text: Str, rows: [Str] = ["A 1 2"], word_list: Str = english) -> List<Text> {
+  _ = refreshed(text, rows, word_list) catch Refused(refused) {
+    return refused.problems.map(problem => "{problem.line else 0}: {problem.message}")
+  }
+
+  []
+}
+
+// Returns what a reader sees.
+pub fn visible(text: Str) -> Text {
+  text.split('<').map(part => part.cut('>').1 else part).join("")
+}
