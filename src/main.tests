@@ -2,27 +2,77 @@
 import server/scenarios {
   CommandResult, check_all_or_nothing, check_concurrent, read_file, run_command, write_file,
 }
-import ./helpers { english, least_settings, spanish }
+import ./helpers { defaults, english, least_settings, spanish }
+
+pub const command = "note.md results.csv words.txt"
+pub const by_revenue = "<fig defaults month=2026-11 measure=revenue></fig>\n"
+
+// León fell by 1, and Puebla by 99.
+pub const both_fell = """
+  city,month,revenue
+  León,2026-10,100
+  León,2026-11,99
+  Puebla,2026-10,100
+  Puebla,2026-11,1
+  """
+
+pub const two_cities = """
+  city,month,revenue,refunds,profit
+  León,2026-10,100000000,500000,1000000
+  León,2026-11,108200000,800000,-250000
+  Puebla,2026-10,50000000,300000,2000000
+  Puebla,2026-11,45000000,800000,3000000
+  """
+
+// Its articles are on line 9, and it has 20 lines.
+pub const short_list = """
+  {least_settings}
+  articles | a | an
+  [percent]
+  %
+  [units]
+  1000000 | million | million
+  1000000 | M | M
+  [points]
+  100 | bp | bp
+  [ratios]
+  margin | profit | revenue | percent
+  [labels]
+  $ | MXN
+  """
 
 const stale = "Sales  were\r\n<fig total month=2026-11>$1,000</fig>."
-const command = "note.md results.csv words.txt"
+const sales_fell = "city,month,sales\nA,2026-10,2000\nA,2026-11,1250\n"
+const adjusted_sales = "city,month,sales\nA,2026-11,1300\n"
 
-fn with_tool(scene: fn()) {
+// Runs a scene on a machine that has the three files which `command` names.
+pub fn with_tool(note: Str, results: Str = both_fell, words: Str = english, scene: fn()) {
   scenarios.run(
     main,
     autostart: false,
-    files: [
-      ("note.md", stale),
-      ("results.csv", "city,month,sales\nA,2026-10,2000\nA,2026-11,1250\n"),
-      ("later.csv", "city,month,sales\nA,2026-11,1300\n"),
-      ("words.txt", english),
-    ],
+    files: [("note.md", note), ("results.csv", results), ("words.txt", words)],
     scene,
   )
 }
 
+pub fn expect_report(arguments: Str, exit_code: u8, lines: Str) {
+  expect run_command(arguments) == CommandResult { exit_code, stdout: "{lines}\n" }
+}
+
+fn refused(message: Str) -> CommandResult {
+  CommandResult { exit_code: 2, stderr: "{message}\nrefresh: nothing was changed\n" }
+}
+
+// A check and a refresh are both refused, and neither writes anything.
+pub fn expect_refusal(message: Str) {
+  note = read_file("note.md")
+  expect run_command("{command} --check") == refused(message)
+  expect run_command(command) == refused(message)
+  expect read_file("note.md") == note
+}
+
 test "a check reports what a refresh then changes" with scenarios {
-  with_tool(() => {
+  with_tool(stale, sales_fell, () => {
     expect run_command("{command} --check") == CommandResult {
       exit_code: 1,
       stdout: "line 2: $1,000 → $1,250\n1 out of date, 0 flagged\n",
@@ -39,8 +89,7 @@ test "a check reports what a refresh then changes" with scenarios {
 }
 
 test "every tag's change and flag is reported, in order" with scenarios {
-  with_tool(() => {
-    write_file("note.md", "{stale}\n<fig why assumes=up month=2026-11>ads</fig>\n{stale}")
+  with_tool("{stale}\n<fig why assumes=up month=2026-11>ads</fig>\n{stale}", sales_fell, () => {
     lines = [
       "line 2: $1,000 → $1,250",
       "line 3: ads → [CHECK] ads",
@@ -56,8 +105,7 @@ test "every tag's change and flag is reported, in order" with scenarios {
 }
 
 test "a flag is reported on every run until it's dealt with" with scenarios {
-  with_tool(() => {
-    write_file("note.md", "<fig why assumes=up month=2026-11>thanks to ads</fig>")
+  with_tool("<fig why assumes=up month=2026-11>thanks to ads</fig>", sales_fell, () => {
     flag = "line 1: FLAG: this explanation assumes up, but the result is down\n"
     expect run_command(command) == CommandResult {
       exit_code: 1,
@@ -83,10 +131,9 @@ test "a ranking that has no true words is reported, with the reason" with scenar
     ("tie place=3", "was", vacant),
   )
 
-  with_tool(() => {
-    write_file("words.txt", "{english}\n[rank from top]\nbest | joint best")
-    write_file("results.csv", "{read_file("results.csv") else ""}B,2026-10,1\nB,2026-11,9999\n")
-    write_file("note.md", "<fig {attributes} month=2026-11>{word}</fig>")
+  note = "<fig {attributes} month=2026-11>{word}</fig>"
+  results = "{sales_fell}B,2026-10,1\nB,2026-11,9999\n"
+  with_tool(note, results, "{english}\n[rank from top]\nbest | joint best", () => {
     flag = "line 1: FLAG: {reason}\n"
     expect run_command(command) == CommandResult {
       exit_code: 1,
@@ -99,47 +146,17 @@ test "a ranking that has no true words is reported, with the reason" with scenar
 }
 
 test "one bad tag leaves the whole commentary as it was" with scenarios {
-  with_tool(() => {
-    text = "{stale}\n<fig total>$1</fig>"
-    write_file("note.md", text)
+  text = "{stale}\n<fig total>$1</fig>"
+  with_tool(text, sales_fell, () => {
     expect run_command(command)
       == refused("note.md:3: this needs month=, here or in a defaults tag")
     expect read_file("note.md") == text
   })
 }
 
-fn refused(message: Str) -> CommandResult {
-  CommandResult { exit_code: 2, stderr: "{message}\nrefresh: nothing was changed\n" }
-}
-
-// León fell by 1, and Puebla by 99.
-const both_fell = """
-  city,month,revenue
-  León,2026-10,100
-  León,2026-11,99
-  Puebla,2026-10,100
-  Puebla,2026-11,1
-  """
-
-const november = "<fig defaults month=2026-11></fig>\n"
-
-fn write_inputs(note: Str, results: Str = both_fell, words: Str = english) {
-  write_file("note.md", note)
-  write_file("results.csv", results)
-  write_file("words.txt", words)
-}
-
-// A check and a refresh are both refused, and neither writes anything.
-fn expect_refusal(message: Str) {
-  note = read_file("note.md")
-  expect run_command("{command} --check") == refused(message)
-  expect run_command(command) == refused(message)
-  expect read_file("note.md") == note
-}
-
 test "the smallest decrease isn't ranked among all cities" with scenarios {
-  with_tool(() => {
-    write_inputs("{november}the <fig rank city=León by=change among=all>smallest</fig> decrease")
+  note = "{defaults}\nthe <fig rank city=León by=change among=all>smallest</fig> decrease"
+  with_tool(note, () => {
     expect_refusal(
       `note.md:2: "smallest" needs by=total, or by=change among=up, or by=change among=down, `
         + "or by=growth among=up, or by=growth among=down"
@@ -148,9 +165,8 @@ test "the smallest decrease isn't ranked among all cities" with scenarios {
 }
 
 test "$1.250 millones isn't read as one and a quarter million" with scenarios {
-  with_tool(() => {
-    results = "city,month,revenue\nBogotá,2026-11,980000000\n"
-    write_inputs("{november}<fig total>$1.250 millones</fig>\n", results, spanish)
+  results = "city,month,revenue\nBogotá,2026-11,980000000\n"
+  with_tool("{defaults}\n<fig total>$1.250 millones</fig>\n", results, spanish, () => {
     expect_refusal(
       `note.md:2: "$1.250 millones" has three decimals, which could be read as thousands; `
         + "change the word list's decimal mark, or use more or fewer decimals"
@@ -159,12 +175,10 @@ test "$1.250 millones isn't read as one and a quarter million" with scenarios {
 }
 
 test "a subtotal that isn't among her cities is refused" with scenarios {
-  with_tool(() => {
-    write_inputs(
-      "{november}<fig total>$100</fig>, led by <fig cities>León</fig>.\n",
-      "{both_fell}\nNacional,2026-10,200\nNacional,2026-11,100\n",
-      "{english}[cities]\nLeón | Puebla\n",
-    )
+  note = "{defaults}\n<fig total>$100</fig>, led by <fig cities>León</fig>.\n"
+  results = "{both_fell}\nNacional,2026-10,200\nNacional,2026-11,100\n"
+  words = "{english}[cities]\nLeón | Puebla\n"
+  with_tool(note, results, words, () => {
     expect_refusal(
       `note.md: "Nacional" isn't under [cities]; list it, or remove its rows from the results`
     )
@@ -172,12 +186,10 @@ test "a subtotal that isn't among her cities is refused" with scenarios {
 }
 
 test "a table that has lost one of her cities is refused" with scenarios {
-  with_tool(() => {
-    write_inputs(
-      "{november}<fig total>$100</fig>\n",
-      "city,month,revenue\nLeón,2026-10,100\nLeón,2026-11,99\n",
-      "{english}[cities]\nLeón\nPuebla\n",
-    )
+  note = "{defaults}\n<fig total>$100</fig>\n"
+  results = "city,month,revenue\nLeón,2026-10,100\nLeón,2026-11,99\n"
+  words = "{english}[cities]\nLeón\nPuebla\n"
+  with_tool(note, results, words, () => {
     expect_refusal(
       `note.md: the results have no row for "Puebla"; add its rows, or remove it from [cities]`
     )
@@ -185,11 +197,9 @@ test "a table that has lost one of her cities is refused" with scenarios {
 }
 
 test "two months aren't compared with one by accident" with scenarios {
-  with_tool(() => {
-    write_inputs(
-      "<fig defaults month=2026-10..2026-11></fig>\nSales <fig direction vs=2026-10>fell</fig>.\n"
-    )
-
+  note =
+    "<fig defaults month=2026-10..2026-11></fig>\nSales <fig direction vs=2026-10>fell</fig>.\n"
+  with_tool(note, () => {
     expect_refusal(
       "note.md:2: this compares 2 months with 1 month; mend month= or vs=, or add the word uneven"
     )
@@ -203,8 +213,7 @@ test "uneven periods are compared if she says so" with scenarios {
     <!-- <fig cities by=change among=up vs=2026-10 uneven>Puebla</fig> -->
     """
 
-  with_tool(() => {
-    write_inputs(note, words: "{english}[cities]\nPUEBLA | leon\n")
+  with_tool(note, words: "{english}[cities]\nPUEBLA | leon\n", () => {
     changes = "line 2: fell → rose\nline 2: 5.125% → 50.000%\nline 3: Puebla → León\n"
     expect run_command(command) == CommandResult { stdout: "{changes}3 updated, 0 flagged\n" }
   })
@@ -212,21 +221,20 @@ test "uneven periods are compared if she says so" with scenarios {
 
 test "a paragraph that she commented out doesn't change the month" with scenarios {
   note = """
-    {november}<!-- Sales <fig direction>fell</fig>.
+    {defaults}
+    <!-- Sales <fig direction>fell</fig>.
     <fig defaults month=2026-10></fig> October had <fig total>$200</fig>. -->
     November had <fig total>$100</fig>.
     """
 
-  with_tool(() => {
-    write_inputs(note)
+  with_tool(note, () => {
     expect_refusal("note.md:3: this defaults tag is in a comment; delete it, or move it outside")
   })
 }
 
 test "an indented flag clears once its premise holds" with scenarios {
-  with_tool(() => {
-    note = "{november}Sales fell<fig why assumes=down>\n  [CHECK] because of rain</fig>.\n"
-    write_inputs(note)
+  note = "{defaults}\nSales fell<fig why assumes=down>\n  [CHECK] because of rain</fig>.\n"
+  with_tool(note, () => {
     expect run_command(command) == CommandResult {
       stdout: "line 2: [CHECK] because of rain → because of rain\n1 updated, 0 flagged\n",
     }
@@ -236,9 +244,8 @@ test "an indented flag clears once its premise holds" with scenarios {
 }
 
 test "an indented flag isn't doubled while its premise fails" with scenarios {
-  with_tool(() => {
-    note = "{november}Sales rose<fig why assumes=up>\n  [CHECK] because of rain</fig>.\n"
-    write_inputs(note)
+  note = "{defaults}\nSales rose<fig why assumes=up>\n  [CHECK] because of rain</fig>.\n"
+  with_tool(note, () => {
     flag = "line 2: FLAG: this explanation assumes up, but the result is down\n"
     expect run_command(command)
       == CommandResult { exit_code: 1, stdout: "{flag}0 updated, 1 flagged\n" }
@@ -283,10 +290,6 @@ const launch = """
   Mérida,2026-11,250000,-30000,1400,-12
   """
 
-fn expect_report(arguments: Str, exit_code: u8, lines: Str) {
-  expect run_command(arguments) == CommandResult { exit_code, stdout: "{lines}\n" }
-}
-
 test "a margin is a percentage, and changes in points" with scenarios {
   note = """
     <fig defaults month=2026-11 measure=Margin></fig>
@@ -296,8 +299,7 @@ test "a margin is a percentage, and changes in points" with scenarios {
     Over both months it was <fig total month=2026-10..2026-11>18.00%</fig>.
     """
 
-  with_tool(() => {
-    write_inputs(note, launch, with_ratios)
+  with_tool(note, launch, with_ratios, () => {
     expect_report(command, 0, """
       line 2: rose → fell
       line 2: 1.0 pp → 9.5 pp
@@ -319,8 +321,7 @@ test "an average order is an amount, and can be ranked" with scenarios {
     Mérida was <fig rank city=Mérida>second highest</fig>.
     """
 
-  with_tool(() => {
-    write_inputs(note, launch, with_ratios)
+  with_tool(note, launch, with_ratios, () => {
     expect_report(command, 1, """
       line 2: $200.00 → $234.38
       line 2: +$1.00 → +$45.70
@@ -343,8 +344,7 @@ test "a share is a percent ratio" with scenarios {
     Its share of profit was <fig total share city=Mérida measure=profit>1%</fig>.
     """
 
-  with_tool(() => {
-    write_inputs(note, launch, with_ratios)
+  with_tool(note, launch, with_ratios, () => {
     expect_report(command, 0, """
       line 2: rose → fell
       line 2: 1.000 pp → 56.667 pp
@@ -366,8 +366,7 @@ test "a launch has no margin to compare with, until an adjustment gives it one" 
     The best gain was in <fig cities by=change among=up>Mérida</fig>.
     """
 
-  with_tool(() => {
-    write_inputs(note, launch, with_ratios)
+  with_tool(note, launch, with_ratios, () => {
     expect_report(command, 1, """
       line 2: fell → [CHECK]
       line 2: FLAG: there is no ratio, as its divisor is zero or less
@@ -412,8 +411,7 @@ test "1/3 ties with 2/6, and beats 0.333333" with scenarios {
     Mérida,2026-11,0.90,0.30
     """
 
-  with_tool(() => {
-    write_inputs(note, results, with_ratios)
+  with_tool(note, results, with_ratios, () => {
     expect_report("{command} --check", 1, """
       line 2: rose → was flat
       line 2: was flat → fell
@@ -427,31 +425,16 @@ test "1/3 ties with 2/6, and beats 0.333333" with scenarios {
 }
 
 test "a margin's change needs points, and a share needs a city" with scenarios {
-  with_tool(() => {
-    write_inputs("{november}<fig change measure=margin>1.0%</fig>", launch, with_ratios)
-    expect_refusal(
-      `note.md:2: this tag is for points, so "1.0%" needs a unit from [points] inside it`
-    )
+  (tag, message) = each(
+    (
+      "<fig change measure=margin>1.0%</fig>",
+      `this tag is for points, so "1.0%" needs a unit from [points] inside it`,
+    ),
+    ("<fig total share measure=revenue>10.0%</fig>", "a share needs city="),
+  )
 
-    write_inputs("{november}<fig total share measure=revenue>10.0%</fig>", launch, with_ratios)
-    expect_refusal("note.md:2: a share needs city=")
-  })
+  with_tool("{defaults}\n{tag}", launch, with_ratios, () => expect_refusal("note.md:2: {message}"))
 }
-
-const with_articles = """
-  {least_settings}
-  articles | a | an
-  [percent]
-  %
-  [units]
-  1000000 | million | million
-  [points]
-  100 | bp | bp
-  [ratios]
-  margin | profit | revenue | percent
-  [labels]
-  $ | MXN
-  """
 
 test "an article follows the rounded figure, in pesos, percent or points" with scenarios {
   note = """
@@ -467,8 +450,7 @@ test "an article follows the rounded figure, in pesos, percent or points" with s
     León,2026-11,107960000,12955200
     """
 
-  with_tool(() => {
-    write_inputs(note, results, with_articles)
+  with_tool(note, results, short_list, () => {
     expect_report(command, 0, """
       line 2: a 6.4% → an 8.0%
       line 2: an 8.25% → a 7.96%
@@ -506,8 +488,7 @@ test "11 and 18 take an only before whole groups of three digits" with scenarios
     Cancún,2026-11,800000,0
     """
 
-  with_tool(() => {
-    write_inputs(note, results, with_articles)
+  with_tool(note, results, short_list, () => {
     expect_report(command, 0, """
       line 2: a $5 → an $18,500
       line 3: a $5000 → an $11000
@@ -538,8 +519,7 @@ test "a figure with a sign or brackets takes the first article" with scenarios {
     Puebla,2026-11,118,0
     """
 
-  with_tool(() => {
-    write_inputs(note, results, with_articles)
+  with_tool(note, results, short_list, () => {
     expect_report(command, 0, """
       line 2: an 11.0% → a -8.0%
       line 3: a 5.0% → an 8.0%
@@ -564,8 +544,7 @@ test "an article gives way to words or a flag, and returns with its figure" with
     Mérida,2026-11,185,20
     """
 
-  with_tool(() => {
-    write_inputs(note, results, with_articles)
+  with_tool(note, results, short_list, () => {
     expect_report(command, 1, """
       line 2: A 6.4% → From zero
       line 3: an 11.0% → [CHECK]
@@ -584,45 +563,27 @@ test "an article gives way to words or a flag, and returns with its figure" with
 
 test "a check reports a wrong article before a right number" with scenarios {
   note =
-    "{november}It was <fig growth unsigned>a 8.2%</fig> rise, and <fig change>an $82</fig> gain."
-  with_tool(() => {
-    write_inputs(note, "city,month,revenue\nLeón,2026-10,1000\nLeón,2026-11,1082", with_articles)
+    "{defaults}\nIt was <fig growth unsigned>a 8.2%</fig> rise, and <fig change>an $82</fig> gain."
+  with_tool(note, "city,month,revenue\nLeón,2026-10,1000\nLeón,2026-11,1082", short_list, () => {
     expect_report("{command} --check", 1, "line 2: a 8.2% → an 8.2%\n1 out of date, 0 flagged")
     expect read_file("note.md") == note
   })
 }
 
 test "without the articles row, a is a label like any other" with scenarios {
-  with_tool(() => {
-    write_inputs(
-      "{november}Subió <fig total>a $6.4 million</fig>.\n",
-      "city,month,revenue\nLeón,2026-10,1000000\nLeón,2026-11,8200000",
-      with_articles.replace("articles | a | an\n", "") + "\na",
-    )
+  note = "{defaults}\nSubió <fig total>a $6.4 million</fig>.\n"
+  results = "city,month,revenue\nLeón,2026-10,1000000\nLeón,2026-11,8200000"
+  words = short_list.replace("articles | a | an\n", "") + "\na"
+  with_tool(note, results, words, () => {
     expect_report(command, 0, "line 2: a $6.4 million → a $8.2 million\n1 updated, 0 flagged")
   })
 }
 
 test "an articles row with one word is refused" with scenarios {
-  with_tool(() => {
-    write_inputs("{november}<fig total>$5</fig>", words: with_articles.replace("| a | an", "| a"))
+  note = "{defaults}\n<fig total>$5</fig>"
+  with_tool(note, words: short_list.replace("| a | an", "| a"), () => {
     expect_refusal("words.txt:9: expected two different single words, as in: articles | a | an")
   })
-}
-
-const two_cities = """
-  city,month,revenue,refunds,profit
-  León,2026-10,100000000,500000,1000000
-  León,2026-11,108200000,800000,-250000
-  Puebla,2026-10,50000000,300000,2000000
-  Puebla,2026-11,45000000,800000,3000000
-  """
-
-// Line 9 is the last of its settings.
-const with_scales = with_articles.replace("[points]", "1000000 | M | M\n[points]")
-
-fn write_revenue_note(note: Str, results: Str = two_cities, words: Str = with_scales) {
-  write_inputs("<fig defaults month=2026-11 measure=revenue></fig>\n{note}\n", results, words)
 }
 
 test "a tag that's wrapped in a quotation doesn't lose its attributes" with scenarios {
@@ -632,8 +593,7 @@ test "a tag that's wrapped in a quotation doesn't lose its attributes" with scen
     "> <fig defaults month=2026-11\n> measure=profit></fig>\n> Profit was <fig total>$5</fig>.",
   )
 
-  with_tool(() => {
-    write_revenue_note(note)
+  with_tool("{by_revenue}{note}\n", two_cities, short_list, () => {
     expect_refusal(
       "note.md:2: this tag ends at a > that starts a line, as in a quotation; "
         + "put all of its <fig …> on one line"
@@ -650,13 +610,11 @@ test "a mistyped needs or assumes row doesn't keep the runner-up first" with sce
 
   places =
     "fastest-growing | joint fastest-growing\nsecond fastest-growing | joint second fastest-growing"
-  with_tool(() => {
-    write_revenue_note(
-      "Puebla was the <fig rank city=Puebla by=growth among=up>fastest-growing</fig> city.",
-      two_cities.replace("45000000", "52000000"),
-      "{with_scales}\n[rank from top]\n{rows}\n{places}\n",
-    )
-
+  note = by_revenue
+    + "Puebla was the <fig rank city=Puebla by=growth among=up>fastest-growing</fig> city.\n"
+  results = two_cities.replace("45000000", "52000000")
+  words = "{short_list}\n[rank from top]\n{rows}\n{places}\n"
+  with_tool(note, results, words, () => {
     expect_refusal(
       "words.txt:22: this isn't a place; expected a row such as "
         + `"needs | by=growth among=up" or "assumes | up"`
@@ -671,13 +629,10 @@ test "a row under [settings] that isn't one is refused, and not ignored" with sc
     ("article | a | an", 9),
   )
 
-  with_tool(() => {
-    write_revenue_note(
-      "Revenue was <fig total>$151.4 million</fig>.",
-      "{two_cities}\nNacional,2026-11,153200000,1600000,2750000\n",
-      with_scales.replace("articles | a | an", rows),
-    )
-
+  note = "{by_revenue}Revenue was <fig total>$151.4 million</fig>.\n"
+  results = "{two_cities}\nNacional,2026-11,153200000,1600000,2750000\n"
+  words = short_list.replace("articles | a | an", rows)
+  with_tool(note, results, words, () => {
     expect_refusal(
       "words.txt:{line}: this row is under [settings], which only has: "
         + "decimal mark, and, tied, flag, from zero, still zero, from negative, articles"
@@ -698,9 +653,9 @@ test "a scale isn't missed for the markup around it" with scenarios {
     ("\n> million", "million"),
   )
 
-  with_tool(() => {
-    words = "{with_scales}\n[units]\n1000 | k | k"
-    write_revenue_note("> Revenue was <fig total>$151.4</fig>{after}.", words: words)
+  words = "{short_list}\n[units]\n1000 | k | k"
+  note = "{by_revenue}> Revenue was <fig total>$151.4</fig>{after}.\n"
+  with_tool(note, two_cities, words, () => {
     expect_refusal("note.md:2: the scale \"{scale}\" has to go inside the tag, with its figure")
   })
 }
@@ -722,10 +677,8 @@ test "a sign isn't missed for its spelling, or the markup around it" with scenar
     ("-MXN ", "-", ""),
   )
 
-  with_tool(() => {
-    write_revenue_note("Growth was {before}<fig growth>2.0%</fig>{after}.")
-    expect_refusal(stray_sign(sign))
-  })
+  note = "{by_revenue}Growth was {before}<fig growth>2.0%</fig>{after}.\n"
+  with_tool(note, two_cities, short_list, () => expect_refusal(stray_sign(sign)))
 }
 
 test "a sign before a total isn't doubled, and doesn't reverse a margin" with scenarios {
@@ -736,8 +689,7 @@ test "a sign before a total isn't doubled, and doesn't reverse a margin" with sc
     ("+", "<fig total city=Puebla measure=profit>$5</fig>"),
   )
 
-  with_tool(() => {
-    write_revenue_note("It made {sign}{tag}.")
+  with_tool("{by_revenue}It made {sign}{tag}.\n", two_cities, short_list, () => {
     expect_refusal(stray_sign(sign))
   })
 }
@@ -750,8 +702,7 @@ test "an article outside its tag is reported on every run, and stays as it is" w
     Refunds cost Puebla <fig total city=Puebla measure=refunds>$5</fig>.
     """
 
-  with_tool(() => {
-    write_revenue_note(note)
+  with_tool("{by_revenue}{note}\n", two_cities, short_list, () => {
     expect_report(command, 1, """
       line 2: 6.4% → 8.2%
       line 2: FLAG: "a" before this tag doesn't suit its figure
@@ -784,8 +735,7 @@ test "quotations, bullets, ranges, costs and table cells are still refreshed" wi
     <table><tr><td>-</td><td><fig change city=Puebla>$5</fig></td><td>M</td></tr></table>
     """
 
-  with_tool(() => {
-    write_revenue_note(note)
+  with_tool("{by_revenue}{note}\n", two_cities, short_list, () => {
     expect_report(command, 0, """
       line 5: 1.0% → 2.1%
       line 5: $5 → $3,200,000
@@ -798,7 +748,8 @@ test "quotations, bullets, ranges, costs and table cells are still refreshed" wi
 }
 
 test "a wrong or missing file is named" with scenarios {
-  with_tool(() => {
+  with_tool(stale, sales_fell, () => {
+    write_file("later.csv", adjusted_sales)
     expect run_command("later.csv results.csv words.txt")
       == refused("later.csv: there are no <fig> tags to refresh")
     expect run_command("note.md results.csv later.csv")
@@ -814,7 +765,7 @@ test "a wrong or missing file is named" with scenarios {
 }
 
 test "a commentary that isn't UTF-8 is refused, and keeps its bytes" with scenarios {
-  with_tool(() => {
+  with_tool(stale, sales_fell, () => {
     latin_1 = concat([stale, " A", [0xf1], "o"])
     write_file("note.md", latin_1)
     expect run_command(command).exit_code == 2
@@ -823,17 +774,20 @@ test "a commentary that isn't UTF-8 is refused, and keeps its bytes" with scenar
 }
 
 test "a mistyped --check changes nothing" with scenarios {
-  with_tool(() => {
+  with_tool(stale, sales_fell, () => {
     expect run_command("{command} --chek").exit_code == 2
     expect read_file("note.md") == stale
   })
 }
 
 test "whatever fails, the commentary is the old one or the new one" with scenarios {
-  with_tool(() => check_all_or_nothing(command))
+  with_tool(stale, sales_fell, () => check_all_or_nothing(command))
 }
 
 test "two runs at once act as if one ran after the other" with scenarios {
   other = each("note.md later.csv words.txt", "note.md results.csv words.txt --check")
-  with_tool(() => check_concurrent(command, other))
+  with_tool(stale, sales_fell, () => {
+    write_file("later.csv", adjusted_sales)
+    check_concurrent(command, other)
+  })
 }
