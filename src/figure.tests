@@ -1,4 +1,4 @@
-fn notation(marks: Marks) -> Notation {
+pub fn notation(marks: Marks) -> Notation {
   Notation {
     marks,
     units: [
@@ -17,6 +17,40 @@ fn notation(marks: Marks) -> Notation {
 fn rewrite(example: Str, centavos: Int, marks: Marks = :point) -> Text {
   value = Fraction { numerator: Integer.from_int(centavos), denominator: Integer.from_int(100) }
   Format.parse(example, notation(marks)).write(value)
+}
+
+pub type Places = Int where 0 <= it <= 2
+type Divisor = Int where 1 <= it <= 20
+
+pub table Scaled | suffix: Str     | scale: Int {
+  plain          | ""              | 1
+  percent        | "%"             | 1
+  thousands      | " mil de pesos" | 1000
+  millions       | "M"             | 1_000_000
+}
+
+pub table Signs | positive: Str | negative: Str {
+  minus         | "MX$#"        | "-MX$#"
+  inner         | "$#"          | "$−#"
+  brackets      | "$#"          | "($#)"
+}
+
+pub data Style { marks: Marks, is_grouped: Bool, places: Places, scaled: Scaled, signs: Signs }
+
+// Writes a count of the last digit, one digit at a time from the right.
+pub fn Style.spell(self, count: Int, is_negative: Bool) -> Text {
+  (decimal, thousands) = if @marks is :point { (".", ",") } else { (",", ".") }
+  var number = "", left = count, position = -@places
+  while left > 0 or position <= 0 {
+    if position == 0 and @places > 0 { number = decimal + number }
+    if position > 0 and position % 3 == 0 and @is_grouped { number = thousands + number }
+    number = "{left % 10}{number}"
+    left /= 10
+    position += 1
+  }
+
+  pattern = if is_negative { @signs.negative } else { @signs.positive }
+  pattern.replace("#", number + @scaled.suffix)
 }
 
 test "symbols, marks and decimals follow the example" {
@@ -80,40 +114,6 @@ test "a figure with centavos loses nothing, and can be the next example" (centav
   expect rewrite(text, centavos) == text
 }
 
-type Places = Int where 0 <= it <= 2
-type Divisor = Int where 1 <= it <= 20
-
-table Scaled | suffix: Str     | scale: Int {
-  plain      | ""              | 1
-  percent    | "%"             | 1
-  thousands  | " mil de pesos" | 1000
-  millions   | "M"             | 1_000_000
-}
-
-table Signs | positive: Str | negative: Str {
-  minus     | "MX$#"        | "-MX$#"
-  inner     | "$#"          | "$−#"
-  brackets  | "$#"          | "($#)"
-}
-
-data Style { marks: Marks, is_grouped: Bool, places: Places, scaled: Scaled, signs: Signs }
-
-// Writes a count of the last digit, one digit at a time from the right.
-fn Style.spell(self, count: Int, is_negative: Bool) -> Text {
-  (decimal, thousands) = if @marks is :point { (".", ",") } else { (",", ".") }
-  var number = "", left = count, position = -@places
-  while left > 0 or position <= 0 {
-    if position == 0 and @places > 0 { number = decimal + number }
-    if position > 0 and position % 3 == 0 and @is_grouped { number = thousands + number }
-    number = "{left % 10}{number}"
-    left /= 10
-    position += 1
-  }
-
-  pattern = if is_negative { @signs.negative } else { @signs.positive }
-  pattern.replace("#", number + @scaled.suffix)
-}
-
 test "a figure in any style matches a plain model" (style: Style, amount: i32, divisor: Divisor) {
   format = Format.parse(style.spell(7_654_321, is_negative: true), notation(style.marks))
   step = divisor * style.scaled.scale
@@ -143,45 +143,6 @@ test "a peso figure's marks are never read the other way around" (style: Style) 
     example = style.spell(987_654_321 % 10.pow(digits), is_negative: false)
     if style.scaled is not :percent and (example.has('.') or example.has(',')) {
       expect Format.parse(example, notation(other)) fails Problem { .. }
-    }
-  }
-}
-
-const below_twenty = "zero one two three four five six seven eight nine ten eleven twelve thirteen "
-  + "fourteen fifteen sixteen seventeen eighteen nineteen"
-
-const tens = "twenty thirty forty fifty sixty seventy eighty ninety"
-
-fn first_spoken_word(number: Int) -> Text {
-  if number >= 1000 { return first_spoken_word(number / 1000) }
-  if number >= 100 { return first_spoken_word(number / 100) }
-  if number >= 20 { return tens.words().list()[number / 10 - 2] }
-  below_twenty.words().list()[number]
-}
-
-type Leading = Int where 0 <= it <= 99
-type Zeros = Int where 0 <= it <= 12
-
-test "an article suits the figure as it's read aloud, and changes nothing else" (
-  style: Style,
-  leading: Leading,
-  zeros: Zeros,
-) {
-  english = Notation { ..notation(style.marks), articles: Articles { first: "a", second: "an" } }
-  for hers in ["a", "an"] {
-    format = Format.parse("{hers} {style.spell(7_654_321, is_negative: true)}", english)
-    for start in [leading + 1, -leading - 1, 8, 11, 18, -18] {
-      // The value is half of the last digit short of this count, and only reaches it by rounding.
-      count = start.abs() * 10.pow(zeros)
-      value = Fraction {
-        numerator: Integer.from_int(start.sign() * (2 * count - 1)).mul_int(style.scaled.scale),
-        denominator: Integer.from_int(2 * 10.pow(style.places)),
-      }
-
-      spoken = if start < 0 { "minus" } else { first_spoken_word(count / 10.pow(style.places)) }
-      wanted = if spoken.starts_with("e") { "an" } else { "a" }
-      expect article.corrected(format.write(value), english)
-        == "{wanted} {style.spell(count, is_negative: start < 0)}"
     }
   }
 }

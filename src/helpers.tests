@@ -67,3 +67,27 @@ pub fn refusals(text: Str, rows: [Str] = ["A 1 2"], word_list: Str = english) ->
 pub fn visible(text: Str) -> Text {
   text.split('<').map(part => part.cut('>').1 else part).join("")
 }
+
+// What may stand between a tag and a word beside it, and what sets the two apart.
+pub const spaces: List<Text> = [" ", "\u{a0}", "&nbsp;", "&#160;", "&#x202f;", "\r\n  ", "\n> > "]
+
+pub const new_blocks: List<Text> = [
+  " | ", "|", "</td><td>", "\n\n", "\r\n>\r\n> ", "</p>\n<p>", "</li><li>", "\n* ", "\n- ",
+]
+
+// With so few values, ties, zeros and losses are common.
+pub type Amount = Int where -1 <= it <= 3
+pub data Table { amounts: [Amount; 6] }
+
+pub fn Table.rows(self) -> List<Text> {
+  [a, b, c, d, e, f] = @amounts.map(amount => amount * 700) else panic("there are six")
+  ["A {a} {b}", "B {c} {d}", "C {e} {f}"]
+}
+
+pub table Gap | text: Str {
+  nothing     | ""
+  space       | " "
+  tab         | "\t"
+  hard        | "\u{a0}"
+  line        | "\r\n  "
+}

@@ -71,6 +71,47 @@ pub fn expect_refusal(message: Str) {
   expect read_file("note.md") == note
 }
 
+const with_ratios = """
+  {least_settings}
+  [percent]
+  %
+  [units]
+  1000000 | million | million
+  [labels]
+  $
+  [direction]
+  rose | fell | was flat
+  [tie]
+  was | were
+  [rank from top]
+  highest | joint highest
+  second highest | joint second highest
+  third highest | joint third highest
+  [ratios]
+  margin | profit | revenue | percent
+  average order | revenue | orders | amount
+  refund rate | refunds | revenue | percent
+  [points]
+  1 | pp | pp
+  1 | percentage point | percentage points
+  100 | bp | bps
+  """
+
+// Mérida launched in November. The margin column is there to be ignored.
+const launch = """
+  city,month,revenue,profit,orders,margin
+  León,2026-10,900000,180000,4500,20
+  León,2026-11,500000,105000,2000,21
+  Puebla,2026-10,100000,5000,800,5
+  Puebla,2026-11,750000,45000,3000,6
+  Mérida,2026-10,0,-10000,0,0
+  Mérida,2026-11,250000,-30000,1400,-12
+  """
+
+fn stray_sign(sign: Str) -> Text {
+  "note.md:2: the sign \"{sign}\" has to go inside the tag, with its figure"
+}
+
 test "a check reports what a refresh then changes" with scenarios {
   with_tool(stale, sales_fell, () => {
     expect run_command("{command} --check") == CommandResult {
@@ -253,43 +294,6 @@ test "an indented flag isn't doubled while its premise fails" with scenarios {
   })
 }
 
-const with_ratios = """
-  {least_settings}
-  [percent]
-  %
-  [units]
-  1000000 | million | million
-  [labels]
-  $
-  [direction]
-  rose | fell | was flat
-  [tie]
-  was | were
-  [rank from top]
-  highest | joint highest
-  second highest | joint second highest
-  third highest | joint third highest
-  [ratios]
-  margin | profit | revenue | percent
-  average order | revenue | orders | amount
-  refund rate | refunds | revenue | percent
-  [points]
-  1 | pp | pp
-  1 | percentage point | percentage points
-  100 | bp | bps
-  """
-
-// Mérida launched in November. The margin column is there to be ignored.
-const launch = """
-  city,month,revenue,profit,orders,margin
-  León,2026-10,900000,180000,4500,20
-  León,2026-11,500000,105000,2000,21
-  Puebla,2026-10,100000,5000,800,5
-  Puebla,2026-11,750000,45000,3000,6
-  Mérida,2026-10,0,-10000,0,0
-  Mérida,2026-11,250000,-30000,1400,-12
-  """
-
 test "a margin is a percentage, and changes in points" with scenarios {
   note = """
     <fig defaults month=2026-11 measure=Margin></fig>
@@ -436,156 +440,6 @@ test "a margin's change needs points, and a share needs a city" with scenarios {
   with_tool("{defaults}\n{tag}", launch, with_ratios, () => expect_refusal("note.md:2: {message}"))
 }
 
-test "an article follows the rounded figure, in pesos, percent or points" with scenarios {
-  note = """
-    <fig defaults month=2026-11 measure=revenue></fig>
-    Revenue saw <fig growth unsigned>a 6.4%</fig> rise, or <fig growth>an 8.25%</fig> one to be exact.
-    <fig change unsigned>A $6.4 million</fig> gain made it <fig total>an MXN 85.0 million</fig> month.
-    We had <fig total measure=margin>an 11.5%</fig> margin, after <fig change measure=margin unsigned>a 30 bp</fig> move.
-    """
-
-  results = """
-    city,month,revenue,profit
-    León,2026-10,100000000,11200000
-    León,2026-11,107960000,12955200
-    """
-
-  with_tool(note, results, short_list, () => {
-    expect_report(command, 0, """
-      line 2: a 6.4% → an 8.0%
-      line 2: an 8.25% → a 7.96%
-      line 3: A $6.4 million → An $8.0 million
-      line 3: an MXN 85.0 million → a MXN 108.0 million
-      line 4: an 11.5% → a 12.0%
-      line 4: a 30 bp → an 80 bp
-      6 updated, 0 flagged
-      """)
-  })
-}
-
-test "11 and 18 take an only before whole groups of three digits" with scenarios {
-  note = """
-    <fig defaults month=2026-11 measure=revenue></fig>
-    <fig total city=León>a $5</fig>
-    <fig total city=Puebla>a $5000</fig>
-    <fig total city=Mérida>an $8</fig>
-    <fig total city=Toluca>An $8</fig>
-    <fig total city=Cancún>an $8.0 million</fig>
-    <fig total city=Cancún>a $5</fig>
-    """
-
-  results = """
-    city,month,revenue,profit
-    León,2026-10,1,0
-    León,2026-11,18500,0
-    Puebla,2026-10,1,0
-    Puebla,2026-11,11000,0
-    Mérida,2026-10,1,0
-    Mérida,2026-11,1800,0
-    Toluca,2026-10,1,0
-    Toluca,2026-11,110,0
-    Cancún,2026-10,1,0
-    Cancún,2026-11,800000,0
-    """
-
-  with_tool(note, results, short_list, () => {
-    expect_report(command, 0, """
-      line 2: a $5 → an $18,500
-      line 3: a $5000 → an $11000
-      line 4: an $8 → a $1,800
-      line 5: An $8 → A $110
-      line 6: an $8.0 million → a $0.8 million
-      line 7: a $5 → an $800,000
-      6 updated, 0 flagged
-      """)
-  })
-}
-
-test "a figure with a sign or brackets takes the first article" with scenarios {
-  note = """
-    <fig defaults month=2026-11 measure=revenue></fig>
-    <fig growth city=León>an 11.0%</fig>
-    <fig growth city=León unsigned>a 5.0%</fig>
-    <fig change city=León>a ($5)</fig>
-    <fig growth city=Puebla>a +5.0%</fig>
-    <fig growth city=Puebla>a -5.0%</fig>
-    """
-
-  results = """
-    city,month,revenue,profit
-    León,2026-10,100,0
-    León,2026-11,92,0
-    Puebla,2026-10,100,0
-    Puebla,2026-11,118,0
-    """
-
-  with_tool(note, results, short_list, () => {
-    expect_report(command, 0, """
-      line 2: an 11.0% → a -8.0%
-      line 3: a 5.0% → an 8.0%
-      line 4: a ($5) → a ($8)
-      line 5: a +5.0% → a +18.0%
-      line 6: a -5.0% → an 18.0%
-      5 updated, 0 flagged
-      """)
-  })
-}
-
-test "an article gives way to words or a flag, and returns with its figure" with scenarios {
-  note = """
-    <fig defaults month=2026-11 measure=revenue></fig>
-    <fig growth unsigned>A 6.4%</fig>
-    <fig total measure=margin month=2026-10>an 11.0%</fig>
-    """
-
-  results = """
-    city,month,revenue,profit
-    Mérida,2026-10,0,-10
-    Mérida,2026-11,185,20
-    """
-
-  with_tool(note, results, short_list, () => {
-    expect_report(command, 1, """
-      line 2: A 6.4% → From zero
-      line 3: an 11.0% → [CHECK]
-      line 3: FLAG: there is no ratio, as its divisor is zero or less
-      2 updated, 1 flagged
-      """)
-
-    write_file("results.csv", results.replace(",0,-10", ",100,9"))
-    expect_report(command, 0, """
-      line 2: From zero → An 85.0%
-      line 3: [CHECK] → a 9.0%
-      2 updated, 0 flagged
-      """)
-  })
-}
-
-test "a check reports a wrong article before a right number" with scenarios {
-  note =
-    "{defaults}\nIt was <fig growth unsigned>a 8.2%</fig> rise, and <fig change>an $82</fig> gain."
-  with_tool(note, "city,month,revenue\nLeón,2026-10,1000\nLeón,2026-11,1082", short_list, () => {
-    expect_report("{command} --check", 1, "line 2: a 8.2% → an 8.2%\n1 out of date, 0 flagged")
-    expect read_file("note.md") == note
-  })
-}
-
-test "without the articles row, a is a label like any other" with scenarios {
-  note = "{defaults}\nSubió <fig total>a $6.4 million</fig>.\n"
-  results = "city,month,revenue\nLeón,2026-10,1000000\nLeón,2026-11,8200000"
-  words = short_list.replace("articles | a | an\n", "") + "\na"
-  with_tool(note, results, words, () => {
-    expect_report(command, 0, "line 2: a $6.4 million → a $8.2 million\n1 updated, 0 flagged")
-  })
-}
-
-test "an articles row with one word is refused" with scenarios {
-  note = "{defaults}\n<fig total>$5</fig>"
-  with_tool(note, words: short_list.replace("| a | an", "| a"), () => {
-    expect_refusal("words.txt:9: expected two different single words, as in: articles | a | an")
-  })
-}
-
 test "a tag that's wrapped in a quotation doesn't lose its attributes" with scenarios {
   note = each(
     "> Refunds were highest in <fig cities\n> measure=refunds>León and Puebla (tied)</fig>.",
@@ -660,10 +514,6 @@ test "a scale isn't missed for the markup around it" with scenarios {
   })
 }
 
-fn stray_sign(sign: Str) -> Text {
-  "note.md:2: the sign \"{sign}\" has to go inside the tag, with its figure"
-}
-
 test "a sign isn't missed for its spelling, or the markup around it" with scenarios {
   (before, sign, after) = each(
     ("–", "–", ""),
@@ -691,36 +541,6 @@ test "a sign before a total isn't doubled, and doesn't reverse a margin" with sc
 
   with_tool("{by_revenue}It made {sign}{tag}.\n", two_cities, short_list, () => {
     expect_refusal(stray_sign(sign))
-  })
-}
-
-test "an article outside its tag is reported on every run, and stays as it is" with scenarios {
-  note = """
-    León saw a <fig growth city=León>6.4%</fig> rise.
-    An **<fig growth city=Puebla unsigned>8.0%</fig>** fall hit Puebla.
-    That made a <fig change>$8.0 million</fig> gain.
-    Refunds cost Puebla <fig total city=Puebla measure=refunds>$5</fig>.
-    """
-
-  with_tool("{by_revenue}{note}\n", two_cities, short_list, () => {
-    expect_report(command, 1, """
-      line 2: 6.4% → 8.2%
-      line 2: FLAG: "a" before this tag doesn't suit its figure
-      line 3: 8.0% → 10.0%
-      line 3: FLAG: "An" before this tag doesn't suit its figure
-      line 4: $8.0 million → $3.2 million
-      line 5: $5 → $800,000
-      4 updated, 2 flagged
-      """)
-
-    expect read_file("note.md")
-        ?.contains("León saw a <fig growth city=León>8.2%</fig> rise.\nAn **<")
-      == true
-    expect_report("{command} --check", 1, """
-      line 2: FLAG: "a" before this tag doesn't suit its figure
-      line 3: FLAG: "An" before this tag doesn't suit its figure
-      0 out of date, 2 flagged
-      """)
   })
 }
 

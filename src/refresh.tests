@@ -1,6 +1,138 @@
 import sim
 import unicode
-import ./helpers { defaults, english, refreshed, refusals, results_of, spanish, visible }
+import ./helpers {
+  Gap, Table, defaults, english, new_blocks, refreshed, refusals, results_of, spaces, spanish,
+  visible,
+}
+
+table Piece      | text: Str {
+  opening        | "<!--"
+  closing        | "-->"
+  dash           | "-"
+  bracket        | ">"
+  figure         | "<fig total>$1</fig>"
+  opening_in_tag | "<fig why assumes=up>so <!-- </fig>"
+  closing_in_tag | "<fig why assumes=up>so --></fig>"
+  defaults_tag   | "\n<fig defaults month=2026-11></fig>"
+}
+
+// Markup that a reader doesn't see.
+table Wrapper | opening: Str         | closing: Str {
+  stars       | "**"                 | "**"
+  underscore  | "_"                  | "_"
+  bold        | "<b>"                | "</b>"
+  strong      | "<STRONG>"           | "</STRONG>"
+  italic      | "<em\nlang=en>"      | "</em >"
+  small       | "<small>"            | "</small>"
+  span        | `<span class="a-1">` | "</span>"
+  anchor      | `<a href="/a?b=1">`  | "</a>"
+  link        | "["                  | "](a_(b).md)"
+  reference   | "["                  | "][1]"
+  comment     | "<!-- a > b -->"     | "<!---->"
+}
+
+fn openings(wrappers: [Wrapper]) -> Text { wrappers.map(each => each.opening).join("") }
+fn closings(wrappers: [Wrapper]) -> Text { wrappers.reversed().map(each => each.closing).join("") }
+
+fn is_refused_for(word: Str, text: Str, results: Results, words: WordList) -> Bool {
+  _ = commentary(text, results, words) catch Refused(refused) {
+    expect refused.problems is [problem] and problem.message.contains(word)
+    return true
+  }
+
+  false
+}
+
+const minuses: List<Text> = ["-", "−", "–", "‑", "\\-", "&minus;", "&ndash;", "&#8722;"]
+const pluses: List<Text> = ["+", "\\+", "&plus;", "&#x2B;"]
+
+table Currency | text: Str {
+  unnamed      | ""
+  symbol       | "MX$"
+  escaped      | "\\$"
+  code         | "MXN "
+  wrapped      | "MXN\n> "
+  both         | "MXN&nbsp;$"
+}
+
+// The cities' sales are 5, 0 and just below 0, and the ratios have the same signs.
+const signed_sales = """
+  city,month,sales,base
+  A,2026-10,1,1
+  A,2026-11,5,1
+  B,2026-10,1,1
+  B,2026-11,0,1
+  C,2026-10,1,1
+  C,2026-11,-0.001,1
+  """
+
+const ratios = "[ratios]\nmargin | sales | base | percent\naverage | sales | base | amount"
+
+// With each tag is whether it may be a cost.
+const signed_tags: List<(Text, Bool)> = [
+  ("<fig total measure=sales city=A>1</fig>", true),
+  ("<fig total measure=sales city=B>1</fig>", true),
+  ("<fig total measure=sales city=C>1</fig>", false),
+  ("<fig total measure=average city=A>1</fig>", true),
+  ("<fig total measure=average city=C>(1)</fig>", false),
+  ("<fig total measure=margin city=A>1%</fig>", false),
+  ("<fig total measure=sales share city=B>1%</fig>", false),
+  ("<fig change measure=sales city=A>1</fig>", false),
+  ("<fig change measure=margin city=B unsigned>1 pp</fig>", false),
+  ("<fig growth measure=sales city=A>1%</fig>", false),
+]
+
+const revenue_rose = "Revenue <fig direction>rose</fig> <fig growth unsigned>by 2.0%</fig>"
+
+const english_tags = """
+  <fig total city=A>($1200)</fig> <fig change>+MX$1.5k</fig> <fig growth city=B>(2.50%)</fig>
+  <fig direction city=C>Climbed</fig> <fig growth unsigned>by 1,000%</fig>
+  <fig rank city=A by=growth among=all>FASTEST-GROWING</fig> <fig cities place=2>B</fig>
+  <fig tie place=2>Led</fig> <fig why city=B assumes=top> as ever</fig>
+  <fig total>An ($8)</fig> <fig change city=A>an +8</fig> <fig growth>a 5%</fig>
+  """
+
+const spanish_tags = """
+  <fig total>2 mil de pesos</fig> <fig direction city=A>Aumentaron</fig> <fig growth>un 1 %</fig>
+  <fig rank city=B by=change among=down>La menor</fig> <fig tie from=bottom>lideró</fig>
+  <fig why assumes=flat>sin más</fig>
+  """
+
+// One of each kind of tag whose text the program writes, as its attributes and its text.
+const written_tags: List<(Text, Text)> = [
+  ("total city=A", "1.5 thousand pesos"),
+  ("change", "- $5"),
+  ("change", "( $5 )"),
+  ("growth city=B", "+ 2 per cent"),
+  ("growth unsigned", "An 8%"),
+  ("direction city=C", "Was flat"),
+  ("rank city=A by=growth among=up", "second largest"),
+  ("cities place=2", "B"),
+  ("tie", "led"),
+]
+
+// Each of these says something else without its last attribute.
+const narrowed_tags: List<(Text, Text)> = [
+  ("defaults month=2026-10", ""),
+  ("total city=A", "$1"),
+  ("change city=B unsigned", "$1"),
+  ("growth vs=2026-10 city=B", "1%"),
+  ("direction city=B", "rose"),
+  ("rank city=A by=change among=down", "largest"),
+  ("cities from=bottom", "A"),
+  ("tie place=3", "was"),
+  ("why assumes=up city=B", "so"),
+]
+
+fn capitalized(phrase: Str) -> Text { phrase[..1].upper_ascii() + phrase[1..] }
+
+// Replaces one byte of a text, or cuts the text there.
+fn damaged(text: Str, position: u16, replacement: u8?) -> Text {
+  var bytes = copy text.bytes
+  at = Int(position) % bytes.size
+  if replacement is some(byte) { bytes[at] = byte } else { bytes.truncate(at) }
+  bytes.utf8_lossy()
+}
 
 test "a total is for one city or all, and for one month or several" {
   rows = ["A 100 1000.4", "B 200 2000.4"]
@@ -14,17 +146,6 @@ test "defaults hold until the next defaults tag changes them" {
   later = "<fig defaults month=2026-10></fig><fig defaults measure=sales></fig>"
   expect refreshed("<fig total>$0</fig>{later}<fig total>$0</fig>", ["A 1 2"])
     == "<fig total>$2</fig>{later}<fig total>$1</fig>"
-}
-
-table Piece      | text: Str {
-  opening        | "<!--"
-  closing        | "-->"
-  dash           | "-"
-  bracket        | ">"
-  figure         | "<fig total>$1</fig>"
-  opening_in_tag | "<fig why assumes=up>so <!-- </fig>"
-  closing_in_tag | "<fig why assumes=up>so --></fig>"
-  defaults_tag   | "\n<fig defaults month=2026-11></fig>"
 }
 
 test "a defaults tag is refused exactly when a comment hides it" (pieces: List<Piece>) {
@@ -116,30 +237,6 @@ test "wherever a figure's tag is closed, a reader gets the same amount or it's r
   }
 }
 
-// Markup that a reader doesn't see.
-table Wrapper | opening: Str         | closing: Str {
-  stars       | "**"                 | "**"
-  underscore  | "_"                  | "_"
-  bold        | "<b>"                | "</b>"
-  strong      | "<STRONG>"           | "</STRONG>"
-  italic      | "<em\nlang=en>"      | "</em >"
-  small       | "<small>"            | "</small>"
-  span        | `<span class="a-1">` | "</span>"
-  anchor      | `<a href="/a?b=1">`  | "</a>"
-  link        | "["                  | "](a_(b).md)"
-  reference   | "["                  | "][1]"
-  comment     | "<!-- a > b -->"     | "<!---->"
-}
-
-fn openings(wrappers: [Wrapper]) -> Text { wrappers.map(each => each.opening).join("") }
-fn closings(wrappers: [Wrapper]) -> Text { wrappers.reversed().map(each => each.closing).join("") }
-
-const spaces: List<Text> = [" ", "\u{a0}", "&nbsp;", "&#160;", "&#x202f;", "\r\n  ", "\n> > "]
-
-const new_blocks: List<Text> = [
-  " | ", "|", "</td><td>", "\n\n", "\r\n>\r\n> ", "</p>\n<p>", "</li><li>", "\n* ", "\n- ",
-]
-
 test "a scale is refused in any markup, unless it's in the next cell or paragraph" (
   around_tag: List<Wrapper>,
   around_scale: List<Wrapper>,
@@ -152,15 +249,6 @@ test "a scale is refused in any markup, unless it's in the next cell or paragrap
       expect is_refused_for("scale", text, results, words) != new_blocks.has(gap)
     }
   }
-}
-
-fn is_refused_for(word: Str, text: Str, results: Results, words: WordList) -> Bool {
-  _ = commentary(text, results, words) catch Refused(refused) {
-    expect refused.problems is [problem] and problem.message.contains(word)
-    return true
-  }
-
-  false
 }
 
 test "a sign that's left outside its tag is refused" {
@@ -179,45 +267,6 @@ test "wherever a figure's tag is opened, a reader gets the true sign or it's ref
     expect november > 100 or not shown.contains("+")
   }
 }
-
-const minuses: List<Text> = ["-", "−", "–", "‑", "\\-", "&minus;", "&ndash;", "&#8722;"]
-const pluses: List<Text> = ["+", "\\+", "&plus;", "&#x2B;"]
-
-table Currency | text: Str {
-  unnamed      | ""
-  symbol       | "MX$"
-  escaped      | "\\$"
-  code         | "MXN "
-  wrapped      | "MXN\n> "
-  both         | "MXN&nbsp;$"
-}
-
-// The cities' sales are 5, 0 and just below 0, and the ratios have the same signs.
-const signed_sales = """
-  city,month,sales,base
-  A,2026-10,1,1
-  A,2026-11,5,1
-  B,2026-10,1,1
-  B,2026-11,0,1
-  C,2026-10,1,1
-  C,2026-11,-0.001,1
-  """
-
-const ratios = "[ratios]\nmargin | sales | base | percent\naverage | sales | base | amount"
-
-// With each tag is whether it may be a cost.
-const signed_tags: List<(Text, Bool)> = [
-  ("<fig total measure=sales city=A>1</fig>", true),
-  ("<fig total measure=sales city=B>1</fig>", true),
-  ("<fig total measure=sales city=C>1</fig>", false),
-  ("<fig total measure=average city=A>1</fig>", true),
-  ("<fig total measure=average city=C>(1)</fig>", false),
-  ("<fig total measure=margin city=A>1%</fig>", false),
-  ("<fig total measure=sales share city=B>1%</fig>", false),
-  ("<fig change measure=sales city=A>1</fig>", false),
-  ("<fig change measure=margin city=B unsigned>1 pp</fig>", false),
-  ("<fig growth measure=sales city=A>1%</fig>", false),
-]
 
 test "any sign is refused in any markup, unless it's the minus of a cost" (
   around_sign: List<Wrapper>,
@@ -260,8 +309,6 @@ test "a minus before an average that isn't there leaves it to be flagged" {
   words = "{english}[ratios]\naverage | sales | sales | amount"
   expect visible(refreshed(text, ["A 0 0"], words)) == "-[CHECK]"
 }
-
-const revenue_rose = "Revenue <fig direction>rose</fig> <fig growth unsigned>by 2.0%</fig>"
 
 test "the direction word and the growth follow the unrounded data" {
   expect visible(refreshed(revenue_rose, ["A 200 150"])) == "Revenue fell by 25.0%"
@@ -351,110 +398,6 @@ test "points straight after a tag aren't taken for a scale" {
   expect visible(refreshed("<fig total>9</fig> BP stations", ["A 1 2"])) == "2 BP stations"
 }
 
-// Returns the new text of a total's tag, which mustn't have needed a like=.
-fn total_as(example: Str, amount: Str, word_list: Str = english) -> Text {
-  text = refreshed("<fig total>{example}</fig>", ["A 0 {amount}"], word_list)
-  expect text.starts_with("<fig total>")
-  visible(text)
-}
-
-test "an article suits the whole part of the rounded number" {
-  text = "<fig total>{each("a $1.0", "an $1.0", "a 1000.0", "an MXN 1 000.0")}</fig>"
-  for amount in ["8", "85", "11.9", "18500", "11000", "800000", "7.96", "10.95", "17999.99"] {
-    expect visible(refreshed(text, ["A 0 {amount}"])).starts_with("an ")
-  }
-
-  for amount in ["0", "0.8", "1.1", "1.8", "110", "1800", "7.94", "8.96", "11.95", "180000"] {
-    expect visible(refreshed(text, ["A 0 {amount}"])).starts_with("a ")
-  }
-}
-
-test "an article keeps her capital and her spacing" {
-  expect total_as("A $5", "8") == "An $8"
-  expect total_as(each("An $8", "AN $8"), "5") == "A $5"
-  expect total_as("AN $8", "11") == "AN $11"
-  expect total_as("a MXN 5", "8") == "an MXN 8"
-
-  gap = each("  ", "\u{a0}", "\r\n\t")
-  expect total_as("{gap}a{gap}$8{gap}", "8") == "{gap}an{gap}$8{gap}"
-}
-
-test "an article is found after a label or a bracket" {
-  expect total_as("by a $5", "8") == "by an $8"
-  expect total_as("(an $8)", "-8") == "(a $8)"
-  expect visible(refreshed("<fig total>(a $5)</fig>", ["A 0 8"])) == "an $8"
-}
-
-test "only the article just before the figure changes, even if it's a label too" {
-  labeled = "{english}[labels]\na | A$ | month"
-  expect total_as("a $5 a month", "8", labeled) == "an $8 a month"
-  expect total_as("a a $5", "8", labeled) == "a an $8"
-  expect total_as("A$ 5", "8", labeled) == "A$ 8"
-}
-
-test "any other a or an still has to be a label" {
-  (example, word_list) =
-    each(("$5 a", english), ("a an $5", english), ("a-$5", english), ("a $5", spanish))
-  expect refusals("<fig total>{example}</fig>", word_list: word_list)
-    == ["1: \"a\" in \"{example}\" isn't a unit or a label in the word list"]
-}
-
-test "an article outside its tag is prose, and stays" {
-  expect refreshed("a <fig total>$5</fig>", ["A 0 8"]) == "a <fig total>$8</fig>"
-}
-
-fn wrong_articles(text: Str, rows: [Str] = ["A 0 8"], word_list: Str = english) -> List<Text> {
-  commentary(defaults + text, results_of(rows), WordList.parse(word_list)).updates
-    .filter_map(update => update.wrong_article)
-}
-
-test "an article outside its tag is reported exactly when it would be corrected inside" (
-  amount: i16,
-) {
-  rows = ["A 100 {amount}"]
-  (kind, style) = each(("total", "$1"), ("total", "MXN 1.0k"), ("change", "+1"), ("growth", "(1%)"))
-  for hers in ["a", "An"] {
-    is_kept = visible(refreshed("<fig {kind}>{hers} {style}</fig>", rows)).starts_with("{hers} ")
-    expect wrong_articles("{hers} <fig {kind}>{style}</fig>", rows)
-      == if is_kept { [] } else { [hers] }
-  }
-}
-
-test "an article is found past spaces, one line break, and bold and italic marks" {
-  for start in ["", "saw ", "(", "\"", "'", "so—", "so--", "<p>", "|", "[", "\n> ", "**", "<i>"] {
-    for gap in spaces + ["\t ", "** ", " _", "</i>\n<strong>", " <b>*"] {
-      expect wrong_articles("{start}A{gap}<fig total>$5</fig>") == ["A"]
-    }
-  }
-}
-
-test "no other word or gap makes an article" {
-  for before in ["Puebla ", "M&A ", "M&amp;A ", "n/a ", "S.A ", "5a ", "Garci\u{301}a ", "</a> "] {
-    expect wrong_articles("{before}<fig total>$5</fig>").is_empty()
-  }
-
-  for gap in new_blocks + [", ", ". ", " (", " [", " -", " $", " <small>", "\n<b>\n", " new "] {
-    expect wrong_articles("a{gap}<fig total>$5</fig>").is_empty()
-  }
-}
-
-test "an article isn't reported without a number or the articles row, or if the tag has its own" {
-  expect wrong_articles("an <fig growth>5%</fig>").is_empty()
-  expect wrong_articles("a <fig total>a $5</fig>").is_empty()
-  expect wrong_articles("a <fig total>$5</fig>", word_list: spanish).is_empty()
-  expect wrong_articles("a <fig cities></fig> a <fig why assumes=up>8 ads</fig>", ["8 0 8"])
-    .is_empty()
-
-  words = english.replace("[CHECK]", "[CHECK 8]") + "[ratios]\nr | sales | sales | amount"
-  expect wrong_articles("a <fig total measure=r>$5</fig>", ["A 0 0"], words).is_empty()
-}
-
-test "an article goes with its figure, and returns with it" {
-  launched = refreshed("<fig growth>A  6.4%</fig>", ["A 0 185"])
-  expect launched == `<fig growth like="A  6.4%">From zero</fig>`
-  expect refreshed(launched, ["A 100 185"]) == "<fig growth>An  85.0%</fig>"
-}
-
 test "a rank word follows its city, and says when it's tied" {
   text = "<fig rank city=A>largest</fig>, <fig rank city=A>smallest</fig>"
   expect visible(refreshed(text, ["A 0 5.000001", "B 0 5", "C 0 1"])) == "largest, third smallest"
@@ -509,8 +452,8 @@ test "a ranking that nothing makes true is flagged, until something does" {
   second = "<fig cities place=2>B</fig> <fig tie place=2>was</fig>"
   expect visible(refreshed(second, ["A 0 5", "B 0 5", "C 0 1"])) == "[CHECK] [CHECK]"
 
-  short_list = "{english}\n[rank from top]\nbest | joint best"
-  expect visible(refreshed("<fig rank city=A>best</fig>", ["A 0 1", "B 0 2"], short_list))
+  one_place = "{english}\n[rank from top]\nbest | joint best"
+  expect visible(refreshed("<fig rank city=A>best</fig>", ["A 0 1", "B 0 2"], one_place))
     == "[CHECK]"
 }
 
@@ -606,70 +549,11 @@ test "an explanation needs a clear premise" {
     == ["1: by= and among= need assumes=top or assumes=bottom"]
 }
 
-// With so few values, ties, zeros and losses are common.
-type Amount = Int where -1 <= it <= 3
-data Table { amounts: [Amount; 6] }
-
-fn Table.rows(self) -> List<Text> {
-  [a, b, c, d, e, f] = @amounts.map(amount => amount * 700) else panic("there are six")
-  ["A {a} {b}", "B {c} {d}", "C {e} {f}"]
-}
-
-const english_tags = """
-  <fig total city=A>($1200)</fig> <fig change>+MX$1.5k</fig> <fig growth city=B>(2.50%)</fig>
-  <fig direction city=C>Climbed</fig> <fig growth unsigned>by 1,000%</fig>
-  <fig rank city=A by=growth among=all>FASTEST-GROWING</fig> <fig cities place=2>B</fig>
-  <fig tie place=2>Led</fig> <fig why city=B assumes=top> as ever</fig>
-  <fig total>An ($8)</fig> <fig change city=A>an +8</fig> <fig growth>a 5%</fig>
-  """
-
-const spanish_tags = """
-  <fig total>2 mil de pesos</fig> <fig direction city=A>Aumentaron</fig> <fig growth>un 1 %</fig>
-  <fig rank city=B by=change among=down>La menor</fig> <fig tie from=bottom>lideró</fig>
-  <fig why assumes=flat>sin más</fig>
-  """
-
 test "earlier adjustments leave no trace in the commentary" (first: Table, last: Table) {
   for (text, word_list) in [(english_tags, english), (spanish_tags, spanish)] {
     adjusted = refreshed(refreshed(text, first.rows(), word_list), last.rows(), word_list)
     expect visible(adjusted) == visible(refreshed(text, last.rows(), word_list))
   }
-}
-
-test "a tag with an article is the same but for that word, even in its like=" (amounts: Table) {
-  for (kind, style) in [
-    ("total city=A", "($1200)"),
-    ("total", "MXN 1.0k"),
-    ("change", "+$ 5"),
-    ("change unsigned", "1 peso"),
-    ("growth city=Z", "−2.50%"),
-  ] {
-    rows = amounts.rows() + ["Z 11 {amounts.amounts[0] * 10}"]
-    with_article = refreshed("<fig {kind}>an {style}</fig>", rows)
-    expect with_article.replace("an ", "").replace("a ", "")
-      == refreshed("<fig {kind}>{style}</fig>", rows)
-  }
-}
-
-// One of each kind of tag whose text the program writes, as its attributes and its text.
-const written_tags: List<(Text, Text)> = [
-  ("total city=A", "1.5 thousand pesos"),
-  ("change", "- $5"),
-  ("change", "( $5 )"),
-  ("growth city=B", "+ 2 per cent"),
-  ("growth unsigned", "An 8%"),
-  ("direction city=C", "Was flat"),
-  ("rank city=A by=growth among=up", "second largest"),
-  ("cities place=2", "B"),
-  ("tie", "led"),
-]
-
-table Gap | text: Str {
-  nothing | ""
-  space   | " "
-  tab     | "\t"
-  hard    | "\u{a0}"
-  line    | "\r\n  "
 }
 
 test "the spaces at a tag's ends stay through any adjustments" (
@@ -703,19 +587,6 @@ test "rewrapping a tag's text never makes it out of date" (amounts: Table) {
     expect refreshed(rewrapped, amounts.rows()) == rewrapped
   }
 }
-
-// Each of these says something else without its last attribute.
-const narrowed_tags: List<(Text, Text)> = [
-  ("defaults month=2026-10", ""),
-  ("total city=A", "$1"),
-  ("change city=B unsigned", "$1"),
-  ("growth vs=2026-10 city=B", "1%"),
-  ("direction city=B", "rose"),
-  ("rank city=A by=change among=down", "largest"),
-  ("cities from=bottom", "A"),
-  ("tie place=3", "was"),
-  ("why assumes=up city=B", "so"),
-]
 
 test "wrapping a tag never changes what it's about, and is refused in a quotation" (
   indent: List<Gap>,
@@ -758,16 +629,6 @@ test "every phrase from the word list is written with her capitals" (amounts: Ta
       expect visible(refreshed("<fig {attributes}>{hers}</fig>", rows)) == expected
     }
   }
-}
-
-fn capitalized(phrase: Str) -> Text { phrase[..1].upper_ascii() + phrase[1..] }
-
-// Replaces one byte of a text, or cuts the text there.
-fn damaged(text: Str, position: u16, replacement: u8?) -> Text {
-  var bytes = copy text.bytes
-  at = Int(position) % bytes.size
-  if replacement is some(byte) { bytes[at] = byte } else { bytes.truncate(at) }
-  bytes.utf8_lossy()
 }
 
 test "a damaged commentary is refused, or settles in one refresh" (position: u16, byte: u8?) {

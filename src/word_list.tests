@@ -1,9 +1,21 @@
 import ./helpers { english, least_settings, spanish }
 
 // Returns the message for the English list with these lines put before it.
-fn refusal(lines: Str) -> Text {
+pub fn refusal(lines: Str) -> Text {
   _ = WordList.parse("{lines}\n{english}") catch e { return "{e.line else 0}: {e.message}" }
   "accepted"
+}
+
+// Returns the row with each character in turn left out, or with `typed` in its place or before it.
+fn slips(row: Str, typed: Str) -> List<Text> {
+  var found = List<Text>()
+  for at in 0..row.size {
+    for rest in [copy row[at + 1..], typed + row[at + 1..], typed + row[at..]] {
+      found.push(row[..at] + rest)
+    }
+  }
+
+  found
 }
 
 test "any word of a row leads to the whole row" {
@@ -66,18 +78,6 @@ test "however a place's number is marked, it keeps its place or the list is refu
   text = "{english}\n[rank from {each("top", "bottom")}]\n{rows}"
   words = WordList.parse(text) catch _ { return }
   expect words.ranks.get("top")?.places.map(place => place.sole) == ["top", second, "third"]
-}
-
-// Returns the row with each character in turn left out, or with `typed` in its place or before it.
-fn slips(row: Str, typed: Str) -> List<Text> {
-  var found = List<Text>()
-  for at in 0..row.size {
-    for rest in [copy row[at + 1..], typed + row[at + 1..], typed + row[at..]] {
-      found.push(row[..at] + rest)
-    }
-  }
-
-  found
 }
 
 test "no slip in a needs or assumes row moves a place" (typed: Ascii, is_between: Bool) {
@@ -157,32 +157,6 @@ test "any row under [settings] changes the list, or is refused" (typed: Ascii, o
     words = WordList.parse("{least_settings}\n{row}") catch _ { continue }
     expect words != without
   }
-}
-
-test "articles are optional, and are read in any case" {
-  expect WordList.parse(english).notation.articles == Articles { first: "a", second: "an" }
-  expect WordList.parse(spanish).notation.articles is none
-
-  row = each("articles | a | an", "Articles|A|AN")
-  expect WordList.parse("[settings]\n{row}\n{spanish}").notation.articles
-    == Articles { first: "a", second: "an" }
-}
-
-test "the articles row needs two different single words" {
-  too_few = ["", " |", " | a", " | a |", " | | an", " a an", " a | an"]
-  too_many = [" | a | an | the", " | a | an |", " | a | an odd", " | a\u{a0}big | an"]
-  the_same = [" | a | a", " | a | A"]
-  not_words = [" | a | 8", " | - | an", " | a | an(", ` | "a" | "an"`, " | a | <an>"]
-  for rest in too_few[..] + too_many + the_same + not_words {
-    expect refusal("[settings]\narticles{rest}")
-      == "2: expected two different single words, as in: articles | a | an"
-  }
-}
-
-test "the articles row can't be repeated, and only counts under [settings]" {
-  expect refusal("[settings]\narticles | a | an\n".repeat(2))
-    == `4: [settings] has "articles" twice`
-  expect refusal("[labels]\narticles") == "accepted"
 }
 
 test "a malformed or repeated unit of points is refused" {
