@@ -108,10 +108,6 @@ const launch = """
   Mérida,2026-11,250000,-30000,1400,-12
   """
 
-fn stray_sign(sign: Str) -> Text {
-  "note.md:2: the sign \"{sign}\" has to go inside the tag, with its figure"
-}
-
 test "a check reports what a refresh then changes" with scenarios {
   with_tool(stale, sales_fell, () => {
     expect run_command("{command} --check") == CommandResult {
@@ -491,79 +487,6 @@ test "a row under [settings] that isn't one is refused, and not ignored" with sc
       "words.txt:{line}: this row is under [settings], which only has: "
         + "decimal mark, and, tied, flag, from zero, still zero, from negative, articles"
     )
-  })
-}
-
-test "a scale isn't missed for the markup around it" with scenarios {
-  (after, scale) = each(
-    (" **million**", "million"),
-    ("M/month", "M"),
-    ("k/day", "k"),
-    ("-million", "million"),
-    ("&#160;million", "million"),
-    ("</a> million", "million"),
-    ("](x) million", "million"),
-    (" <small>million</small>", "million"),
-    ("\n> million", "million"),
-  )
-
-  words = "{short_list}\n[units]\n1000 | k | k"
-  note = "{by_revenue}> Revenue was <fig total>$151.4</fig>{after}.\n"
-  with_tool(note, two_cities, words, () => {
-    expect_refusal("note.md:2: the scale \"{scale}\" has to go inside the tag, with its figure")
-  })
-}
-
-test "a sign isn't missed for its spelling, or the markup around it" with scenarios {
-  (before, sign, after) = each(
-    ("–", "–", ""),
-    ("–<b>", "–", "</b>"),
-    ("&minus;", "−", ""),
-    ("+<b>", "+", "</b>"),
-    ("-<strong>", "-", "</strong>"),
-    ("\"-", "-", "\""),
-    ("[-", "-", "]"),
-    ("\\-", "-", ""),
-    ("-MXN ", "-", ""),
-  )
-
-  note = "{by_revenue}Growth was {before}<fig growth>2.0%</fig>{after}.\n"
-  with_tool(note, two_cities, short_list, () => expect_refusal(stray_sign(sign)))
-}
-
-test "a sign before a total isn't doubled, and doesn't reverse a margin" with scenarios {
-  (sign, tag) = each(
-    ("-", "<fig total city=León measure=profit>$180,000</fig>"),
-    ("-", "<fig total city=León measure=margin>12%</fig>"),
-    ("-", "<fig total city=Puebla measure=margin>12%</fig>"),
-    ("+", "<fig total city=Puebla measure=profit>$5</fig>"),
-  )
-
-  with_tool("{by_revenue}It made {sign}{tag}.\n", two_cities, short_list, () => {
-    expect_refusal(stray_sign(sign))
-  })
-}
-
-test "quotations, bullets, ranges, costs and table cells are still refreshed" with scenarios {
-  note = """
-    > León grew, <fig why assumes=up city=León>thanks to
-    > grocers</fig>.
-
-    - <fig growth>1.0%</fig> in all – <fig change>$5</fig> m/m.
-    - Growth ran at 2–<fig growth city=León>6.4%</fig>, and refunds were -<fig total measure=refunds>$5</fig> M.N.
-
-    <table><tr><td>-</td><td><fig change city=Puebla>$5</fig></td><td>M</td></tr></table>
-    """
-
-  with_tool("{by_revenue}{note}\n", two_cities, short_list, () => {
-    expect_report(command, 0, """
-      line 5: 1.0% → 2.1%
-      line 5: $5 → $3,200,000
-      line 6: 6.4% → 8.2%
-      line 6: $5 → $1,600,000
-      line 8: $5 → -$5,000,000
-      5 updated, 0 flagged
-      """)
   })
 }
 

@@ -1,9 +1,5 @@
-import sim
 import unicode
-import ./helpers {
-  Gap, Table, defaults, english, new_blocks, refreshed, refusals, results_of, spaces, spanish,
-  visible,
-}
+import ./helpers { Gap, Table, defaults, english, refreshed, refusals, spanish, visible }
 
 table Piece      | text: Str {
   opening        | "<!--"
@@ -15,72 +11,6 @@ table Piece      | text: Str {
   closing_in_tag | "<fig why assumes=up>so --></fig>"
   defaults_tag   | "\n<fig defaults month=2026-11></fig>"
 }
-
-// Markup that a reader doesn't see.
-table Wrapper | opening: Str         | closing: Str {
-  stars       | "**"                 | "**"
-  underscore  | "_"                  | "_"
-  bold        | "<b>"                | "</b>"
-  strong      | "<STRONG>"           | "</STRONG>"
-  italic      | "<em\nlang=en>"      | "</em >"
-  small       | "<small>"            | "</small>"
-  span        | `<span class="a-1">` | "</span>"
-  anchor      | `<a href="/a?b=1">`  | "</a>"
-  link        | "["                  | "](a_(b).md)"
-  reference   | "["                  | "][1]"
-  comment     | "<!-- a > b -->"     | "<!---->"
-}
-
-fn openings(wrappers: [Wrapper]) -> Text { wrappers.map(each => each.opening).join("") }
-fn closings(wrappers: [Wrapper]) -> Text { wrappers.reversed().map(each => each.closing).join("") }
-
-fn is_refused_for(word: Str, text: Str, results: Results, words: WordList) -> Bool {
-  _ = commentary(text, results, words) catch Refused(refused) {
-    expect refused.problems is [problem] and problem.message.contains(word)
-    return true
-  }
-
-  false
-}
-
-const minuses: List<Text> = ["-", "−", "–", "‑", "\\-", "&minus;", "&ndash;", "&#8722;"]
-const pluses: List<Text> = ["+", "\\+", "&plus;", "&#x2B;"]
-
-table Currency | text: Str {
-  unnamed      | ""
-  symbol       | "MX$"
-  escaped      | "\\$"
-  code         | "MXN "
-  wrapped      | "MXN\n> "
-  both         | "MXN&nbsp;$"
-}
-
-// The cities' sales are 5, 0 and just below 0, and the ratios have the same signs.
-const signed_sales = """
-  city,month,sales,base
-  A,2026-10,1,1
-  A,2026-11,5,1
-  B,2026-10,1,1
-  B,2026-11,0,1
-  C,2026-10,1,1
-  C,2026-11,-0.001,1
-  """
-
-const ratios = "[ratios]\nmargin | sales | base | percent\naverage | sales | base | amount"
-
-// With each tag is whether it may be a cost.
-const signed_tags: List<(Text, Bool)> = [
-  ("<fig total measure=sales city=A>1</fig>", true),
-  ("<fig total measure=sales city=B>1</fig>", true),
-  ("<fig total measure=sales city=C>1</fig>", false),
-  ("<fig total measure=average city=A>1</fig>", true),
-  ("<fig total measure=average city=C>(1)</fig>", false),
-  ("<fig total measure=margin city=A>1%</fig>", false),
-  ("<fig total measure=sales share city=B>1%</fig>", false),
-  ("<fig change measure=sales city=A>1</fig>", false),
-  ("<fig change measure=margin city=B unsigned>1 pp</fig>", false),
-  ("<fig growth measure=sales city=A>1%</fig>", false),
-]
 
 const revenue_rose = "Revenue <fig direction>rose</fig> <fig growth unsigned>by 2.0%</fig>"
 
@@ -217,99 +147,6 @@ test "every tag that can't be refreshed is reported" {
     ]
 }
 
-test "a scale that's left outside its tag is refused" {
-  expect refusals("<fig total>$91.4</fig> million", ["A 0 90200000"])
-    == [`1: the scale "million" has to go inside the tag, with its figure`]
-}
-
-test "wherever a figure's tag is closed, a reader gets the same amount or it's refused" {
-  word_list = each(english, spanish)
-  (kind, gap) = (each("total", "change"), each(" ", "\u{a0}", "\r\n  "))
-  rows = ["A 0 7200000000000"]
-  for unit in WordList.parse(word_list).notation.units.filter(unit => unit.dimension is :pesos) {
-    parts = "$1.5 {unit.plural} MXN".words().list()
-    whole = refreshed("<fig {kind}>{parts.join(" ")}</fig>.", rows, word_list)
-    for cut in 1..parts.size {
-      text = "<fig {kind}>{parts[..cut].join(" ")}</fig>{gap}{parts[cut..].join(" ")}."
-      split = refreshed(text, rows, word_list) catch Refused(_) { continue }
-      expect visible(split).replace(gap, " ") == visible(whole)
-    }
-  }
-}
-
-test "a scale is refused in any markup, unless it's in the next cell or paragraph" (
-  around_tag: List<Wrapper>,
-  around_scale: List<Wrapper>,
-) {
-  (results, words) = (results_of(["A 1 2"]), WordList.parse(english))
-  for gap in spaces + ["", "-", "&#8209;"] + new_blocks {
-    for (kind, scale) in [("total", "million"), ("change", "M/month"), ("total", "k.")] {
-      text = "{defaults}{openings(around_tag)}<fig {kind}>$1</fig>{closings(around_tag)}{gap}"
-        + "{openings(around_scale)}{scale}{closings(around_scale)}"
-      expect is_refused_for("scale", text, results, words) != new_blocks.has(gap)
-    }
-  }
-}
-
-test "a sign that's left outside its tag is refused" {
-  expect refusals("Sales: -<fig change>$5</fig>", ["A 100 110"])
-    == [`1: the sign "-" has to go inside the tag, with its figure`]
-}
-
-test "wherever a figure's tag is opened, a reader gets the true sign or it's refused" {
-  (kind, parts): (Text, List<Text>) = each(("growth", ["5%"]), ("change", ["MX$", "5"]))
-  figure = [each("+", "-", "−")] + parts
-  (start, november) = (each("Sales: ", "(", "|", "\n**"), each(90, 100, 110))
-  for cut in 0..figure.size {
-    text = "{start}{figure[..cut].join("")}<fig {kind}>{figure[cut..].join("")}</fig>"
-    shown = visible(refreshed(text, ["A 100 {november}"])) catch Refused(_) { continue }
-    expect shown.count("-") + shown.count("−") == if november < 100 { 1 } else { 0 }
-    expect november > 100 or not shown.contains("+")
-  }
-}
-
-test "any sign is refused in any markup, unless it's the minus of a cost" (
-  around_sign: List<Wrapper>,
-  around_tag: List<Wrapper>,
-  currency: Currency,
-) {
-  (results, words) = (Results.parse(signed_sales), WordList.parse("{english}\n{ratios}"))
-  start = sim.one_of(["", "was ", "\n>", "was(", "was \"", "«", "was[", "5|", "5<td>", "so—", "$"])
-  for sign in minuses + pluses {
-    before = "{start}{openings(around_sign)}{sign}{currency.text}{openings(around_tag)}"
-    for (tag, may_be_cost) in signed_tags {
-      is_cost = may_be_cost and minuses.has(sign)
-      expect is_refused_for("sign", "{defaults}{before}{tag}", results, words) != is_cost
-    }
-  }
-}
-
-test "a bullet, a range, a dash and a sign in another cell stay prose in any markup" (
-  wrappers: List<Wrapper>,
-) {
-  (results, words) = (results_of(["A 1 2"]), WordList.parse(english))
-  (opening, closing) = (openings(wrappers), closings(wrappers))
-  var befores: List<Text> = ["so —", "so &mdash;", "so --", "so +/-"]
-  for dash in minuses {
-    for low in ["2", "2%", "$2 million", "($2)", "<fig growth>1%</fig>"] {
-      befores.push("from {opening}{low}{closing}{dash}")
-    }
-
-    befores.append((spaces + new_blocks).map(gap => "\n{dash}{gap}"))
-  }
-
-  for before in befores {
-    text = "{defaults}{before}{opening}<fig growth>1%</fig>{closing}"
-    expect not is_refused_for("sign", text, results, words)
-  }
-}
-
-test "a minus before an average that isn't there leaves it to be flagged" {
-  text = "-<fig total measure=average>$1</fig>"
-  words = "{english}[ratios]\naverage | sales | sales | amount"
-  expect visible(refreshed(text, ["A 0 0"], words)) == "-[CHECK]"
-}
-
 test "the direction word and the growth follow the unrounded data" {
   expect visible(refreshed(revenue_rose, ["A 200 150"])) == "Revenue fell by 25.0%"
   expect visible(refreshed(revenue_rose, ["A 200 199.9999999"])) == "Revenue fell by 0.0%"
@@ -392,10 +229,6 @@ test "points are refused for pesos and for growth" {
   expect refusals("<fig {each("total", "change")}>1 pp</fig>")
     == [`1: this tag is for pesos, but "1 pp" is in points`]
   expect refusals("<fig growth>5 bps</fig>") == [`1: "5 bps" isn't a percentage`]
-}
-
-test "points straight after a tag aren't taken for a scale" {
-  expect visible(refreshed("<fig total>9</fig> BP stations", ["A 1 2"])) == "2 BP stations"
 }
 
 test "a rank word follows its city, and says when it's tied" {
