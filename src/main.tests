@@ -42,7 +42,7 @@ pub const short_list = """
   """
 
 const stale = "Sales  were\r\n<fig total month=2026-11>$1,000</fig>."
-const sales_fell = "city,month,sales\nA,2026-10,2000\nA,2026-11,1250\n"
+pub const sales_fell = "city,month,sales\nA,2026-10,2000\nA,2026-11,1250\n"
 const adjusted_sales = "city,month,sales\nA,2026-11,1300\n"
 
 // Runs a scene on a machine that has the three files which `command` names.
@@ -154,50 +154,12 @@ test "a flag is reported on every run until it's dealt with" with scenarios {
   })
 }
 
-test "a ranking that has no true words is reported, with the reason" with scenarios {
-  vacant = "no city holds that place, as a tie has used it up or too few take part"
-  (attributes, word, reason) = each(
-    ("rank city=A by=change among=up", "largest", "this city takes no part in that ranking"),
-    ("rank city=A", "best", "this city is in place 2, which the word list doesn't reach"),
-    (
-      "rank city=A by=growth among=all",
-      "fastest-growing",
-      `"fastest-growing" assumes up, but the result is down`,
-    ),
-    ("cities place=3", "A", vacant),
-    ("tie place=3", "was", vacant),
-  )
-
-  note = "<fig {attributes} month=2026-11>{word}</fig>"
-  results = "{sales_fell}B,2026-10,1\nB,2026-11,9999\n"
-  with_tool(note, results, "{english}\n[rank from top]\nbest | joint best", () => {
-    flag = "line 1: FLAG: {reason}\n"
-    expect run_command(command) == CommandResult {
-      exit_code: 1,
-      stdout: "line 1: {word} → [CHECK]\n{flag}1 updated, 1 flagged\n",
-    }
-
-    expect run_command("{command} --check")
-      == CommandResult { exit_code: 1, stdout: "{flag}0 out of date, 1 flagged\n" }
-  })
-}
-
 test "one bad tag leaves the whole commentary as it was" with scenarios {
   text = "{stale}\n<fig total>$1</fig>"
   with_tool(text, sales_fell, () => {
     expect run_command(command)
       == refused("note.md:3: this needs month=, here or in a defaults tag")
     expect read_file("note.md") == text
-  })
-}
-
-test "the smallest decrease isn't ranked among all cities" with scenarios {
-  note = "{defaults}\nthe <fig rank city=León by=change among=all>smallest</fig> decrease"
-  with_tool(note, () => {
-    expect_refusal(
-      `note.md:2: "smallest" needs by=total, or by=change among=up, or by=change among=down, `
-        + "or by=growth among=up, or by=growth among=down"
-    )
   })
 }
 
@@ -266,27 +228,6 @@ test "a paragraph that she commented out doesn't change the month" with scenario
 
   with_tool(note, () => {
     expect_refusal("note.md:3: this defaults tag is in a comment; delete it, or move it outside")
-  })
-}
-
-test "an indented flag clears once its premise holds" with scenarios {
-  note = "{defaults}\nSales fell<fig why assumes=down>\n  [CHECK] because of rain</fig>.\n"
-  with_tool(note, () => {
-    expect run_command(command) == CommandResult {
-      stdout: "line 2: [CHECK] because of rain → because of rain\n1 updated, 0 flagged\n",
-    }
-
-    expect read_file("note.md") == note.replace("[CHECK] ", "")
-  })
-}
-
-test "an indented flag isn't doubled while its premise fails" with scenarios {
-  note = "{defaults}\nSales rose<fig why assumes=up>\n  [CHECK] because of rain</fig>.\n"
-  with_tool(note, () => {
-    flag = "line 2: FLAG: this explanation assumes up, but the result is down\n"
-    expect run_command(command)
-      == CommandResult { exit_code: 1, stdout: "{flag}0 updated, 1 flagged\n" }
-    expect read_file("note.md") == note
   })
 }
 

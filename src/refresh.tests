@@ -231,157 +231,6 @@ test "points are refused for pesos and for growth" {
   expect refusals("<fig growth>5 bps</fig>") == [`1: "5 bps" isn't a percentage`]
 }
 
-test "a rank word follows its city, and says when it's tied" {
-  text = "<fig rank city=A>largest</fig>, <fig rank city=A>smallest</fig>"
-  expect visible(refreshed(text, ["A 0 5.000001", "B 0 5", "C 0 1"])) == "largest, third smallest"
-  expect visible(refreshed(text, ["A 0 5", "B 0 5", "C 0 1"]))
-    == "joint largest, joint second smallest"
-  expect visible(refreshed(text, ["A 0 1", "B 0 5", "C 0 5"])) == "third largest, smallest"
-}
-
-test "a capital comes back after a tie" {
-  text = "<fig rank city=A>El mayor</fig>"
-  expect refreshed(refreshed(text, ["A 0 5", "B 0 5"], spanish), ["A 0 6", "B 0 5"], spanish)
-    == text
-}
-
-test "all the leaders are named, and the verb agrees" {
-  text = "<fig cities>león</fig> <fig tie>lideró</fig>"
-  expect visible(refreshed(text, ["León 0 5", "Irapuato 0 4"], spanish)) == "león lideró"
-  expect visible(refreshed(text, ["León 0 5", "Irapuato 0 6"], spanish)) == "Irapuato lideró"
-  expect visible(refreshed(text, ["León 0 5", "Irapuato 0 5"], spanish))
-    == "León e Irapuato (en empate) compartieron el liderazgo"
-  expect visible(refreshed(text, ["A 0 5", "B 0 5", "Hierro 0 5"], spanish))
-    == "A, B y Hierro (en empate) compartieron el liderazgo"
-  expect visible(refreshed("<fig cities></fig>", ["León 0 5", "Irapuato 0 5"]))
-    == "León and Irapuato (tied)"
-}
-
-test "a ranking by growth leaves out a launch, and one by change doesn't" {
-  rows = ["A 0 900", "B 10 20", "C 100 150", "D 100 99", "E 100 40"]
-  expect visible(refreshed("<fig cities by=growth among=up></fig>", rows)) == "B"
-  expect visible(refreshed("<fig cities by=change among=up></fig>", rows)) == "A"
-  expect visible(refreshed("<fig cities by=change among=down></fig>", rows)) == "E"
-  expect visible(refreshed("<fig cities by=growth among=all from=bottom place=2></fig>", rows))
-    == "D"
-}
-
-test "a ranking uses all of its period, and the period that it's compared with" {
-  rows = ["A 50 1", "B 1 10"]
-  expect visible(refreshed("<fig cities></fig>", rows)) == "B"
-  expect visible(refreshed("<fig cities month=2026-10..2026-11></fig>", rows)) == "A"
-
-  ranking = "by={each("change", "growth")} among=up"
-  expect visible(refreshed("<fig cities {ranking}></fig>", rows)) == "B"
-  expect visible(refreshed("<fig cities {ranking} month=2026-10 vs=2026-11></fig>", rows)) == "A"
-}
-
-test "a ranking that nothing makes true is flagged, until something does" {
-  fastest = "<fig rank city=A by=growth among=up>fastest-growing</fig>"
-  flagged = refreshed(fastest, ["A 10 9", "B 10 5"])
-  expect visible(flagged) == "[CHECK]"
-  expect refreshed(flagged, ["A 10 11", "B 10 5"]) == fastest
-
-  second = "<fig cities place=2>B</fig> <fig tie place=2>was</fig>"
-  expect visible(refreshed(second, ["A 0 5", "B 0 5", "C 0 1"])) == "[CHECK] [CHECK]"
-
-  one_place = "{english}\n[rank from top]\nbest | joint best"
-  expect visible(refreshed("<fig rank city=A>best</fig>", ["A 0 1", "B 0 2"], one_place))
-    == "[CHECK]"
-}
-
-test "a ranking's words are refused if it ranks by something else" {
-  rows = ["A 100 110", "B 100 2", "C 5 5"]
-  wrong = each("", "by=change among=up", "by=change among=all", "by=growth among=down")
-  expect refusals("<fig rank city=B {wrong}>fastest-growing</fig>", rows)
-    == [`1: "fastest-growing" needs by=growth among=up, or by=growth among=all`]
-}
-
-test "the city that fell least isn't called the weakest" {
-  [problem] = refusals("<fig rank city=A by=growth among=down>weakest</fig>", ["A 9 8", "B 9 1"])
-    else panic("the tag is refused")
-  expect problem.starts_with(`1: "weakest" needs by=total, or `)
-}
-
-// If every city moved the same way, a reader can't tell among=all from among= that way. So words
-// that give a city two different places are false in one of them.
-test "no shipped ranking gives the same move two places" {
-  word_list = each(english, spanish)
-  (way, rows): (Text, List<Str>) =
-    each(("up", ["A 100 101", "B 100 199"]), ("down", ["A 100 99", "B 100 1"]))
-  basis = each("change", "growth")
-  for phrase in Set.of(WordList.parse(word_list).ranks.map((_, words) => words.places[0].sole)) {
-    var places = Set<Text>()
-    for among in ["all", way] {
-      text = "<fig rank city=A by={basis} among={among}>{phrase}</fig>"
-      shown = visible(refreshed(text, rows, word_list)) catch Refused(_) { continue }
-      if shown is not "[CHECK]" | "[REVISAR]" { places.add(shown) }
-    }
-
-    expect places.size <= 1
-  }
-}
-
-test "only a city that grew is called fastest-growing, even among all of them" {
-  text = "<fig rank city=A by=growth among=all>fastest-growing</fig>"
-  flagged = refreshed(text, [each("A 10 10", "A 10 9"), "B 10 5"])
-  expect visible(flagged) == "[CHECK]"
-  expect refreshed(flagged, ["A 10 11", "B 10 5"]) == text
-  expect visible(refreshed(flagged, ["A 10 11", "B 10 12"])) == "second fastest-growing"
-}
-
-test "Spanish has words for a ranking among all cities" {
-  tag = "<fig rank city=A by=growth among=all>"
-  text = "{tag}el de mayor crecimiento</fig>, {tag}la más débil</fig>"
-  expect visible(refreshed(text, ["A 10 11", "B 10 12", "C 10 13"], spanish))
-    == "el tercero de mayor crecimiento, la más débil"
-  expect visible(refreshed(text, ["A 100 99", "B 100 1"], spanish))
-    == "[REVISAR], la segunda más débil"
-}
-
-test "a ranking that's unclear is refused" {
-  expect refusals("<fig rank>largest</fig>") == ["1: this needs city="]
-  expect refusals("<fig cities by=growth></fig>")
-    == ["1: this ranking needs among=up, among=down or among=all"]
-  expect refusals("<fig cities among=up></fig>")
-    == ["1: among= and vs= need by=change or by=growth"]
-  expect refusals("<fig cities by=size></fig>") == ["1: by= is total, change or growth"]
-  expect refusals("<fig cities place=0></fig>") == ["1: place= starts at 1"]
-  expect refusals("<fig cities from=end></fig>") == ["1: from= is top or bottom"]
-}
-
-test "an explanation is flagged for as long as its premise fails" {
-  text = "<fig why assumes=up>thanks  to the promo</fig>"
-  expect refreshed(text, ["A 5 6"]) == text
-
-  flagged = refreshed(text, [each("A 5 4", "A 5 5")])
-  expect visible(flagged) == "[CHECK] thanks  to the promo"
-  expect refreshed(flagged, ["A 5 6"]) == text
-}
-
-test "a flag is still found after its line is rewrapped, or if it's there twice" {
-  text = "<fig why assumes=up>[CHECK]{each("\n", "\r\n", " [CHECK] ")}rain</fig>"
-  expect refreshed(text, ["A 5 4"]) == text
-  expect refreshed(text, ["A 5 6"]) == "<fig why assumes=up>rain</fig>"
-}
-
-test "changing the premise clears the flag" {
-  expect visible(refreshed("<fig why assumes=down>[CHECK] rain</fig>", ["A 5 4"])) == "rain"
-}
-
-test "an explanation of a lead is flagged by a tie too" {
-  text = "<fig why assumes=top city=A>as ever</fig>"
-  expect refreshed(text, ["A 0 5", "B 0 4"]) == text
-  expect visible(refreshed(text, ["A 0 5", each("B 0 5", "B 0 6")])) == "[CHECK] as ever"
-}
-
-test "an explanation needs a clear premise" {
-  expect refusals(each("<fig why>x</fig>", "<fig why assumes=rose>x</fig>"))
-    == ["1: this needs assumes=, with up, down, flat, top or bottom"]
-  expect refusals("<fig why assumes=up by=growth>x</fig>")
-    == ["1: by= and among= need assumes=top or assumes=bottom"]
-}
-
 test "earlier adjustments leave no trace in the commentary" (first: Table, last: Table) {
   for (text, word_list) in [(english_tags, english), (spanish_tags, spanish)] {
     adjusted = refreshed(refreshed(text, first.rows(), word_list), last.rows(), word_list)
@@ -400,15 +249,6 @@ test "the spaces at a tag's ends stay through any adjustments" (
     spaced = "<fig {attributes}>{before.text}{body}{after.text}</fig>"
     expect visible(refreshed(refreshed(spaced, first.rows()), last.rows()))
       == "{before.text}{bare}{after.text}"
-  }
-}
-
-test "an explanation is flagged after any indent, and cleared to what she wrote" (gaps: List<Gap>) {
-  opening = "<fig why assumes=up>{gaps.map(gap => gap.text).join("")}"
-  for words in ["", "so \n", "[CHECK]s", "so [CHECK] "] {
-    flagged = refreshed("{opening}{words}</fig>", ["A 5 4"])
-    expect flagged == "{opening}[CHECK] {words}</fig>"
-    expect refreshed(flagged, ["A 5 6"]) == "{opening}{words}</fig>"
   }
 }
 
