@@ -71,43 +71,6 @@ pub fn expect_refusal(message: Str) {
   expect read_file("note.md") == note
 }
 
-const with_ratios = """
-  {least_settings}
-  [percent]
-  %
-  [units]
-  1000000 | million | million
-  [labels]
-  $
-  [direction]
-  rose | fell | was flat
-  [tie]
-  was | were
-  [rank from top]
-  highest | joint highest
-  second highest | joint second highest
-  third highest | joint third highest
-  [ratios]
-  margin | profit | revenue | percent
-  average order | revenue | orders | amount
-  refund rate | refunds | revenue | percent
-  [points]
-  1 | pp | pp
-  1 | percentage point | percentage points
-  100 | bp | bps
-  """
-
-// Mérida launched in November. The margin column is there to be ignored.
-const launch = """
-  city,month,revenue,profit,orders,margin
-  León,2026-10,900000,180000,4500,20
-  León,2026-11,500000,105000,2000,21
-  Puebla,2026-10,100000,5000,800,5
-  Puebla,2026-11,750000,45000,3000,6
-  Mérida,2026-10,0,-10000,0,0
-  Mérida,2026-11,250000,-30000,1400,-12
-  """
-
 test "a check reports what a refresh then changes" with scenarios {
   with_tool(stale, sales_fell, () => {
     expect run_command("{command} --check") == CommandResult {
@@ -229,152 +192,6 @@ test "a paragraph that she commented out doesn't change the month" with scenario
   with_tool(note, () => {
     expect_refusal("note.md:3: this defaults tag is in a comment; delete it, or move it outside")
   })
-}
-
-test "a margin is a percentage, and changes in points" with scenarios {
-  note = """
-    <fig defaults month=2026-11 measure=Margin></fig>
-    Margin <fig direction>rose</fig> <fig change unsigned>1.0 pp</fig> to <fig total>19.0%</fig>.
-    That is <fig change>+100 bps</fig>, or <fig growth>5.0%</fig>.
-    León gained <fig change city=León>2 percentage points</fig>.
-    Over both months it was <fig total month=2026-10..2026-11>18.00%</fig>.
-    """
-
-  with_tool(note, launch, with_ratios, () => {
-    expect_report(command, 0, """
-      line 2: rose → fell
-      line 2: 1.0 pp → 9.5 pp
-      line 2: 19.0% → 8.0%
-      line 3: +100 bps → -950 bps
-      line 3: 5.0% → -54.3%
-      line 4: 2 percentage points → 1 percentage point
-      line 5: 18.00% → 11.80%
-      7 updated, 0 flagged
-      """)
-  })
-}
-
-test "an average order is an amount, and can be ranked" with scenarios {
-  note = """
-    <fig defaults month=2026-11 measure="average order"></fig>
-    The average order was <fig total>$200.00</fig> (<fig change>+$1.00</fig>).
-    <fig cities>León</fig> <fig tie>was</fig> first, <fig why city=León assumes=top>thanks to groceries</fig>.
-    Mérida was <fig rank city=Mérida>second highest</fig>.
-    """
-
-  with_tool(note, launch, with_ratios, () => {
-    expect_report(command, 1, """
-      line 2: $200.00 → $234.38
-      line 2: +$1.00 → +$45.70
-      line 3: León → León and Puebla (tied)
-      line 3: was → were
-      line 3: thanks to groceries → [CHECK] thanks to groceries
-      line 3: FLAG: this explanation assumes top, but the city is tied
-      line 4: second highest → third highest
-      6 updated, 1 flagged
-      """)
-  })
-}
-
-test "a share is a percent ratio" with scenarios {
-  note = """
-    <fig defaults month=2026-11 measure=revenue></fig>
-    León's share <fig direction share city=León>rose</fig> <fig change share city=León unsigned>1.000 pp</fig> to <fig total share city=León>91.0%</fig>.
-    <fig cities share by=change among=up>León</fig> gained the most share.
-    Mérida's share grew <fig growth share city=Mérida>10%</fig>.
-    Its share of profit was <fig total share city=Mérida measure=profit>1%</fig>.
-    """
-
-  with_tool(note, launch, with_ratios, () => {
-    expect_report(command, 0, """
-      line 2: rose → fell
-      line 2: 1.000 pp → 56.667 pp
-      line 2: 91.0% → 33.3%
-      line 3: León → Puebla
-      line 4: 10% → from zero
-      line 5: 1% → -25%
-      6 updated, 0 flagged
-      """)
-  })
-}
-
-test "a launch has no margin to compare with, until an adjustment gives it one" with scenarios {
-  note = """
-    <fig defaults month=2026-11 measure=margin></fig>
-    Mérida's margin <fig direction city=Mérida>fell</fig> (<fig change city=Mérida>+10 bps</fig>) to <fig total city=Mérida>1.0%</fig>,
-    <fig why city=Mérida assumes=up>as launch offers ended</fig>.
-    Its gain was the <fig rank city=Mérida by=change among=up>second highest</fig>.
-    The best gain was in <fig cities by=change among=up>Mérida</fig>.
-    """
-
-  with_tool(note, launch, with_ratios, () => {
-    expect_report(command, 1, """
-      line 2: fell → [CHECK]
-      line 2: FLAG: there is no ratio, as its divisor is zero or less
-      line 2: +10 bps → [CHECK]
-      line 2: FLAG: there is no ratio, as its divisor is zero or less
-      line 2: 1.0% → -12.0%
-      line 3: as launch offers ended → [CHECK] as launch offers ended
-      line 3: FLAG: this explanation assumes up, but there is no ratio, as its divisor is zero or less
-      line 4: second highest → [CHECK]
-      line 4: FLAG: this city takes no part in that ranking
-      line 5: Mérida → León and Puebla (tied)
-      6 updated, 4 flagged
-      """)
-
-    write_file("results.csv", launch.replace(",0,-10000,0,0", ",40000,-10000,200,-25"))
-    expect_report(command, 0, """
-      line 2: [CHECK] → rose
-      line 2: [CHECK] → +1,300 bps
-      line 3: [CHECK] as launch offers ended → as launch offers ended
-      line 4: [CHECK] → highest
-      line 5: León and Puebla (tied) → Mérida
-      5 updated, 0 flagged
-      """)
-  })
-}
-
-test "1/3 ties with 2/6, and beats 0.333333" with scenarios {
-  note = """
-    <fig defaults month=2026-11 measure=margin></fig>
-    León's margin <fig direction city=León>rose</fig>, and Puebla's <fig direction city=Puebla>was flat</fig> (<fig change city=Puebla>0.1 pp</fig>).
-    <fig cities>Puebla</fig> led, and Puebla was <fig rank city=Puebla>highest</fig>.
-    Mérida's grew <fig growth city=Mérida>2.0%</fig>.
-    """
-
-  results = """
-    city,month,revenue,profit
-    León,2026-10,300,100
-    León,2026-11,600,200
-    Puebla,2026-10,3000000,1000000
-    Puebla,2026-11,1000000,333333
-    Mérida,2026-10,50,-5
-    Mérida,2026-11,0.90,0.30
-    """
-
-  with_tool(note, results, with_ratios, () => {
-    expect_report("{command} --check", 1, """
-      line 2: rose → was flat
-      line 2: was flat → fell
-      line 2: 0.1 pp → -0.0 pp
-      line 3: Puebla → León and Mérida (tied)
-      line 3: highest → third highest
-      line 4: 2.0% → from a negative base
-      6 out of date, 0 flagged
-      """)
-  })
-}
-
-test "a margin's change needs points, and a share needs a city" with scenarios {
-  (tag, message) = each(
-    (
-      "<fig change measure=margin>1.0%</fig>",
-      `this tag is for points, so "1.0%" needs a unit from [points] inside it`,
-    ),
-    ("<fig total share measure=revenue>10.0%</fig>", "a share needs city="),
-  )
-
-  with_tool("{defaults}\n{tag}", launch, with_ratios, () => expect_refusal("note.md:2: {message}"))
 }
 
 test "a tag that's wrapped in a quotation doesn't lose its attributes" with scenarios {

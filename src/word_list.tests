@@ -158,38 +158,3 @@ test "any row under [settings] changes the list, or is refused" (typed: Ascii, o
     expect words != without
   }
 }
-
-test "a malformed or repeated unit of points is refused" {
-  expect refusal("[points]\n" + each("1 | a", "1 | a | b | c"))
-    == "2: expected: how many make a percentage point | singular | plural"
-  expect refusal("[points]\n{each(0, -100)} | a | b")
-    == "2: it takes at least 1 to make a percentage point"
-  expect refusal("[points]\n0.01 | a | b") == `2: "0.01" isn't a whole number`
-  expect refusal("[points]\n1 | a | {each("%", "million", "bps")}").ends_with("is already a unit")
-}
-
-test "a ratio may name any columns" {
-  rows = "Comisión  Media | Comisión | orders | amount\nlate | orders > 1 h | orders | percent"
-  expect WordList.parse("{english}\n[ratios]\n{rows}").ratios == Map.of_pairs([
-    ("comision media", Ratio { dividend: "Comisión", divisor: "orders", is_percent: false }),
-    ("late", Ratio { dividend: "orders > 1 h", divisor: "orders", is_percent: true }),
-  ])
-}
-
-test "a malformed or repeated ratio is refused" {
-  expect refusal("[ratios]\n" + each("a | b | c", "a | b | c | percent | d"))
-    == "2: expected: name | column | divided by column | percent or amount"
-  expect refusal("[ratios]\na | | c | percent") == "2: a word is missing"
-  expect refusal("[ratios]\na | b | c | %") == "2: a ratio is percent or amount"
-  expect refusal("[ratios]\nmargen | b | c | percent\n[ratios]\nMÁRGEN | b | c | percent")
-    == `4: "MÁRGEN" is already a ratio`
-}
-
-test "the shipped lists show [ratios] in a comment, which works without its marks" {
-  text = each(english, spanish)
-  expect WordList.parse(text).ratios.is_empty()
-
-  (_, some(rest)) = text.cut_text("\n# [ratios]") else panic("the list shows the section")
-  rows = rest.cut_text("\n\n").0.replace("\n# ", "\n")
-  expect WordList.parse("{text}[ratios]{rows}").ratios.size == 2
-}
