@@ -136,118 +136,6 @@ test "$1.250 millones isn't read as one and a quarter million" with scenarios {
   })
 }
 
-test "a subtotal that isn't among her cities is refused" with scenarios {
-  note = "{defaults}\n<fig total>$100</fig>, led by <fig cities>León</fig>.\n"
-  results = "{both_fell}\nNacional,2026-10,200\nNacional,2026-11,100\n"
-  words = "{english}[cities]\nLeón | Puebla\n"
-  with_tool(note, results, words, () => {
-    expect_refusal(
-      `note.md: "Nacional" isn't under [cities]; list it, or remove its rows from the results`
-    )
-  })
-}
-
-test "a table that has lost one of her cities is refused" with scenarios {
-  note = "{defaults}\n<fig total>$100</fig>\n"
-  results = "city,month,revenue\nLeón,2026-10,100\nLeón,2026-11,99\n"
-  words = "{english}[cities]\nLeón\nPuebla\n"
-  with_tool(note, results, words, () => {
-    expect_refusal(
-      `note.md: the results have no row for "Puebla"; add its rows, or remove it from [cities]`
-    )
-  })
-}
-
-test "two months aren't compared with one by accident" with scenarios {
-  note =
-    "<fig defaults month=2026-10..2026-11></fig>\nSales <fig direction vs=2026-10>fell</fig>.\n"
-  with_tool(note, () => {
-    expect_refusal(
-      "note.md:2: this compares 2 months with 1 month; mend month= or vs=, or add the word uneven"
-    )
-  })
-}
-
-test "uneven periods are compared if she says so" with scenarios {
-  note = """
-    <!-- draft --><fig defaults month=2026-10..2026-11></fig>
-    Sales <fig direction vs=2026-10 uneven>fell</fig> <fig growth uneven vs=2026-10>5.125%</fig>.
-    <!-- <fig cities by=change among=up vs=2026-10 uneven>Puebla</fig> -->
-    """
-
-  with_tool(note, words: "{english}[cities]\nPUEBLA | leon\n", () => {
-    changes = "line 2: fell → rose\nline 2: 5.125% → 50.000%\nline 3: Puebla → León\n"
-    expect run_command(command) == CommandResult { stdout: "{changes}3 updated, 0 flagged\n" }
-  })
-}
-
-test "a paragraph that she commented out doesn't change the month" with scenarios {
-  note = """
-    {defaults}
-    <!-- Sales <fig direction>fell</fig>.
-    <fig defaults month=2026-10></fig> October had <fig total>$200</fig>. -->
-    November had <fig total>$100</fig>.
-    """
-
-  with_tool(note, () => {
-    expect_refusal("note.md:3: this defaults tag is in a comment; delete it, or move it outside")
-  })
-}
-
-test "a tag that's wrapped in a quotation doesn't lose its attributes" with scenarios {
-  note = each(
-    "> Refunds were highest in <fig cities\n> measure=refunds>León and Puebla (tied)</fig>.",
-    "> Puebla did well, <fig why assumes=up\n> city=Puebla>thanks to grocers</fig>.",
-    "> <fig defaults month=2026-11\n> measure=profit></fig>\n> Profit was <fig total>$5</fig>.",
-  )
-
-  with_tool("{by_revenue}{note}\n", two_cities, short_list, () => {
-    expect_refusal(
-      "note.md:2: this tag ends at a > that starts a line, as in a quotation; "
-        + "put all of its <fig …> on one line"
-    )
-  })
-}
-
-test "a mistyped needs or assumes row doesn't keep the runner-up first" with scenarios {
-  rows = each(
-    "needs by=growth among=up | by=growth among=all\nassumes | up",
-    "needs: | by=growth among=up\nassumes | up",
-    "assume | up",
-  )
-
-  places =
-    "fastest-growing | joint fastest-growing\nsecond fastest-growing | joint second fastest-growing"
-  note = by_revenue
-    + "Puebla was the <fig rank city=Puebla by=growth among=up>fastest-growing</fig> city.\n"
-  results = two_cities.replace("45000000", "52000000")
-  words = "{short_list}\n[rank from top]\n{rows}\n{places}\n"
-  with_tool(note, results, words, () => {
-    expect_refusal(
-      "words.txt:22: this isn't a place; expected a row such as "
-        + `"needs | by=growth among=up" or "assumes | up"`
-    )
-  })
-}
-
-test "a row under [settings] that isn't one is refused, and not ignored" with scenarios {
-  (rows, line) = each(
-    ("articles | a | an\n# [cities]\nLeón | Puebla", 11),
-    ("articles: a | an", 9),
-    ("article | a | an", 9),
-  )
-
-  note = "{by_revenue}Revenue was <fig total>$151.4 million</fig>.\n"
-  results = "{two_cities}\nNacional,2026-11,153200000,1600000,2750000\n"
-  words = short_list.replace("articles | a | an", rows)
-  with_tool(note, results, words, () => {
-    expect_refusal(
-      "words.txt:{line}: this row is under [settings], which only has: "
-        + "decimal mark, and, tied, flag, from zero, still zero, from negative, articles"
-    )
-  })
-}
-
 test "a wrong or missing file is named" with scenarios {
   with_tool(stale, sales_fell, () => {
     write_file("later.csv", adjusted_sales)

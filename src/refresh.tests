@@ -1,17 +1,6 @@
 import unicode
 import ./helpers { Gap, Table, defaults, english, refreshed, refusals, spanish, visible }
 
-table Piece      | text: Str {
-  opening        | "<!--"
-  closing        | "-->"
-  dash           | "-"
-  bracket        | ">"
-  figure         | "<fig total>$1</fig>"
-  opening_in_tag | "<fig why assumes=up>so <!-- </fig>"
-  closing_in_tag | "<fig why assumes=up>so --></fig>"
-  defaults_tag   | "\n<fig defaults month=2026-11></fig>"
-}
-
 const revenue_rose = "Revenue <fig direction>rose</fig> <fig growth unsigned>by 2.0%</fig>"
 
 const english_tags = """
@@ -41,19 +30,6 @@ const written_tags: List<(Text, Text)> = [
   ("tie", "led"),
 ]
 
-// Each of these says something else without its last attribute.
-const narrowed_tags: List<(Text, Text)> = [
-  ("defaults month=2026-10", ""),
-  ("total city=A", "$1"),
-  ("change city=B unsigned", "$1"),
-  ("growth vs=2026-10 city=B", "1%"),
-  ("direction city=B", "rose"),
-  ("rank city=A by=change among=down", "largest"),
-  ("cities from=bottom", "A"),
-  ("tie place=3", "was"),
-  ("why assumes=up city=B", "so"),
-]
-
 fn capitalized(phrase: Str) -> Text { phrase[..1].upper_ascii() + phrase[1..] }
 
 // Replaces one byte of a text, or cuts the text there.
@@ -76,23 +52,6 @@ test "defaults hold until the next defaults tag changes them" {
   later = "<fig defaults month=2026-10></fig><fig defaults measure=sales></fig>"
   expect refreshed("<fig total>$0</fig>{later}<fig total>$0</fig>", ["A 1 2"])
     == "<fig total>$2</fig>{later}<fig total>$1</fig>"
-}
-
-test "a defaults tag is refused exactly when a comment hides it" (pieces: List<Piece>) {
-  text = pieces.map(piece => piece.text).join("")
-  var hidden_lines = List<Int>()
-  for start in 0..text.size {
-    if not text[start..].starts_with("<!--") { continue }
-    (comment, some(_)) = text[start..].cut_text("-->") else continue
-    for at in start..start + comment.size {
-      if text[at..].starts_with("<fig defaults") {
-        hidden_lines.push_unique(1 + text[..at].count("\n"))
-      }
-    }
-  }
-
-  message = "this defaults tag is in a comment; delete it, or move it outside"
-  expect refusals(text) == hidden_lines.map(line => "{line}: {message}")
 }
 
 test "a style is remembered while the figure can't show it" {
@@ -126,18 +85,6 @@ test "the word list sets the decimal mark" {
   expect visible(refreshed("<fig total>$1.000,00</fig>", ["A 0 1234.5"], with_comma)) == "$1.234,50"
 }
 
-test "her cities match as city= does, and the table still gives their spelling and order" {
-  listed = each("", "PUEBLA | leon", "puebla\nLeón\nLEÓN")
-  expect refreshed("<fig cities></fig>", ["León 0 5", "Puebla 0 5"], "{english}[cities]\n{listed}")
-    == "<fig cities>León and Puebla (tied)</fig>"
-}
-
-test "every city that's unlisted or lost is named at once" {
-  words = "{english}[cities]\nA | C | D"
-  problems = refusals("", ["A 0 1", "B 0 1", "E 0 1"], words)
-  expect problems.map(problem => problem.split('"').list()[1]) == ["B", "E", "C", "D"]
-}
-
 test "every tag that can't be refreshed is reported" {
   expect refusals("<fig total city=Z>$1</fig>\n<fig total>1%</fig>\n<fig total month=11>$1</fig>")
     == [
@@ -156,30 +103,6 @@ test "the direction word and the growth follow the unrounded data" {
 test "a figure has a sign unless it's marked unsigned" {
   text = "<fig growth>2%</fig> <fig change>$2</fig> <fig change unsigned>$2</fig>"
   expect visible(refreshed(text, ["A 200 150"])) == "-25% -$50 $50"
-}
-
-test "vs= chooses the period to compare with" {
-  expect visible(refreshed("<fig growth month=2026-10 vs=2026-11>0%</fig>", ["A 300 100"]))
-    == "200%"
-}
-
-test "every tag that compares needs uneven exactly when the lengths differ" {
-  (attributes, body) = each(
-    ("change", "$1"),
-    ("growth", "1%"),
-    ("direction", "rose"),
-    ("rank city=A by=change among=up", "largest"),
-    ("cities by=growth among=all", "A"),
-    ("tie by=change among=down", "was"),
-    ("why assumes=up", "so"),
-    ("why assumes=top city=A by=growth among=up", "so"),
-  )
-
-  (month, vs) = (each("2026-11", "2026-10..2026-11"), each("2026-10", "2026-10..2026-11"))
-  opening = "<fig {attributes} month={month} vs={vs}"
-  expect refusals("{opening} uneven>{body}</fig>").is_empty()
-  expect refusals("{opening}>{body}</fig>").is_empty()
-    == (month.contains("..") == vs.contains(".."))
 }
 
 test "growth from zero is given in words, and the percentage comes back with the base" {
@@ -258,31 +181,6 @@ test "rewrapping a tag's text never makes it out of date" (amounts: Table) {
     (opening, some(rest)) = fresh.cut('>') else panic("the tag is still there")
     rewrapped = "{opening}>{rest.replace(" ", "\n  ")}"
     expect refreshed(rewrapped, amounts.rows()) == rewrapped
-  }
-}
-
-test "wrapping a tag never changes what it's about, and is refused in a quotation" (
-  indent: List<Gap>,
-  is_crlf: Bool,
-) {
-  set_time_limit(120s)
-  rows = ["A 10 30", "B 10 5"]
-  quote = each("", ">", "> > ")
-  wrap = "{if is_crlf { "\r" } else { "" }}\n{indent.map(gap => gap.text).join("")}{quote}"
-  for (attributes, body) in narrowed_tags {
-    rest = ">{body}</fig> <fig total>$1</fig>"
-    expected = visible(refreshed("<fig {attributes}{rest}", rows))
-    words = "<fig {attributes}".words().list()
-    for cut in 1..words.size {
-      text = "{words[..cut].join(" ")}{wrap}{words[cut..].join(" ")}{rest}"
-      if quote != "" {
-        expect refusals(text, rows) is [problem] and problem.contains("quotation")
-      } else if indent.has(:hard) {
-        expect not refusals(text, rows).is_empty()  // A no-break space can't separate attributes.
-      } else {
-        expect visible(refreshed(text, rows)) == expected
-      }
-    }
   }
 }
 

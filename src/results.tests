@@ -1,3 +1,8 @@
+// Reading the table, and checking it against the cities that she lists.
+import server/scenarios
+import ./helpers { defaults, english, refreshed, refusals }
+import ./main { both_fell, expect_refusal, with_tool }
+
 fn period(text: Str) -> Period { Period.parse(text) else panic("that's a period") }
 
 // Returns a total as a fraction of pesos.
@@ -10,14 +15,14 @@ fn refusal(csv_text: Str, measure: Str? = none) -> Text {
   total(csv_text, "2026-11", measure) catch e { "{e.line else 0}: {e.message}" }
 }
 
+type Places = Int where 0 <= it <= 6
+data Cell { digits: i32, places: Places }
+
 test "totals keep every decimal, over cities and months in any order" {
   text = "city,month,sales\nA,2026-11,0.1\nB,2026-10,-7\nA,2026-10,1000\nB,2026-11,0.20005\n"
   expect total(text, "2026-11") == "30005/100000"
   expect total(text, "2026-10..2026-11") == "99330005/100000"
 }
-
-type Places = Int where 0 <= it <= 6
-data Cell { digits: i32, places: Places }
 
 test "cells with any mix of decimals add up exactly" (first: Cell, others: List<Cell>) {
   var text = "city,month,sales\n", millionths = 0
@@ -90,4 +95,38 @@ test "a measure has to be named if there are several" {
   expect refusal(text) == "0: this needs measure=, with one of: sales, orders"
   expect refusal(text, "tips")
     == `0: the results have no measure called "tips", only: sales, orders`
+}
+
+test "her cities match as city= does, and the table still gives their spelling and order" {
+  listed = each("", "PUEBLA | leon", "puebla\nLeón\nLEÓN")
+  expect refreshed("<fig cities></fig>", ["León 0 5", "Puebla 0 5"], "{english}[cities]\n{listed}")
+    == "<fig cities>León and Puebla (tied)</fig>"
+}
+
+test "every city that's unlisted or lost is named at once" {
+  words = "{english}[cities]\nA | C | D"
+  problems = refusals("", ["A 0 1", "B 0 1", "E 0 1"], words)
+  expect problems.map(problem => problem.split('"').list()[1]) == ["B", "E", "C", "D"]
+}
+
+test "a subtotal that isn't among her cities is refused" with scenarios {
+  note = "{defaults}\n<fig total>$100</fig>, led by <fig cities>León</fig>.\n"
+  results = "{both_fell}\nNacional,2026-10,200\nNacional,2026-11,100\n"
+  words = "{english}[cities]\nLeón | Puebla\n"
+  with_tool(note, results, words, () => {
+    expect_refusal(
+      `note.md: "Nacional" isn't under [cities]; list it, or remove its rows from the results`
+    )
+  })
+}
+
+test "a table that has lost one of her cities is refused" with scenarios {
+  note = "{defaults}\n<fig total>$100</fig>\n"
+  results = "city,month,revenue\nLeón,2026-10,100\nLeón,2026-11,99\n"
+  words = "{english}[cities]\nLeón\nPuebla\n"
+  with_tool(note, results, words, () => {
+    expect_refusal(
+      `note.md: the results have no row for "Puebla"; add its rows, or remove it from [cities]`
+    )
+  })
 }

@@ -1,4 +1,6 @@
+import server/scenarios
 import ./helpers { english, least_settings, spanish }
+import ./main { by_revenue, expect_refusal, short_list, two_cities, with_tool }
 
 // Returns the message for the English list with these lines put before it.
 pub fn refusal(lines: Str) -> Text {
@@ -157,4 +159,43 @@ test "any row under [settings] changes the list, or is refused" (typed: Ascii, o
     words = WordList.parse("{least_settings}\n{row}") catch _ { continue }
     expect words != without
   }
+}
+
+test "a mistyped needs or assumes row doesn't keep the runner-up first" with scenarios {
+  rows = each(
+    "needs by=growth among=up | by=growth among=all\nassumes | up",
+    "needs: | by=growth among=up\nassumes | up",
+    "assume | up",
+  )
+
+  places =
+    "fastest-growing | joint fastest-growing\nsecond fastest-growing | joint second fastest-growing"
+  note = by_revenue
+    + "Puebla was the <fig rank city=Puebla by=growth among=up>fastest-growing</fig> city.\n"
+  results = two_cities.replace("45000000", "52000000")
+  words = "{short_list}\n[rank from top]\n{rows}\n{places}\n"
+  with_tool(note, results, words, () => {
+    expect_refusal(
+      "words.txt:22: this isn't a place; expected a row such as "
+        + `"needs | by=growth among=up" or "assumes | up"`
+    )
+  })
+}
+
+test "a row under [settings] that isn't one is refused, and not ignored" with scenarios {
+  (rows, line) = each(
+    ("articles | a | an\n# [cities]\nLeón | Puebla", 11),
+    ("articles: a | an", 9),
+    ("article | a | an", 9),
+  )
+
+  note = "{by_revenue}Revenue was <fig total>$151.4 million</fig>.\n"
+  results = "{two_cities}\nNacional,2026-11,153200000,1600000,2750000\n"
+  words = short_list.replace("articles | a | an", rows)
+  with_tool(note, results, words, () => {
+    expect_refusal(
+      "words.txt:{line}: this row is under [settings], which only has: "
+        + "decimal mark, and, tied, flag, from zero, still zero, from negative, articles"
+    )
+  })
 }
