@@ -91,3 +91,5 @@ pub table Gap | text: Str {
   hard        | "\u{a0}"
   line        | "\r\n  "
 }
+
+pub const revenue_rose = "Revenue <fig direction>rose</fig> <fig growth unsigned>by 2.0%</fig>"

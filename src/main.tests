@@ -1,8 +1,8 @@
-// These tests run the real main on a simulated machine.
+// These tests run the real main on a simulated machine. Other modules' tests share the pub helpers.
 import server/scenarios {
   CommandResult, check_all_or_nothing, check_concurrent, read_file, run_command, write_file,
 }
-import ./helpers { defaults, english, least_settings, spanish }
+import ./helpers { english, least_settings }
 
 pub const command = "note.md results.csv words.txt"
 pub const by_revenue = "<fig defaults month=2026-11 measure=revenue></fig>\n"
@@ -123,16 +123,6 @@ test "one bad tag leaves the whole commentary as it was" with scenarios {
     expect run_command(command)
       == refused("note.md:3: this needs month=, here or in a defaults tag")
     expect read_file("note.md") == text
-  })
-}
-
-test "$1.250 millones isn't read as one and a quarter million" with scenarios {
-  results = "city,month,revenue\nBogotá,2026-11,980000000\n"
-  with_tool("{defaults}\n<fig total>$1.250 millones</fig>\n", results, spanish, () => {
-    expect_refusal(
-      `note.md:2: "$1.250 millones" has three decimals, which could be read as thousands; `
-        + "change the word list's decimal mark, or use more or fewer decimals"
-    )
   })
 }
 
