@@ -22,7 +22,7 @@ pub const defaults = "<fig defaults month=2026-11></fig>"
 
 // Each row gives a city's sales in October and in November, as in "A 100 110", or its profit over
 // its sales, as in "A 1/5 2/8".
-pub fn results_of(rows: [Str]) -> Results {
+pub fn table_of(rows: [Str]) -> Text {
   var text = if rows.any(row => row.has('/')) {
     "city,month,profit,sales\n"
   } else {
@@ -34,8 +34,10 @@ pub fn results_of(rows: [Str]) -> Results {
     text.add("{city},2026-10,{october}\n{city},2026-11,{november}\n".replace("/", ","))
   }
 
-  Results.parse(text)
+  text
 }
+
+pub fn results_of(rows: [Str]) -> Results { Results.parse(table_of(rows)) }
 
 // Refreshes a text about November, and checks that a second refresh changes nothing.
 fn refresh_twice(text: Str, rows: [Str], word_list: Str) -> Refreshed {

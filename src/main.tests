@@ -117,6 +117,36 @@ test "a flag is reported on every run until it's dealt with" with scenarios {
   })
 }
 
+test "a wrong article, a failed premise and a missing ratio are reported alike" with scenarios {
+  note = """
+    <fig defaults month=2027-01..2027-02 measure=revenue></fig>
+    It was a <fig growth>6.4%</fig> rise, <fig why assumes=down>due to rain</fig>.
+    Puebla had an <fig total city=Puebla measure=margin>11%</fig> margin.
+    The good months grew <fig growth month=2027-02>1%</fig>–<fig growth month=2026-12>2%</fig>.
+    """.replace("\n", "\r\n")
+
+  var results = "city,month,revenue,profit\n"
+  for (month, revenue) in [("2026-11", 400), ("2026-12", 600), ("2027-01", 500), ("2027-02", 580)] {
+    results.add("León,{month},{revenue},50\nPuebla,{month},0,-5\n")
+  }
+
+  with_tool(note, results, short_list.replace("articles | a | an", "Articles | A | AN"), () => {
+    expect_report("{command} --check", 1, """
+      line 2: 6.4% → 8.0%
+      line 2: FLAG: "a" before this tag doesn't suit its figure
+      line 2: due to rain → [CHECK] due to rain
+      line 2: FLAG: this explanation assumes down, but the result is up
+      line 3: 11% → [CHECK]
+      line 3: FLAG: there is no ratio, as its divisor is zero or less
+      line 4: 1% → 16%
+      line 4: 2% → 50%
+      5 out of date, 3 flagged
+      """)
+
+    expect read_file("note.md") == note
+  })
+}
+
 test "one bad tag leaves the whole commentary as it was" with scenarios {
   text = "{stale}\n<fig total>$1</fig>"
   with_tool(text, sales_fell, () => {

@@ -1,8 +1,8 @@
 // Places and ties, and the rank, cities and tie tags that put them in words.
 import big { Integer }
-import server/scenarios { CommandResult, run_command }
-import ./helpers { defaults, english, refreshed, refusals, spanish, visible }
-import ./main { command, expect_refusal, sales_fell, with_tool }
+import server/scenarios { CommandResult, run_command, write_file }
+import ./helpers { defaults, english, refreshed, refusals, spanish, table_of, visible }
+import ./main { command, expect_refusal, expect_report, sales_fell, short_list, with_tool }
 import ./refresh { Refused }
 import ./word_list { WordList }
 
@@ -193,5 +193,60 @@ test "the smallest decrease isn't ranked among all cities" with scenarios {
       `note.md:2: "smallest" needs by=total, or by=change among=up, or by=change among=down, `
         + "or by=growth among=up, or by=growth among=down"
     )
+  })
+}
+
+test "rankings follow an adjustment that breaks a tie and launches a city" with scenarios {
+  note = """
+    {defaults}
+    Mérida was the <fig rank city=Mérida>second largest</fig> and the <fig rank city=Mérida>smallest</fig>.
+    <fig cities place=2>Puebla</fig> came second, and <fig cities from=bottom>Mérida</fig> last.
+    Toluca was the <fig rank city=Toluca>largest</fig>, <fig why city=Toluca assumes=bottom>as it has yet to open</fig>.
+    León was the <fig rank city=León by=growth among=all>fastest-growing</fig>. Toluca moved <fig growth city=Toluca>1.0%</fig>.
+    """
+
+  words = """
+    {short_list}
+    [rank from top]
+    largest | joint largest
+    second largest | joint second largest
+    third largest | joint third largest
+    [rank from bottom]
+    smallest | joint smallest
+    second smallest | joint second smallest
+    [rank from top]
+    needs | by=growth among=up | by=growth among=all
+    assumes | up
+    fastest-growing | joint fastest-growing
+    """
+
+  results = table_of(["León 100 90", "Puebla 120 90", "Mérida 200 50", "Toluca 0 0"])
+  adjusted = table_of(["León 100 130", "Puebla 120 90", "Mérida 200 92", "Toluca 0 95"])
+  with_tool(note, results, words, () => {
+    expect_report(command, 1, """
+      line 2: second largest → third largest
+      line 2: smallest → second smallest
+      line 3: Puebla → [CHECK]
+      line 3: FLAG: no city holds that place, as a tie has used it up or too few take part
+      line 3: Mérida → Toluca
+      line 4: largest → [CHECK]
+      line 4: FLAG: this city is in place 4, which the word list doesn't reach
+      line 5: fastest-growing → [CHECK]
+      line 5: FLAG: "fastest-growing" assumes up, but the result is down
+      line 5: 1.0% → at zero
+      7 updated, 3 flagged
+      """)
+
+    write_file("results.csv", adjusted)
+    expect_report(command, 1, """
+      line 3: [CHECK] → Toluca
+      line 3: Toluca → Puebla
+      line 4: [CHECK] → second largest
+      line 4: as it has yet to open → [CHECK] as it has yet to open
+      line 4: FLAG: this explanation assumes bottom, but the city is in place 3 from the bottom
+      line 5: [CHECK] → fastest-growing
+      line 5: at zero → from zero
+      6 updated, 1 flagged
+      """)
   })
 }

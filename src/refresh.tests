@@ -1,5 +1,7 @@
 // What holds of a whole commentary. Each rule's own tests are with its module.
+import server/scenarios
 import ./helpers { Table, defaults, english, refreshed, refusals, revenue_rose, spanish, visible }
+import ./main { command, expect_report, with_tool }
 
 const english_tags = """
   <fig total city=A>($1200)</fig> <fig change>+MX$1.5k</fig> <fig growth city=B>(2.50%)</fig>
@@ -43,6 +45,28 @@ test "earlier adjustments leave no trace in the commentary" (first: Table, last:
     adjusted = refreshed(refreshed(text, first.rows(), word_list), last.rows(), word_list)
     expect visible(adjusted) == visible(refreshed(text, last.rows(), word_list))
   }
+}
+
+test "a Spanish commentary is refreshed from a Spanish spreadsheet" with scenarios {
+  note = """
+    {defaults}
+    <fig direction>Subieron</fig> las ventas <fig growth unsigned>un 2,5 %</fig>, a <fig total>2 millones de pesos</fig> (<fig total>$1.000,00</fig>).
+    <fig cities>Leon</fig> <fig tie>lideró</fig>.
+    """
+
+  results = "Ciudad;Mes;Ventas\r\nLeón;2026-10;700000\r\nLeón;2026-11;617283,75\r\n"
+    + "Irapuato;2026-10;600000\r\nIrapuato;2026-11;617283,75\r\n"
+  with_tool(note, results, spanish.replace("| point", "| comma"), () => {
+    expect_report(command, 0, """
+      line 2: Subieron → Bajaron
+      line 2: un 2,5 % → un 5,0 %
+      line 2: 2 millones de pesos → 1 millón de pesos
+      line 2: $1.000,00 → $1.234.567,50
+      line 3: Leon → León e Irapuato (en empate)
+      line 3: lideró → compartieron el liderazgo
+      6 updated, 0 flagged
+      """)
+  })
 }
 
 test "a damaged commentary is refused, or settles in one refresh" (position: u16, byte: u8?) {

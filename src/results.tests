@@ -1,6 +1,6 @@
 // Reading the table, and checking it against the cities that she lists.
 import server/scenarios
-import ./helpers { defaults, english, refreshed, refusals }
+import ./helpers { defaults, english, refreshed, refusals, table_of }
 import ./main { both_fell, expect_refusal, with_tool }
 
 fn period(text: Str) -> Period { Period.parse(text) else panic("that's a period") }
@@ -87,6 +87,15 @@ test "a missing row or number isn't zero" {
     == "0: the results have no row for B in 2026-11; add one, even if it's 0"
   expect refusal(start + "B,2026-11," + each("", "-", "1.", "$5", `"1,234"`, "1E+3"))
     == "0: sales on line 3 of the results isn't a number like 1234.56"
+}
+
+test "a city that lacks last month's row isn't taken to have launched" with scenarios {
+  note = "{defaults}\nProfit was <fig total>$5</fig>, up <fig change>$5</fig>.\n"
+  with_tool(note, "{table_of(["León 100 110"])}Puebla,2026-11,40\n", () => {
+    expect_refusal(
+      "note.md:2: the results have no row for Puebla in 2026-10; add one, even if it's 0"
+    )
+  })
 }
 
 test "a measure has to be named if there are several" {

@@ -254,6 +254,7 @@ test "a minus before an average that isn't there leaves it to be flagged" {
 test "a sign isn't missed for its spelling, or the markup around it" with scenarios {
   (before, sign, after) = each(
     ("–", "–", ""),
+    ("‑", "‑", ""),
     ("–<b>", "–", "</b>"),
     ("&minus;", "−", ""),
     ("+<b>", "+", "</b>"),

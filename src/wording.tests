@@ -1,8 +1,10 @@
 // Figures, growth and direction words, and how a tag keeps her style.
 import unicode
-import server/scenarios
-import ./helpers { Table, defaults, english, refreshed, refusals, revenue_rose, spanish, visible }
-import ./main { expect_refusal, with_tool }
+import server/scenarios { read_file, write_file }
+import ./helpers {
+  Table, defaults, english, refreshed, refusals, revenue_rose, spanish, table_of, visible,
+}
+import ./main { command, expect_refusal, expect_report, short_list, with_tool }
 
 fn capitalized(phrase: Str) -> Text { phrase[..1].upper_ascii() + phrase[1..] }
 
@@ -103,6 +105,43 @@ test "her own words come back, even by way of one that two rows share" {
   tied = refreshed(text, ["A 0 5", "B 0 5"], "{english}\n{rows}")
   expect visible(tied) == "shared the lead joint largest"
   expect refreshed(tied, ["A 0 6", "B 0 5"], "{english}\n{rows}") == text
+}
+
+test "each tag gains a like= while it can't show her style, and then loses it" with scenarios {
+  note = """
+    {defaults}
+    León made <fig total city=León>($1,200)</fig>, a move of <fig growth city=León>4.0%</fig>.
+    PUEBLA <fig direction city=Puebla>GREW</fig>: <fig change city=Puebla>+$5</fig>.
+    """
+
+  words = "{short_list}\n[direction]\nrose | fell | was flat\ngrew | shrank | was flat"
+  with_tool(note, table_of(["León -1000 2500.50", "Puebla 100 100"]), words, () => {
+    expect_report(command, 0, """
+      line 2: ($1,200) → $2,501
+      line 2: 4.0% → from a negative base
+      line 3: GREW → WAS FLAT
+      line 3: +$5 → $0
+      4 updated, 0 flagged
+      """)
+
+    expect read_file("note.md") == """
+      {defaults}
+      León made <fig total city=León like="($1,200)">$2,501</fig>, a move of <fig growth city=León like="4.0%">from a negative base</fig>.
+      PUEBLA <fig direction city=Puebla like="GREW">WAS FLAT</fig>: <fig change city=Puebla like="+$5">$0</fig>.
+      """
+
+    write_file("results.csv", table_of(["León 1000 -2500.50", "Puebla 100 100.01"]))
+    expect_report(command, 0, """
+      line 2: $2,501 → ($2,501)
+      line 2: from a negative base → -350.1%
+      line 3: WAS FLAT → GREW
+      line 3: $0 → +$0
+      4 updated, 0 flagged
+      """)
+
+    expect read_file("note.md")
+      == note.replace("1,200", "2,501").replace("4.0%", "-350.1%").replace("+$5", "+$0")
+  })
 }
 
 test "every phrase from the word list is written with her capitals" (amounts: Table) {
