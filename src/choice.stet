@@ -10,7 +10,7 @@ import ./word_list { WordList }
 import ./wording { Wording }
 
 spec fn as_said(worded: Wording) -> Said {
-  Said { text: worded.text, reports_flag: worded.flag is not none }
+  Said { text: worded.text, has_warning: worded.warning is not none }
 }
 
 // `body` is what the tag says now.

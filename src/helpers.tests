@@ -51,9 +51,9 @@ pub fn refreshed(text: Str, rows: [Str], word_list: Str = english) -> Text {
   refresh_twice(text, rows, word_list).text.trim_prefix(defaults)
 }
 
-// Returns the reason for each tag that's flagged.
-pub fn flags(text: Str, rows: [Str], word_list: Str = english) -> List<Text> {
-  refresh_twice(text, rows, word_list).updates.filter_map(update => update.flag)
+// Returns what the report says after each FLAG.
+pub fn warnings(text: Str, rows: [Str], word_list: Str = english) -> List<Text> {
+  refresh_twice(text, rows, word_list).updates.filter_map(update => update.warning)
 }
 
 // Returns each problem's line and message, or nothing if the text is accepted.

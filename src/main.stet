@@ -87,7 +87,7 @@ fn on_one_line(text: Str) -> Text { printf.replace_control_chars(unicode.words(t
 // Prints what changed and what's flagged, and returns the exit code.
 fn report(refreshed: Refreshed, is_check: Bool) -> u8 {
   spec changes = refreshed.updates.count(update => update.before.body != update.after.body)
-  spec flags = refreshed.updates.count(update => update.flag is not none)
+  spec flags = refreshed.updates.count(update => update.warning is not none)
     + refreshed.updates.count(update => update.wrong_article is not none)
   claim result == if flags > 0 or (is_check and changes > 0) { 1 } else { 0 }
   claim Console.print.calls.size == changes + flags + 1
@@ -97,7 +97,7 @@ fn report(refreshed: Refreshed, is_check: Bool) -> u8 {
     invariant Console.print.calls.size == changed + flagged
     invariant changed == refreshed.updates[..at].count(each => each.before.body != each.after.body)
     invariant flagged
-      == refreshed.updates[..at].count(each => each.flag is not none)
+      == refreshed.updates[..at].count(each => each.warning is not none)
         + refreshed.updates[..at].count(each => each.wrong_article is not none)
 
     line = update.before.line
@@ -106,7 +106,7 @@ fn report(refreshed: Refreshed, is_check: Bool) -> u8 {
       changed += 1
     }
 
-    if update.flag is some(reason) {
+    if update.warning is some(reason) {
       Console.print(on_one_line("line {line}: FLAG: {reason}"))
       flagged += 1
     }

@@ -149,7 +149,7 @@ fn Inputs.says(self, attributes: Str, body: Str) -> Text {
   refreshed = refresh.commentary(text, @results, @words)
   said = refreshed.text.trim_prefix(start).trim_suffix("</fig>").cut('>').1
     else panic("the tag is still there")
-  expect refreshed.updates.map(update => update.flag is not none)
+  expect refreshed.updates.map(update => update.warning is not none)
     == [false, said.contains("[CHECK]")]
   said
 }

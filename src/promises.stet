@@ -10,8 +10,8 @@ import ./results { Results, name_key }
 import ./truth
 import ./word_list { WordList }
 
-// A tag's new text, apart from her spacing, and whether a flag is reported for it.
-pub spec data Said { text: Text, reports_flag: Bool }
+// A tag's new text, apart from her spacing, and whether the report warns her about it.
+pub spec data Said { text: Text, has_warning: Bool }
 
 // `body` is what the tag said before.
 pub spec fn agrees(
@@ -23,7 +23,7 @@ pub spec fn agrees(
 ) -> Bool {
   example = unicode.trim(request.get("like") else body)
   match request.kind {
-    :defaults => said.text == body and not said.reports_flag
+    :defaults => said.text == body and not said.has_warning
     :total => is_total(said, request, example, results, words)
     :change => is_change(said, request, example, results, words)
     :growth => is_growth(said, request, example, results, words)
@@ -74,7 +74,7 @@ spec fn is_total(
   value = truth.current(request, results) else return false
   if value.divisor <= 0 { return is_only_flag(said, words) }
   is_figure(said.text, value.dividend, value.divisor, request, example, words)
-    and not said.reports_flag
+    and not said.has_warning
 }
 
 spec fn is_change(
@@ -86,7 +86,7 @@ spec fn is_change(
 ) -> Bool {
   moved = truth.movement(request, results) else return is_no_ratio(said, request, results, words)
   is_figure(said.text, moved.now - moved.before, moved.divisor, request, example, words)
-    and not said.reports_flag
+    and not said.has_warning
 }
 
 pub spec fn is_growth(
@@ -98,7 +98,7 @@ pub spec fn is_growth(
 ) -> Bool {
   moved = truth.movement(request, results) else return is_no_ratio(said, request, results, words)
   (earlier, current) = (moved.before, moved.now)
-  if said.reports_flag { return false }
+  if said.has_warning { return false }
   if earlier > 0 {
     return is_figure(said.text, 100 * (current - earlier), earlier, request, example, words)
   }
@@ -127,11 +127,11 @@ spec fn is_direction(
   moved = truth.movement(request, results) else return is_no_ratio(said, request, results, words)
   change = moved.now - moved.before
   phrase = if change > 0 { row.up } else if change < 0 { row.down } else { row.flat }
-  said.text == in_case_of(example, phrase) and not said.reports_flag
+  said.text == in_case_of(example, phrase) and not said.has_warning
 }
 
 spec fn is_only_flag(said: Said, words: WordList) -> Bool {
-  said.text == words.flag and said.reports_flag
+  said.text == words.flag and said.has_warning
 }
 
 spec fn is_no_ratio(said: Said, request: Request, results: Results, words: WordList) -> Bool {
@@ -162,13 +162,13 @@ pub spec fn is_rank(
   if not choices.sense.needs.has(basis) { return false }
 
   phrase = rank_phrase(choices, request, results) else return is_only_flag(said, words)
-  said.text == in_case_of(example, phrase) and not said.reports_flag
+  said.text == in_case_of(example, phrase) and not said.has_warning
 }
 
 // A sole holder keeps her spelling of its name. Several are all named, before her note for a tie.
 pub spec fn names_holders(said: Said, holders: [Text], example: Str, words: WordList) -> Bool {
   last = holders.last() else return is_only_flag(said, words)
-  if said.reports_flag { return false }
+  if said.has_warning { return false }
   if holders.size == 1 {
     return said.text == last or (said.text == example and name_key(example) == name_key(last))
   }
@@ -181,7 +181,7 @@ spec fn is_tie_word(said: Said, holders: [Text], example: Str, words: WordList) 
   row = words.ties.get(key(example)) else return false
   if holders.size == 0 { return is_only_flag(said, words) }
   phrase = if holders.size == 1 { row.sole } else { row.tied }
-  said.text == in_case_of(example, phrase) and not said.reports_flag
+  said.text == in_case_of(example, phrase) and not said.has_warning
 }
 
 // An explanation keeps her own words, and has the flag exactly while its premise fails.
@@ -193,8 +193,8 @@ spec fn is_explanation(
   words: WordList,
 ) -> Bool {
   own_words(said.text, words.flag) == own_words(body, words.flag)
-    and is_flagged(said.text, words.flag) == said.reports_flag
-    and said.reports_flag != truth.premise_holds(request, results)
+    and is_flagged(said.text, words.flag) == said.has_warning
+    and said.has_warning != truth.premise_holds(request, results)
 }
 
 // Whatever the rules above say, a ratio that isn't there gets no figure, direction or place.
@@ -214,6 +214,6 @@ pub proof fn no_ratio_says_nothing(
   spec lacks_ratio = (truth.current(request, results) is some(now) and now.divisor <= 0)
     or (compares and truth.earlier(request, results) is some(before) and before.divisor <= 0)
   claim if lacks_ratio {
-    said.reports_flag and (request.kind is :why or said.text == words.flag)
+    said.has_warning and (request.kind is :why or said.text == words.flag)
   }
 }

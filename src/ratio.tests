@@ -1,7 +1,7 @@
 // Ratios and shares: in tags, then through the whole command, and then in the word list.
 import server/scenarios { write_file }
 import ./helpers {
-  Amount, defaults, english, flags, least_settings, refreshed, refusals, spanish, visible,
+  Amount, defaults, english, least_settings, refreshed, refusals, spanish, visible, warnings,
 }
 import ./main { command, expect_refusal, expect_report, with_tool }
 import ./word_list { WordList }
@@ -138,7 +138,7 @@ test "with no ratio a tag becomes the flag, and then returns in her style" {
   rows = [each("A 1/5 2/0", "A 1/5 -2/-8", "A 0/0 0/0")]
   flagged = refreshed(margin_tags, rows, with_ratios)
   expect visible(flagged) == "[CHECK], [CHECK], [CHECK], [CHECK]"
-  expect flags(margin_tags, rows, with_ratios) == List.filled(4, copy no_ratio)
+  expect warnings(margin_tags, rows, with_ratios) == List.filled(4, copy no_ratio)
 
   launched = refreshed(flagged, ["A 1/0 2/8"], with_ratios)
   expect visible(launched) == "[CHECK], [CHECK], [CHECK], 25.0%"
@@ -156,7 +156,7 @@ test "her own 'From zero' comes back after the flag" {
 test "no premise about a direction holds without a ratio" {
   assumed = each("up", "down", "flat")
   text = "{by_margin}<fig why assumes={assumed}>so</fig>"
-  expect flags(text, [each("A 0/0 0/0", "A 0/0 1/5")], with_ratios)
+  expect warnings(text, [each("A 0/0 0/0", "A 0/0 1/5")], with_ratios)
     == ["this explanation assumes {assumed}, but {no_ratio}"]
 }
 
@@ -166,7 +166,7 @@ test "a ranking by total doesn't use the earlier period, unless its words assume
   expect visible(refreshed(text, rows, with_ratios)) == "second lowest, [CHECK]"
 
   rising = "{with_ratios}[rank from top]\nassumes | up\ntop riser | joint top riser"
-  expect flags("{by_margin}<fig rank city=A>top riser</fig>", rows, rising)
+  expect warnings("{by_margin}<fig rank city=A>top riser</fig>", rows, rising)
     == ["\"top riser\" assumes up, but {no_ratio}"]
 }
 

@@ -14,7 +14,7 @@ import ./word_list { WordList }
 pub data Update {
   before: Tag,
   after: Tag,
-  flag: Text?,
+  warning: Text?,
   wrong_article: Text?,         // her word before the tag, if it doesn't suit the new figure
   request: ProofOnly<Request>,  // what the tag asks for, with its defaults filled in
   unspaced: ProofOnly<Text>,    // its new text, before that's given her spacing
@@ -44,7 +44,7 @@ spec fn is_true(
   results: Results,
   words: WordList,
 ) -> Bool {
-  said = Said { text: update.unspaced, reports_flag: update.flag is not none }
+  said = Said { text: update.unspaced, has_warning: update.warning is not none }
   is_shown = if update.request.kind is :defaults | :why {
     update.after.body == said.text
   } else {
@@ -167,7 +167,7 @@ fn update_tag(
   Update {
     before: tag,
     after: Tag { line: tag.line, attributes: request.without_like + like, body },
-    flag: worded.flag,
+    warning: worded.warning,
     wrong_article: stray.wrong_article(request, worded, around.before, words.notation),
     request: proof_only(request),
     unspaced: proof_only(unspaced),

@@ -41,7 +41,7 @@ fn may_be_cost(request: Request, results: Results) -> Bool {
 // An article outside the tag is her prose, so it's only reported.
 pub fn wrong_article(request: Request, worded: Wording, before: Str, notation: Notation) -> Text? {
   // A flag or a city's name may have a digit too.
-  if not request.kind.is_figure or worded.flag is not none { return none }
+  if not request.kind.is_figure or worded.warning is not none { return none }
   articles = try notation.articles
   hers = try word_before(before)
   if articles.is_wrong_before(hers, worded.text, notation.marks.decimal) { hers } else { none }

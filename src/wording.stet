@@ -14,8 +14,8 @@ import ./results { name_key }
 import ./word_list { WordList }
 
 // `loses_style` means that the text doesn't show all that the example did, as -3% doesn't show
-// that a rise is written with a plus sign. `flag` says why the writer has to look at it.
-pub data Wording { text: Text, loses_style: Bool = false, flag: Text? = none }
+// that a rise is written with a plus sign. `warning` says why the writer has to look at it.
+pub data Wording { text: Text, loses_style: Bool = false, warning: Text? = none }
 
 fn in_format(value: Fraction?, is_unsigned: Bool, format: Format, words: WordList) -> Wording {
   if is_unsigned and format.shows_plus() {
@@ -133,7 +133,7 @@ pub fn rank(
 
 // No phrase or figure would be true, so the flag takes the place of the stale one.
 pub fn unwritable(reason: Str, words: WordList) -> Wording {
-  Wording { text: words.flag, loses_style: true, flag: reason }
+  Wording { text: words.flag, loses_style: true, warning: reason }
 }
 
 const vacant_place = "no city holds that place, as a tie has used it up or too few take part"
@@ -150,7 +150,7 @@ pub fn cities(holders: [Text], example: Str, words: WordList) -> Wording {
   // A tie is spelled out, whatever the untagged words around it say.
   claim if holders.size > 1 { result.text.ends_with(words.tie_note) }
 
-  last = holders.last() else return Wording { text: words.flag, flag: vacant_place }
+  last = holders.last() else return Wording { text: words.flag, warning: vacant_place }
   if holders.size == 1 {
     return Wording { text: if name_key(example) == name_key(last) { example } else { last } }
   }
@@ -168,7 +168,7 @@ fn conjunction_before(name: Str, words: WordList) -> Text {
 
 // An explanation keeps her own words, and has the flag exactly while its premise fails.
 pub spec fn explains(worded: Wording, holds: Bool, body: Str, words: WordList) -> Bool {
-  (worded.flag is none) == holds
+  (worded.warning is none) == holds
     and is_flagged(worded.text, words.flag) != holds
     and own_words(worded.text, words.flag) == own_words(body, words.flag)
 }
@@ -177,5 +177,5 @@ pub fn explanation(objection: Text?, body: Str, words: WordList) -> Wording {
   claim explains(result, objection is none, body, words)
 
   if objection is none { return Wording { text: flag.removed(body, words.flag) } }
-  Wording { text: flag.added(body, words.flag), flag: objection }
+  Wording { text: flag.added(body, words.flag), warning: objection }
 }
