@@ -4,12 +4,12 @@ import server/scenarios { read_file, write_file }
 import ./figure { Format, Style }
 import ./fraction { Fraction }
 import ./helpers {
-  Table, defaults, english, new_blocks, refreshed, refusals, results_of, spaces, spanish, visible,
+  Table, defaults, english, new_blocks, refreshed, refusals, spaces, spanish, visible, warnings,
 }
 import ./main {
   by_revenue, command, expect_refusal, expect_report, short_list, two_cities, with_tool,
 }
-import ./refresh { commentary }
+import ./ratio
 import ./word_list { WordList }
 
 // Returns the new text of a total's tag, which mustn't have needed a like=.
@@ -19,10 +19,7 @@ fn total_as(example: Str, amount: Str, word_list: Str = english) -> Text {
   visible(text)
 }
 
-fn wrong_articles(text: Str, rows: [Str] = ["A 0 8"], word_list: Str = english) -> List<Text> {
-  commentary(defaults + text, results_of(rows), WordList.parse(word_list)).updates
-    .filter_map(update => update.wrong_article)
-}
+fn unsuited(word: Str) -> Text { "\"{word}\" before this tag doesn't suit its figure" }
 
 const below_twenty = "zero one two three four five six seven eight nine ten eleven twelve thirteen "
   + "fourteen fifteen sixteen seventeen eighteen nineteen"
@@ -283,38 +280,37 @@ test "an article outside its tag is reported exactly when it would be corrected 
   (kind, style) = each(("total", "$1"), ("total", "MXN 1.0k"), ("change", "+1"), ("growth", "(1%)"))
   for hers in ["a", "An"] {
     is_kept = visible(refreshed("<fig {kind}>{hers} {style}</fig>", rows)).starts_with("{hers} ")
-    expect wrong_articles("{hers} <fig {kind}>{style}</fig>", rows)
-      == if is_kept { [] } else { [hers] }
+    expect warnings("{hers} <fig {kind}>{style}</fig>", rows)
+      == if is_kept { [] } else { [unsuited(hers)] }
   }
 }
 
 test "an article is found past spaces, one line break, and bold and italic marks" {
   for start in ["", "saw ", "(", "\"", "'", "so—", "so--", "<p>", "|", "[", "\n> ", "**", "<i>"] {
     for gap in spaces + ["\t ", "** ", " _", "</i>\n<strong>", " <b>*"] {
-      expect wrong_articles("{start}A{gap}<fig total>$5</fig>") == ["A"]
+      expect warnings("{start}A{gap}<fig total>$5</fig>", ["A 0 8"]) == [unsuited("A")]
     }
   }
 }
 
 test "no other word or gap makes an article" {
   for before in ["Puebla ", "M&A ", "M&amp;A ", "n/a ", "S.A ", "5a ", "Garci\u{301}a ", "</a> "] {
-    expect wrong_articles("{before}<fig total>$5</fig>").is_empty()
+    expect warnings("{before}<fig total>$5</fig>", ["A 0 8"]).is_empty()
   }
 
   for gap in new_blocks + [", ", ". ", " (", " [", " -", " $", " <small>", "\n<b>\n", " new "] {
-    expect wrong_articles("a{gap}<fig total>$5</fig>").is_empty()
+    expect warnings("a{gap}<fig total>$5</fig>", ["A 0 8"]).is_empty()
   }
 }
 
 test "an article isn't reported without a number or the articles row, or if the tag has its own" {
-  expect wrong_articles("an <fig growth>5%</fig>").is_empty()
-  expect wrong_articles("a <fig total>a $5</fig>").is_empty()
-  expect wrong_articles("a <fig total>$5</fig>", word_list: spanish).is_empty()
-  expect wrong_articles("a <fig cities></fig> a <fig why assumes=up>8 ads</fig>", ["8 0 8"])
-    .is_empty()
+  expect warnings("an <fig growth>5%</fig>", ["A 0 8"]).is_empty()
+  expect warnings("a <fig total>a $5</fig>", ["A 0 8"]).is_empty()
+  expect warnings("a <fig total>$5</fig>", ["A 0 8"], spanish).is_empty()
+  expect warnings("a <fig cities></fig> a <fig why assumes=up>8 ads</fig>", ["8 0 8"]).is_empty()
 
   words = english.replace("[CHECK]", "[CHECK 8]") + "[ratios]\nr | sales | sales | amount"
-  expect wrong_articles("a <fig total measure=r>$5</fig>", ["A 0 0"], words).is_empty()
+  expect warnings("a <fig total measure=r>$5</fig>", ["A 0 0"], words) == [ratio.no_ratio]
 }
 
 test "an article outside its tag is reported on every run, and stays as it is" with scenarios {

@@ -9,7 +9,7 @@ import ./truth
 import ./word_list { WordList }
 import ./wording { Wording }
 
-spec fn as_said(worded: Wording) -> Said {
+pub spec fn as_said(worded: Wording) -> Said {
   Said { text: worded.text, has_warning: worded.warning is not none }
 }
 

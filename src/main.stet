@@ -87,18 +87,15 @@ fn on_one_line(text: Str) -> Text { printf.replace_control_chars(unicode.words(t
 // Prints what changed and what's flagged, and returns the exit code.
 fn report(refreshed: Refreshed, is_check: Bool) -> u8 {
   spec changes = refreshed.updates.count(update => update.before.body != update.after.body)
-  spec flags = refreshed.updates.count(update => update.warning is not none)
-    + refreshed.updates.count(update => update.wrong_article is not none)
-  claim result == if flags > 0 or (is_check and changes > 0) { 1 } else { 0 }
-  claim Console.print.calls.size == changes + flags + 1
+  spec warnings = refreshed.updates.count(update => update.warning is not none)
+  claim result == if warnings > 0 or (is_check and changes > 0) { 1 } else { 0 }
+  claim Console.print.calls.size == changes + warnings + 1
 
   var changed = 0, flagged = 0
   for at, update in refreshed.updates {
     invariant Console.print.calls.size == changed + flagged
     invariant changed == refreshed.updates[..at].count(each => each.before.body != each.after.body)
-    invariant flagged
-      == refreshed.updates[..at].count(each => each.warning is not none)
-        + refreshed.updates[..at].count(each => each.wrong_article is not none)
+    invariant flagged == refreshed.updates[..at].count(each => each.warning is not none)
 
     line = update.before.line
     if update.before.body != update.after.body {
@@ -106,15 +103,8 @@ fn report(refreshed: Refreshed, is_check: Bool) -> u8 {
       changed += 1
     }
 
-    if update.warning is some(reason) {
-      Console.print(on_one_line("line {line}: FLAG: {reason}"))
-      flagged += 1
-    }
-
-    if update.wrong_article is some(word) {
-      Console.print(
-        on_one_line("line {line}: FLAG: \"{word}\" before this tag doesn't suit its figure")
-      )
+    if update.warning is some(warning) {
+      Console.print(on_one_line("line {line}: FLAG: {warning}"))
       flagged += 1
     }
   }

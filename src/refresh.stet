@@ -14,10 +14,9 @@ import ./word_list { WordList }
 pub data Update {
   before: Tag,
   after: Tag,
-  warning: Text?,
-  wrong_article: Text?,         // her word before the tag, if it doesn't suit the new figure
+  warning: Text?,               // why she has to look at the tag, which the report gives as a FLAG
   request: ProofOnly<Request>,  // what the tag asks for, with its defaults filled in
-  unspaced: ProofOnly<Text>,    // its new text, before that's given her spacing
+  said: ProofOnly<Said>,        // its new text, before that's given her spacing
 }
 
 pub data Refreshed { text: Text, updates: List<Update> }
@@ -38,13 +37,19 @@ spec fn has_her_ratio(request: Request, words: WordList) -> Bool {
   request.ratio == words.ratios.get(name_key(name))
 }
 
+// A tag whose words call for a warning has one. Any other tag's is only about an article before it.
+spec fn is_reported(update: Update) -> Bool {
+  warning = update.warning else return not update.said.has_warning
+  update.said.has_warning or any word: Text { warning == stray.wrong_article(word) }
+}
+
 spec fn is_true(
   update: Update,
   defaults: Map<Text, Text>,
   results: Results,
   words: WordList,
 ) -> Bool {
-  said = Said { text: update.unspaced, has_warning: update.warning is not none }
+  said = update.said
   is_shown = if update.request.kind is :defaults | :why {
     update.after.body == said.text
   } else {
@@ -52,6 +57,7 @@ spec fn is_true(
   }
 
   is_shown
+    and is_reported(update)
     and is_read_as(update.before, update.request, defaults)
     and has_her_ratio(update.request, words)
     and truth.compares_fairly(update.request)
@@ -157,19 +163,21 @@ fn update_tag(
 
   // The tag remembers the writer's style for as long as the visible text can't show it.
   like = if worded.loses_style { " like=\"{request.example(tag.body)}\"" } else { "" }
-  spec unspaced = worded.text
+  spec said = choice.as_said(worded)
   body = if request.kind.keeps_her_text {
     worded.text
   } else {
     in_spacing_of(tag.body, worded.text)
   }
 
+  // A figure that has given way to the flag has no article to suit, even if the flag has a digit.
+  warning = worded.warning
+    else stray.article_warning(request.kind, worded.text, around.before, words.notation)
   Update {
     before: tag,
     after: Tag { line: tag.line, attributes: request.without_like + like, body },
-    warning: worded.warning,
-    wrong_article: stray.wrong_article(request, worded, around.before, words.notation),
+    warning,
     request: proof_only(request),
-    unspaced: proof_only(unspaced),
+    said: proof_only(said),
   }
 }

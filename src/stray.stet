@@ -6,9 +6,8 @@ import ./figure { Notation, Unit }
 import ./markup { Piece }
 import ./phrases { key }
 import ./problem { Problem }
-import ./request { Request }
+import ./request { Kind, Request }
 import ./results { Results }
-import ./wording { Wording }
 
 // The prose on each side of a tag, and whether the prose before it follows another tag's text.
 pub data Around { before: Str, after: Str, follows_tag: Bool }
@@ -39,13 +38,20 @@ fn may_be_cost(request: Request, results: Results) -> Bool {
 }
 
 // An article outside the tag is her prose, so it's only reported.
-pub fn wrong_article(request: Request, worded: Wording, before: Str, notation: Notation) -> Text? {
-  // A flag or a city's name may have a digit too.
-  if not request.kind.is_figure or worded.warning is not none { return none }
+pub fn article_warning(kind: Kind, figure: Str, before: Str, notation: Notation) -> Text? {
+  claim if result is some(warning) {
+    any word: Text { warning == wrong_article(word) }
+  }
+
+  // A city's name or an explanation may have a digit too.
+  if not kind.is_figure { return none }
   articles = try notation.articles
   hers = try word_before(before)
-  if articles.is_wrong_before(hers, worded.text, notation.marks.decimal) { hers } else { none }
+  if not articles.is_wrong_before(hers, figure, notation.marks.decimal) { return none }
+  wrong_article(hers)
 }
+
+pub fn wrong_article(word: Str) -> Text { "\"{word}\" before this tag doesn't suit its figure" }
 
 // Returns the sign that ends the prose before a figure, with at most a currency after it. The prose
 // may follow another tag's text, which can start a range as a number can.
