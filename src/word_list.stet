@@ -1,9 +1,10 @@
-// Reads the writer's word list. It has [sections] of rows, whose cells are separated by bars.
+// Reads the writer's word list, by the rules of each of its [sections].
 import unicode
 import ./article { Articles }
 import ./figure { Marks, Notation, Scale, Unit }
 import ./flag { Flag }
 import ./movement { Direction }
+import ./outline { Outline, Row }
 import ./phrases { DirectionWords, NoPercentage, NoRateWords, RankWords, Sense, TieWords, key }
 import ./problem { Problem }
 import ./ranking { Basis, End }
@@ -24,18 +25,20 @@ pub data WordList {
   ratios: Map<Text, Ratio>,  // by the name_key of each name
 }
 
-table Heading      | text: Str {
-  settings         | "[settings]"
-  cities           | "[cities]"
-  ratios           | "[ratios]"
-  percent          | "[percent]"
-  points           | "[points]"
-  units            | "[units]"
-  labels           | "[labels]"
-  direction        | "[direction]"
-  tie              | "[tie]"
-  rank_from_top    | "[rank from top]"
-  rank_from_bottom | "[rank from bottom]"
+// `is_written` means that a section's words go into the commentary. Her cities and ratios are only
+// matched. A ranking has the `end` that its places are counted from.
+table Heading      | text: Str            | is_written: Bool | end: End? {
+  settings         | "[settings]"         | true             | none
+  cities           | "[cities]"           | false            | none
+  ratios           | "[ratios]"           | false            | none
+  percent          | "[percent]"          | true             | none
+  points           | "[points]"           | true             | none
+  units            | "[units]"            | true             | none
+  labels           | "[labels]"           | true             | none
+  direction        | "[direction]"        | true             | none
+  tie              | "[tie]"              | true             | none
+  rank_from_top    | "[rank from top]"    | true             | :top
+  rank_from_bottom | "[rank from bottom]" | true             | :bottom
 }
 
 table SettingName | text: Str {
@@ -49,13 +52,10 @@ table SettingName | text: Str {
   articles        | "articles"
 }
 
-type Row { line: Int, cells: List<Text> }
-type Section { heading: Heading, rows: List<Row> = [] }
-
-fn Row.problem(self, message: Str) -> Problem { Problem(message).at(@line) }
+type Section { heading: Heading, rows: List<Row> }
 
 pub fn WordList.parse(text: Str) -> WordList {
-  sections = read_sections(text)
+  sections = read_sections(Outline.parse(text))
   settings = rows_under(sections, :settings)
   WordList {
     notation: Notation {
@@ -80,42 +80,43 @@ pub fn WordList.parse(text: Str) -> WordList {
   }
 }
 
-fn read_sections(text: Str) -> List<Section> {
+// Checks each row in the file's order, so that the first mistake is the one that's reported.
+fn read_sections(outline: Outline) -> List<Section> {
+  if outline.untitled.first_where(row => not is_comment(row)) is some(row) {
+    check_cells(row, is_written: true)
+    fail row.problem("this comes before the first [section]")
+  }
+
   var sections = List<Section>()
-  for index, untrimmed in text.trim_prefix("\u{feff}").lines() {
-    line = unicode.trim(untrimmed)
-    if line.is_empty() or is_comment(line, sections.last()?.heading) { continue }
-
-    row = Row { line: index + 1, cells: line.split('|').map(cell => copy unicode.trim(cell)) }
-    if line.starts_with("[") {
-      heading = Heading.all.first_where(known => known.text == line)
-        else fail row.problem("there's no section called {line}")
-      sections.push(Section { heading })
-      continue
+  for block in outline.blocks {
+    heading = Heading.all.first_where(known => known.text == block.title)
+      else fail Problem("there's no section called {block.title}").at(block.line)
+    rows = block.rows.filter(row => not is_comment(row, in_ranking: heading.end is not none))
+    for row in rows {
+      // A setting's own check comes first, so that a mistake in its row is reported by its name.
+      if heading is :settings { check_setting(row) }
+      check_cells(row, heading.is_written)
     }
 
-    // A setting's own check comes first, so that a mistake in its row is reported by its name.
-    if sections.last()?.heading is some(:settings) { row.check_setting() }
-
-    // Words are written into the commentary and its tags, where these have a meaning. Her cities
-    // and ratios are only matched, and a table may have such marks in its names.
-    is_written = sections.last()?.heading is not some(:cities | :ratios)
-    if is_written and (line.has('<') or line.has('>') or line.has('"')) {
-      fail row.problem(`a word can't contain <, > or "`)
-    }
-
-    if row.cells.has("") { fail row.problem("a word is missing") }
-    if sections.is_empty() { fail row.problem("this comes before the first [section]") }
-    sections[sections.size - 1].rows.push(row)
+    sections.push(Section { heading, rows })
   }
 
   sections
 }
 
 // In a ranking, #2 is a place. Skipping its row would move all the later places up.
-fn is_comment(line: Str, under: Heading?) -> Bool {
-  is_ranking = under is some(:rank_from_top | :rank_from_bottom)
-  line.starts_with("#") and not (is_ranking and line.get(1) is some('0'..='9'))
+fn is_comment(row: Row, in_ranking: Bool = false) -> Bool {
+  start = row.cells[0]
+  start.starts_with("#") and not (in_ranking and start.get(1) is some('0'..='9'))
+}
+
+fn check_cells(row: Row, is_written: Bool) {
+  // These have a meaning in the commentary and its tags, but a table may have them in its names.
+  if is_written and row.cells.any(cell => cell.has('<') or cell.has('>') or cell.has('"')) {
+    fail row.problem(`a word can't contain <, > or "`)
+  }
+
+  if row.cells.has("") { fail row.problem("a word is missing") }
 }
 
 fn rows_under(sections: [Section], heading: Heading) -> List<Row> {
@@ -126,12 +127,12 @@ fn cells_under(sections: [Section], heading: Heading) -> List<Text> {
   rows_under(sections, heading).flat_map(row => row.cells)
 }
 
-fn Row.check_setting(self) {
-  if @is_articles() {
-    _ = @articles()
-  } else if not SettingName.all.any(name => name.text == @cells[0]) {
+fn check_setting(row: Row) {
+  if is_articles(row) {
+    _ = articles_in(row)
+  } else if not SettingName.all.any(name => name.text == row.cells[0]) {
     names = SettingName.all.map(name => name.text).join(", ")
-    fail @problem("this row is under [settings], which only has: {names}")
+    fail row.problem("this row is under [settings], which only has: {names}")
   }
 }
 
@@ -153,17 +154,17 @@ fn read_no_rate(settings: [Row], name: SettingName) -> NoPercentage {
 }
 
 // The row is optional, so it mustn't be passed over for a capital or a missing bar.
-fn Row.is_articles(self) -> Bool { key(@cells[0]).cut(' ').0 == "articles" }
+fn is_articles(row: Row) -> Bool { key(row.cells[0]).cut(' ').0 == "articles" }
 
-fn Row.articles(self) -> Articles {
-  if @cells.map(cell => unicode.nfc(unicode.lower(cell))) is ["articles", first, second]
+fn articles_in(row: Row) -> Articles {
+  if row.cells.map(cell => unicode.nfc(unicode.lower(cell))) is ["articles", first, second]
       and is_word(first)
       and is_word(second)
       and key(first) != key(second) {
     return Articles { first, second }
   }
 
-  fail @problem("expected two different single words, as in: articles | a | an")
+  fail row.problem("expected two different single words, as in: articles | a | an")
 }
 
 fn is_word(text: Str) -> Bool {
@@ -171,9 +172,9 @@ fn is_word(text: Str) -> Bool {
 }
 
 fn read_articles(settings: [Row]) -> Articles? {
-  match settings.filter(row => row.is_articles()) {
+  match settings.filter(row => is_articles(row)) {
     [] => none
-    [row] => row.articles()
+    [row] => articles_in(row)
     [_, second, ..] => fail second.problem(`[settings] has "articles" twice`)
   }
 }
@@ -197,14 +198,14 @@ fn read_units(sections: [Section]) -> List<Unit> {
   for row in rows_under(sections, :units) {
     [size, singular, plural] =
       row.cells else fail row.problem("expected: pesos | singular | plural")
-    scale = Scale.of(row.whole_number(size)) else fail row.problem("a unit is at least 1 peso")
+    scale = Scale.of(whole_number(row, size)) else fail row.problem("a unit is at least 1 peso")
     add_unit(edit units, row, Unit { singular, plural, scale })
   }
 
   for row in rows_under(sections, :points) {
     [count, singular, plural] = row.cells
       else fail row.problem("expected: how many make a percentage point | singular | plural")
-    per_point = Scale.of(row.whole_number(count))
+    per_point = Scale.of(whole_number(row, count))
       else fail row.problem("it takes at least 1 to make a percentage point")
     add_unit(edit units, row, Unit { singular, plural, dimension: :points, per_point })
   }
@@ -212,8 +213,8 @@ fn read_units(sections: [Section]) -> List<Unit> {
   units
 }
 
-fn Row.whole_number(self, cell: Str) -> Int {
-  cell.to_int() else fail @problem("\"{cell}\" isn't a whole number")
+fn whole_number(row: Row, cell: Str) -> Int {
+  cell.to_int() else fail row.problem("\"{cell}\" isn't a whole number")
 }
 
 fn add_unit(edit units: List<Unit>, row: Row, take added: Unit) {
@@ -254,15 +255,15 @@ fn read_directions(rows: [Row]) -> Map<Text, DirectionWords> {
   index.words
 }
 
-fn Row.tie_words(self) -> TieWords {
-  [sole, tied] = @cells else fail @problem("expected: alone | tied")
-  if sole == tied { fail @problem("a tie needs words of its own") }
+fn tie_words(row: Row) -> TieWords {
+  [sole, tied] = row.cells else fail row.problem("expected: alone | tied")
+  if sole == tied { fail row.problem("a tie needs words of its own") }
   TieWords { sole, tied }
 }
 
 fn read_ties(rows: [Row]) -> Map<Text, TieWords> {
   var index = Index<TieWords> {}
-  for row in rows { index.add(row, row.tie_words()) }
+  for row in rows { index.add(row, tie_words(row)) }
   index.words
 }
 
@@ -272,49 +273,48 @@ fn optional_row(rows: [Row], name: Str) -> Row? {
   named.first()
 }
 
-fn Row.needed_bases(self) -> List<Basis> {
-  listed = @cells[1..]
+fn needed_bases(row: Row) -> List<Basis> {
+  listed = row.cells[1..]
   needed = ranking.bases.filter(basis => listed.has(basis.attributes()))
   if listed.is_empty() or needed.size != listed.size {
     choices = ranking.bases.map(basis => basis.attributes()).join(" | ")
-    fail @problem("expected needs, and then some of: {choices}")
+    fail row.problem("expected needs, and then some of: {choices}")
   }
 
   needed
 }
 
-fn Row.assumed_direction(self) -> Direction {
-  if @cells is [_, name] and Direction.from_name(name) is some(direction) { return direction }
-  fail @problem("expected assumes, and then up, down or flat")
+fn assumed_direction(row: Row) -> Direction {
+  if row.cells is [_, name] and Direction.from_name(name) is some(direction) { return direction }
+  fail row.problem("expected assumes, and then up, down or flat")
 }
 
 fn read_sense(rows: [Row]) -> Sense {
   var sense = Sense {}
-  if optional_row(rows, "needs") is some(row) { sense.needs = row.needed_bases() }
-  if optional_row(rows, "assumes") is some(row) { sense.assumes = row.assumed_direction() }
+  if optional_row(rows, "needs") is some(row) { sense.needs = needed_bases(row) }
+  if optional_row(rows, "assumes") is some(row) { sense.assumes = assumed_direction(row) }
   sense
 }
 
 // If a mistyped needs or assumes row were taken for a place, it would move all the later ones down.
-fn Row.place_words(self) -> TieWords {
-  ends_with_direction = Direction.from_name(key(@cells[@cells.size - 1])) is not none
-  if ends_with_direction or @cells.any(cell => cell.has('=')) {
-    fail @problem(
+fn place_words(row: Row) -> TieWords {
+  ends_with_direction = Direction.from_name(key(row.cells[row.cells.size - 1])) is not none
+  if ends_with_direction or row.cells.any(cell => cell.has('=')) {
+    fail row.problem(
       `this isn't a place; expected a row such as "needs | by=growth among=up" or "assumes | up"`
     )
   }
 
-  @tie_words()
+  tie_words(row)
 }
 
 fn read_ranks(sections: [Section]) -> Map<Text, RankWords> {
   var index = Index<RankWords> {}
   for section in sections {
-    if section.heading is not :rank_from_top | :rank_from_bottom { continue }
-    end: End = if section.heading is :rank_from_top { :top } else { :bottom }
+    end = section.heading.end else continue
     sense = read_sense(section.rows)
     rows = section.rows.filter(row => key(row.cells[0]) is not "needs" | "assumes")
-    words = RankWords { end, sense, places: rows.map(row => row.place_words()) }
+    words = RankWords { end, sense, places: rows.map(row => place_words(row)) }
     for place, row in rows { index.add(row, words, rank: (end, place, sense)) }
   }
 

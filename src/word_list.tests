@@ -138,6 +138,12 @@ test "a malformed list is refused" {
   expect refusal("[settings]\nand | &") == `0: [settings] needs exactly one row for "and"`
 }
 
+test "of two malformed lines, the earlier is reported" {
+  expect refusal("[labels]\na |\n[verbs]") == "2: a word is missing"
+  expect refusal("[verbs]\n[labels]\na |") == "1: there's no section called [verbs]"
+  expect refusal("[settings]\narticles | a\nflag |").starts_with("2: expected two different")
+}
+
 test "a setting has one clear value" {
   expect WordList.parse(english.replace("| point", "| dot")) fails Problem {
     message: "the decimal mark is point or comma",
