@@ -1,15 +1,14 @@
 // Reads the writer's word list, by the rules of each of its [sections].
-import unicode
-import ./article { Articles }
-import ./figure { Marks, Notation, Scale, Unit }
+import ./figure { Notation, Scale, Unit }
 import ./flag { Flag }
 import ./movement { Direction }
 import ./outline { Outline, Row }
-import ./phrases { DirectionWords, NoPercentage, NoRateWords, RankWords, Sense, TieWords, key }
+import ./phrases { DirectionWords, NoRateWords, RankWords, Sense, TieWords, key }
 import ./problem { Problem }
 import ./ranking { Basis, End }
 import ./ratio { Ratio }
 import ./results { name_key }
+import ./setting { Settings }
 
 // Each Map of words leads from a phrase's key to the first set of words that has that phrase.
 pub data WordList {
@@ -41,36 +40,24 @@ table Heading      | text: Str            | is_written: Bool | end: End? {
   rank_from_bottom | "[rank from bottom]" | true             | :bottom
 }
 
-table SettingName | text: Str {
-  decimal_mark    | "decimal mark"
-  conjunction     | "and"
-  tied            | "tied"
-  flag            | "flag"
-  from_zero       | "from zero"
-  still_zero      | "still zero"
-  from_negative   | "from negative"
-  articles        | "articles"
-}
-
 type Section { heading: Heading, rows: List<Row> }
 
 pub fn WordList.parse(text: Str) -> WordList {
-  sections = read_sections(Outline.parse(text))
-  settings = rows_under(sections, :settings)
+  (sections, settings) = read_sections(Outline.parse(text))
   WordList {
     notation: Notation {
-      marks: read_marks(settings),
+      marks: settings.marks(),
       units: read_units(sections),
       labels: cells_under(sections, :labels),
-      articles: read_articles(settings),
+      articles: settings.articles(),
     },
-    conjunction: setting(settings, :conjunction).cells[1],
-    tie_note: setting(settings, :tied).cells[1],
-    flag: setting(settings, :flag).cells[1],
+    conjunction: settings.value(:conjunction),
+    tie_note: settings.value(:tied),
+    flag: settings.value(:flag),
     no_rate: NoRateWords {
-      from_zero: read_no_rate(settings, :from_zero),
-      still_zero: read_no_rate(settings, :still_zero),
-      from_negative: read_no_rate(settings, :from_negative),
+      from_zero: settings.no_rate(:from_zero),
+      still_zero: settings.no_rate(:still_zero),
+      from_negative: settings.no_rate(:from_negative),
     },
     directions: read_directions(rows_under(sections, :direction)),
     ties: read_ties(rows_under(sections, :tie)),
@@ -81,27 +68,27 @@ pub fn WordList.parse(text: Str) -> WordList {
 }
 
 // Checks each row in the file's order, so that the first mistake is the one that's reported.
-fn read_sections(outline: Outline) -> List<Section> {
+fn read_sections(outline: Outline) -> (List<Section>, Settings) {
   if outline.untitled.first_where(row => not is_comment(row)) is some(row) {
     check_cells(row, is_written: true)
     fail row.problem("this comes before the first [section]")
   }
 
-  var sections = List<Section>()
+  var sections = List<Section>(), settings = Settings()
   for block in outline.blocks {
     heading = Heading.all.first_where(known => known.text == block.title)
       else fail Problem("there's no section called {block.title}").at(block.line)
     rows = block.rows.filter(row => not is_comment(row, in_ranking: heading.end is not none))
     for row in rows {
       // A setting's own check comes first, so that a mistake in its row is reported by its name.
-      if heading is :settings { check_setting(row) }
+      if heading is :settings { settings.add(row) }
       check_cells(row, heading.is_written)
     }
 
     sections.push(Section { heading, rows })
   }
 
-  sections
+  (sections, settings)
 }
 
 // In a ranking, #2 is a place. Skipping its row would move all the later places up.
@@ -125,58 +112,6 @@ fn rows_under(sections: [Section], heading: Heading) -> List<Row> {
 
 fn cells_under(sections: [Section], heading: Heading) -> List<Text> {
   rows_under(sections, heading).flat_map(row => row.cells)
-}
-
-fn check_setting(row: Row) {
-  if is_articles(row) {
-    _ = articles_in(row)
-  } else if not SettingName.all.any(name => name.text == row.cells[0]) {
-    names = SettingName.all.map(name => name.text).join(", ")
-    fail row.problem("this row is under [settings], which only has: {names}")
-  }
-}
-
-fn setting(settings: [Row], name: SettingName) -> Row {
-  [row] = settings.filter(each => each.cells[0] == name.text)
-    else fail Problem("[settings] needs exactly one row for \"{name.text}\"")
-  if row.cells.size != 2 { fail row.problem("expected: name | value") }
-  row
-}
-
-fn read_marks(settings: [Row]) -> Marks {
-  row = setting(settings, :decimal_mark)
-  Marks.from_name(row.cells[1]) else fail row.problem("the decimal mark is point or comma")
-}
-
-fn read_no_rate(settings: [Row], name: SettingName) -> NoPercentage {
-  row = setting(settings, name)
-  NoPercentage.of(row.cells[1]) else fail row.problem("this can't have a digit or a percent sign")
-}
-
-// The row is optional, so it mustn't be passed over for a capital or a missing bar.
-fn is_articles(row: Row) -> Bool { key(row.cells[0]).cut(' ').0 == "articles" }
-
-fn articles_in(row: Row) -> Articles {
-  if row.cells.map(cell => unicode.nfc(unicode.lower(cell))) is ["articles", first, second]
-      and is_word(first)
-      and is_word(second)
-      and key(first) != key(second) {
-    return Articles { first, second }
-  }
-
-  fail row.problem("expected two different single words, as in: articles | a | an")
-}
-
-fn is_word(text: Str) -> Bool {
-  not text.is_empty() and text.char_list().all(c => unicode.is_letter(c))
-}
-
-fn read_articles(settings: [Row]) -> Articles? {
-  match settings.filter(row => is_articles(row)) {
-    [] => none
-    [row] => articles_in(row)
-    [_, second, ..] => fail second.problem(`[settings] has "articles" twice`)
-  }
 }
 
 fn read_ratios(rows: [Row]) -> Map<Text, Ratio> {

@@ -9,7 +9,7 @@ pub fn refusal(lines: Str) -> Text {
 }
 
 // Returns the row with each character in turn left out, or with `typed` in its place or before it.
-fn slips(row: Str, typed: Str) -> List<Text> {
+pub fn slips(row: Str, typed: Str) -> List<Text> {
   var found = List<Text>()
   for at in 0..row.size {
     for rest in [copy row[at + 1..], typed + row[at + 1..], typed + row[at..]] {
@@ -116,14 +116,6 @@ test "a ranking's sense has to be clear" {
   expect refusal(start + start + "assumes | up") == `4: "a" is listed with two meanings`
 }
 
-test "growth from zero can't be worded as a percentage" {
-  text = english.replace("| from zero", each("| 100", "| n/a %"))
-  expect WordList.parse(text) fails Problem {
-    message: "this can't have a digit or a percent sign",
-    ..,
-  }
-}
-
 test "a malformed list is refused" {
   expect refusal("rose") == "1: this comes before the first [section]"
   expect refusal("[verbs]") == "1: there's no section called [verbs]"
@@ -144,29 +136,6 @@ test "of two malformed lines, the earlier is reported" {
   expect refusal("[settings]\narticles | a\nflag |").starts_with("2: expected two different")
 }
 
-test "a setting has one clear value" {
-  expect WordList.parse(english.replace("| point", "| dot")) fails Problem {
-    message: "the decimal mark is point or comma",
-    ..,
-  }
-
-  expect WordList.parse(english.replace("| point", "| point | comma")) fails Problem {
-    message: "expected: name | value",
-    ..,
-  }
-}
-
-test "any row under [settings] changes the list, or is refused" (typed: Ascii, other: Text) {
-  without = WordList.parse(least_settings)
-  rows = ["articles | a | an", "flag | OJO", "Toluca | Puebla"]
-  for row in rows.flat_map(row => slips(row, "{Char(typed)}")) + [other, "{other} | {other}"] {
-    line = unicode.trim(row)
-    if line.is_empty() or line.starts_with("#") or line.starts_with("[") { continue }
-    words = WordList.parse("{least_settings}\n{row}") catch _ { continue }
-    expect words != without
-  }
-}
-
 test "a mistyped needs or assumes row doesn't keep the runner-up first" with scenarios {
   rows = each(
     "needs by=growth among=up | by=growth among=all\nassumes | up",
@@ -184,24 +153,6 @@ test "a mistyped needs or assumes row doesn't keep the runner-up first" with sce
     expect_refusal(
       "words.txt:22: this isn't a place; expected a row such as "
         + `"needs | by=growth among=up" or "assumes | up"`
-    )
-  })
-}
-
-test "a row under [settings] that isn't one is refused, and not ignored" with scenarios {
-  (rows, line) = each(
-    ("articles | a | an\n# [cities]\nLeón | Puebla", 11),
-    ("articles: a | an", 9),
-    ("article | a | an", 9),
-  )
-
-  note = "{by_revenue}Revenue was <fig total>$151.4 million</fig>.\n"
-  results = "{two_cities}\nNacional,2026-11,153200000,1600000,2750000\n"
-  words = short_list.replace("articles | a | an", rows)
-  with_tool(note, results, words, () => {
-    expect_refusal(
-      "words.txt:{line}: this row is under [settings], which only has: "
-        + "decimal mark, and, tied, flag, from zero, still zero, from negative, articles"
     )
   })
 }
