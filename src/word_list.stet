@@ -67,7 +67,7 @@ pub fn WordList.parse(text: Str) -> WordList {
   }
 }
 
-// Checks each row in the file's order, so that the first mistake is the one that's reported.
+// Checks each row in the file's order, so that of two malformed lines, the earlier is reported.
 fn read_sections(outline: Outline) -> (List<Section>, Settings) {
   if outline.untitled.first_where(row => not is_comment(row)) is some(row) {
     check_cells(row, is_written: true)
@@ -202,10 +202,25 @@ fn read_ties(rows: [Row]) -> Map<Text, TieWords> {
   index.words
 }
 
-fn optional_row(rows: [Row], name: Str) -> Row? {
-  named = rows.filter(row => key(row.cells[0]) == name)
-  if named is [_, second, ..] { fail second.problem("this ranking has \"{name}\" twice") }
-  named.first()
+// What a row of a ranking is for. If a mistyped needs or assumes row were taken for a place, it
+// would move all the later ones down.
+type Role = needs | assumes | mistyped | place
+
+fn role_of(row: Row) -> Role {
+  name = key(row.cells[0])
+  if name == "needs" { return :needs }
+  if name == "assumes" { return :assumes }
+
+  ends_with_direction = Direction.from_name(key(row.cells[row.cells.size - 1])) is not none
+  if ends_with_direction or row.cells.any(cell => cell.has('=')) { :mistyped } else { :place }
+}
+
+fn optional_row(rows: [(Role, Row)], role: Role) -> Row? {
+  match rows.filter(((each, _)) => each == role) {
+    [] => none
+    [(_, row)] => row
+    [_, (_, second), ..] => fail second.problem("this ranking has \"{role.name}\" twice")
+  }
 }
 
 fn needed_bases(row: Row) -> List<Basis> {
@@ -224,33 +239,37 @@ fn assumed_direction(row: Row) -> Direction {
   fail row.problem("expected assumes, and then up, down or flat")
 }
 
-fn read_sense(rows: [Row]) -> Sense {
+fn read_sense(rows: [(Role, Row)]) -> Sense {
   var sense = Sense {}
-  if optional_row(rows, "needs") is some(row) { sense.needs = needed_bases(row) }
-  if optional_row(rows, "assumes") is some(row) { sense.assumes = assumed_direction(row) }
+  if optional_row(rows, :needs) is some(row) { sense.needs = needed_bases(row) }
+  if optional_row(rows, :assumes) is some(row) { sense.assumes = assumed_direction(row) }
   sense
 }
 
-// If a mistyped needs or assumes row were taken for a place, it would move all the later ones down.
-fn place_words(row: Row) -> TieWords {
-  ends_with_direction = Direction.from_name(key(row.cells[row.cells.size - 1])) is not none
-  if ends_with_direction or row.cells.any(cell => cell.has('=')) {
-    fail row.problem(
-      `this isn't a place; expected a row such as "needs | by=growth among=up" or "assumes | up"`
-    )
+fn read_ranking(edit index: Index<RankWords>, section: Section, end: End) {
+  rows = section.rows.map(row => (role_of(row), row))
+  sense = read_sense(rows)
+  var words = RankWords { end, sense, places: [] }, place_rows = List<Row>()
+  for (role, row) in take rows {
+    match role {
+      :needs | :assumes => {}
+      :mistyped => fail row.problem(
+        `this isn't a place; expected a row such as "needs | by=growth among=up" or "assumes | up"`
+      )
+      :place => {
+        words.places.push(tie_words(row))
+        place_rows.push(row)
+      }
+    }
   }
 
-  tie_words(row)
+  for place, row in place_rows { index.add(row, words, rank: (end, place, sense)) }
 }
 
 fn read_ranks(sections: [Section]) -> Map<Text, RankWords> {
   var index = Index<RankWords> {}
   for section in sections {
-    end = section.heading.end else continue
-    sense = read_sense(section.rows)
-    rows = section.rows.filter(row => key(row.cells[0]) is not "needs" | "assumes")
-    words = RankWords { end, sense, places: rows.map(row => place_words(row)) }
-    for place, row in rows { index.add(row, words, rank: (end, place, sense)) }
+    if section.heading.end is some(end) { read_ranking(edit index, section, end) }
   }
 
   index.words
