@@ -79,7 +79,8 @@ pub fn Format.parse(example: Str, notation: Notation) -> Format {
   Format { head, digits, tail }
 }
 
-pub fn is_sign(c: Char) -> Bool { c is '+' | '-' | '−' | '–' | '(' }
+pub fn is_minus(c: Char) -> Bool { c is '-' | '−' | '–' }
+pub fn is_sign(c: Char) -> Bool { is_minus(c) or c is '+' | '(' }
 
 // Also returns the text after the number, without a closing bracket that belongs to the sign.
 fn parse_head(before: Str, after: Str) -> (Head, Text) {

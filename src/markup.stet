@@ -104,13 +104,16 @@ fn past_closing(text: Str, opening: Str, closing: Str) -> Str? {
   text[inside.size + closing.size..]
 }
 
-// Writes `hidden` for each piece of markup, and a bar for an edge, since no word of hers has one.
+// This stands for an edge in text, since no word in her list can have it.
+pub const edge_mark: Char = '|'
+
+// Writes `hidden` for each piece of markup.
 pub fn as_text(some_pieces: [Piece], hidden: Str = "") -> Text {
   var text = ""
   for piece in some_pieces {
     match piece {
       :shown(c) => text.push_char(c)
-      :edge => text.add("|")
+      :edge => text.push_char(edge_mark)
       :stars | :html_emphasis | :other_markup => text.add(hidden)
     }
   }

@@ -37,8 +37,8 @@ fn may_be_cost(request: Request, results: Results) -> Bool {
     and facts.total(request, results)?.numerator.sign() != -1
 }
 
-// An article outside the tag is her prose, so it's only reported.
-pub fn article_warning(kind: Kind, figure: Str, before: Str, notation: Notation) -> Text? {
+// An article outside the tag is her prose, so it's only reported. `text` is the tag's new text.
+pub fn article_warning(kind: Kind, text: Str, before: Str, notation: Notation) -> Text? {
   claim if result is some(warning) {
     any word: Text { warning == wrong_article(word) }
   }
@@ -47,28 +47,32 @@ pub fn article_warning(kind: Kind, figure: Str, before: Str, notation: Notation)
   if not kind.is_figure { return none }
   articles = try notation.articles
   hers = try word_before(before)
-  if not articles.is_wrong_before(hers, figure, notation.marks.decimal) { return none }
+  if not articles.is_wrong_before(hers, text, notation.marks.decimal) { return none }
   wrong_article(hers)
 }
 
 pub fn wrong_article(word: Str) -> Text { "\"{word}\" before this tag doesn't suit its figure" }
 
-// Returns the sign that ends the prose before a figure, with at most a currency after it. The prose
-// may follow another tag's text, which can start a range as a number can.
+// Returns the sign that ends the prose before a figure, with at most her labels after it.
 fn sign_before(prose: Str, follows_tag: Bool, notation: Notation) -> Char? {
-  pieces = markup.pieces(if follows_tag { "0{prose}" } else { prose })
-  at = try pieces.find_last_where(piece => piece is :shown(c) and (c == '+' or is_minus(c)))
+  pieces = markup.pieces(prose)
+  at = try pieces.find_last_where(piece => piece is :shown(c) and (c == '+' or looks_like_minus(c)))
   :shown(sign) = pieces[at] else panic("it was found by its character")
-  if not is_currency(markup.as_text(pieces[at + 1..]), notation.labels) { return none }
-  if is_joined_to(pieces[..at], notation) { none } else { sign }
+  between = markup.as_text(pieces[at + 1..])
+  if not between.is_empty() and not is_only_labels(between, notation.labels) { return none }
+  if is_joined_to(pieces[..at], follows_tag, notation) { none } else { sign }
 }
 
 fn is_hyphen(c: Char) -> Bool { c is '-' | '‐' | '‑' }
-fn is_minus(c: Char) -> Bool { is_hyphen(c) or c is '−' | '–' | '‒' }
 
-// A dash with a space after it is prose, and so is one that opens an aside, as in "–un 5% más–".
-fn is_currency(text: Str, labels: [Text]) -> Bool {
-  if text.is_empty() or labels.has(text) { return true }
+// This takes in more dashes than a figure's own sign may be. Inside a tag, any other is refused as
+// an unlisted label, but outside one it would be passed over, and a reader would still see a minus.
+fn looks_like_minus(c: Char) -> Bool { figure.is_minus(c) or is_hyphen(c) or c == '‒' }
+
+// The text is what follows a dash. That dash is prose if it has a space after it, or if it opens an
+// aside with a word in lower case, as in "–un 5% más–".
+fn is_only_labels(text: Str, labels: [Text]) -> Bool {
+  if labels.has(text) { return true }
   words = unicode.words(text)
   words.first() is some(first)
     and text.starts_with(first)
@@ -76,13 +80,21 @@ fn is_currency(text: Str, labels: [Text]) -> Bool {
     and words.all(word => labels.has(word))
 }
 
+fn may_open_quote(c: Char) -> Bool { c is '"' | '\'' | '“' | '‘' | '«' }
+
+// A dash after one of these starts something new, and so is a sign.
+fn is_separator(c: Char) -> Bool {
+  c.is_space() or c == markup.edge_mark or c is '(' | '>' | '—' | ':' | '=' | '~'
+}
+
 // A dash that's joined to what comes before it may be in a range, a word or a longer dash.
-fn is_joined_to(earlier: [Piece], notation: Notation) -> Bool {
+fn is_joined_to(earlier: [Piece], follows_tag: Bool, notation: Notation) -> Bool {
   seen = markup.as_text(earlier)
-  (text, _) =
-    unicode.split_suffix_where(without_symbol(seen), c => c is '"' | '\'' | '“' | '‘' | '«')
-  last = text.char_list().last() else return false
-  if last.is_space() or last is '(' | '|' | '>' | '—' | ':' | '=' | '~' { return false }
+  (text, _) = unicode.split_suffix_where(without_symbol(seen), c => may_open_quote(c))
+
+  // Another tag's text can start a range, as a number can.
+  last = text.char_list().last() else return follows_tag
+  if is_separator(last) { return false }
 
   // HTML may set a heading apart from its figure, so it only joins one figure to another.
   last_shown = earlier.find_last_where(piece => not piece.is_hidden()) else return false

@@ -188,6 +188,14 @@ test "a sign may start the file, but after a tag it's in a range" {
   expect sign(each("-", "</b>–<b>"), follows_tag: true) is none
 }
 
+test "a dash that a figure can't have as its sign is refused inside its tag and out" {
+  dash = each("‐", "‑", "‒")
+  expect refusals("<fig growth>{dash}5%</fig>")
+    == ["1: \"{dash}\" in \"{dash}5%\" isn't a unit or a label in the word list"]
+  expect refusals("was {dash}<fig growth>5%</fig>")
+    == ["1: the sign \"{dash}\" has to go inside the tag, with its figure"]
+}
+
 test "HTML doesn't join a sign to a heading" {
   expect sign(each("<b>León</b>-", "<span>Growth.</span><span>-")) == '-'
 }
