@@ -17,11 +17,14 @@ import ./word_list { WordList }
 // that a rise is written with a plus sign. `warning` says why the writer has to look at it.
 pub data Wording { text: Text, loses_style: Bool = false, warning: Text? = none }
 
-fn in_format(value: Fraction?, is_unsigned: Bool, format: Format, words: WordList) -> Wording {
+fn check_sign(format: Format, is_unsigned: Bool) {
   if is_unsigned and format.shows_plus() {
     fail Problem("an unsigned figure can't have a plus sign")
   }
+}
 
+fn in_format(value: Fraction?, is_unsigned: Bool, format: Format, words: WordList) -> Wording {
+  check_sign(format, is_unsigned)
   exact = value else return unwritable(no_ratio, words)
   text = format.write(if is_unsigned { exact.abs() } else { exact })
   shows_format = (Format.parse(text, words.notation) == format) catch _ { false }
@@ -55,8 +58,8 @@ pub fn growth(movement: Movement?, is_unsigned: Bool, example: Str, words: WordL
 
   moved = movement else {
     // A format is still checked, so that the flag doesn't hide a mistake in it.
-    known = format else return unwritable(no_ratio, words)
-    return in_format(none, is_unsigned, known, words)
+    if format is some(known) { check_sign(known, is_unsigned) }
+    return unwritable(no_ratio, words)
   }
 
   match moved.growth() {
@@ -90,14 +93,16 @@ fn not_listed(example: Str, section: Str) -> Problem {
   Problem("\"{example}\" isn't in the word list under {section}")
 }
 
+// Writes one of `choices` in her capitals. Her style is lost if `index` leads from that phrase to
+// other words, as when two rows share it.
+fn in_her_style<W: Equal>(phrase: Str, example: Str, choices: W, index: Map<Text, W>) -> Wording {
+  Wording { text: in_case_of(example, phrase), loses_style: index.get(key(phrase)) != choices }
+}
+
 pub fn direction(movement: Movement?, example: Str, words: WordList) -> Wording {
   choices = words.directions.get(key(example)) else fail not_listed(example, "[direction]")
   moved = movement else return unwritable(no_ratio, words)
-  phrase = choices.pick(moved)
-  Wording {
-    text: in_case_of(example, phrase),
-    loses_style: words.directions.get(key(phrase)) != choices,
-  }
+  in_her_style(choices.pick(moved), example, choices, words.directions)
 }
 
 // Finds the ranking that the example belongs to, and refuses it if it's about something else.
@@ -125,10 +130,7 @@ pub fn rank(
     return unwritable("this city is in place {place}, which the word list doesn't reach", words)
   }
 
-  Wording {
-    text: in_case_of(example, phrase),
-    loses_style: words.ranks.get(key(phrase)) != choices,
-  }
+  in_her_style(phrase, example, choices, words.ranks)
 }
 
 // No phrase or figure would be true, so the flag takes the place of the stale one.
@@ -142,15 +144,16 @@ const vacant_place = "no city holds that place, as a tie has used it up or too f
 pub fn tie(holders: [Text], example: Str, words: WordList) -> Wording {
   choices = words.ties.get(key(example)) else fail not_listed(example, "[tie]")
   if holders.is_empty() { return unwritable(vacant_place, words) }
-  phrase = choices.pick(holders.size > 1)
-  Wording { text: in_case_of(example, phrase), loses_style: words.ties.get(key(phrase)) != choices }
+  in_her_style(choices.pick(holders.size > 1), example, choices, words.ties)
 }
 
 pub fn cities(holders: [Text], example: Str, words: WordList) -> Wording {
   // A tie is spelled out, whatever the untagged words around it say.
   claim if holders.size > 1 { result.text.ends_with(words.tie_note) }
 
-  last = holders.last() else return Wording { text: words.flag, warning: vacant_place }
+  // Names come from the table, so there's no style to lose, and this tag can't have a like=.
+  last = holders.last()
+    else return Wording { ..unwritable(vacant_place, words), loses_style: false }
   if holders.size == 1 {
     return Wording { text: if name_key(example) == name_key(last) { example } else { last } }
   }
