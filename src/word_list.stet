@@ -68,17 +68,18 @@ pub fn WordList.parse(text: Str) -> WordList {
 }
 
 // Checks each row in the file's order, so that of two malformed lines, the earlier is reported.
-fn read_sections(outline: Outline) -> (List<Section>, Settings) {
+fn read_sections(take outline: Outline) -> (List<Section>, Settings) {
   if outline.untitled.first_where(row => not is_comment(row)) is some(row) {
     check_cells(row, is_written: true)
     fail row.problem("this comes before the first [section]")
   }
 
   var sections = List<Section>(), settings = Settings()
-  for block in outline.blocks {
+  for block in take outline.blocks {
     heading = Heading.all.first_where(known => known.text == block.title)
       else fail Problem("there's no section called {block.title}").at(block.line)
-    rows = block.rows.filter(row => not is_comment(row, in_ranking: heading.end is not none))
+    var rows = take block.rows
+    rows.retain(row => not is_comment(row, in_ranking: heading.end is not none))
     for row in rows {
       // A setting's own check comes first, so that a mistake in its row is reported by its name.
       if heading is :settings { settings.add(row) }
