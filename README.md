@@ -143,22 +143,47 @@ Any other style is refused. Direction words, rankings and explanations go by the
 Where the divisor adds up to zero or less, as before a launch, there's no ratio. A figure or a direction word that uses that period becomes your flag, and returns in your style once there's a ratio. An explanation that assumes up, down or flat is flagged, and the city takes no part in a ranking. Its numbers still count towards the ratio for all cities.
 
 ## Limits
-It reads Markdown and HTML, but not Word files. None of these gets a warning:
-- **No `[cities]`.** A subtotal is then only noticed by the word Total or Subtotal, and a lost city isn't noticed unless a tag names it. So list your cities.
-- **A column of margins or averages.** It's added up like any other, unless a ratio has its name.
-- **A table that's cut short.** It needn't end with a line break, so one that's cut inside its last number gives a smaller number.
-- **A thousands mark in the table.** `1.234` in a table with commas, or `1,234` in one with semicolons, is a little over one peso.
-- **The wrong decimal mark, if a figure doesn't show it.** With `point`, "$980 millones" can become "$1,250 millones", and "1.250%" is a little over one percent.
-- **A ranking with no `needs` or `assumes` row.** It suits any tag, so a list without them lets "fastest-growing" rank by total, and "smallest" go with `among=all`. A `cities`, `tie` or `why` tag may always have `among=all`, so check your words around it.
-- **A city with no growth rate.** Growth from zero or a negative base is given in words, and that city stays out of rankings by growth. So another city is "fastest-growing" in the month of a launch.
-- **A minus left outside a loss that has become a profit.** It looks just like a cost, so `-<fig total>$5</fig>` reads "-$7" for a profit of 7. Keep a loss's minus inside the tag.
-- **Other signs outside a tag.** These are missed: a sign that's joined to the word before it or has a space after it, one before a bracket or an unlisted currency, the word "minus", and brackets that mean a loss.
-- **Other scales outside a tag.** These are missed: a scale that isn't under `[units]`, or that's in round brackets, after a currency or a `<br>`, in a table's heading or shared with a later figure. So is a percent sign after a peso tag.
-- **An article that's further from its tag,** as in `a $<fig …>` or `a [<fig …>`. Move it inside.
-- **A label between an article and its number.** The article still goes by the number, so if "further" is a label, you can get "an further 8%". Keep both words outside the tag.
-- **An edit to a tag that has `like=`.** It's replaced, and listed like any other change. Delete the `like=` to keep your style.
-- **A flag after markup,** such as `**`, `&nbsp;` or a quotation's ">". It counts as one of your own words, and isn't cleared.
-- **A quotation that wraps just after a flag.** Clearing the flag joins the two lines, and leaves the ">" in your sentence.
+The program reads Markdown and HTML, but not Word files. A league table of hundreds of `cities` tags is slow, whereas one of `rank` tags isn't.
+
+The rest of these limits can leave a wrong word or figure, and you get no warning of them.
+
+### In the results
+- Without `[cities]`, a subtotal is only noticed by the word Total or Subtotal, and a lost city isn't noticed unless a tag names it. So list your cities.
+- A column of margins or averages is added up like any other, unless a ratio has its name.
+- A table needn't end with a line break, so one that's cut short inside its last number gives a smaller number.
+- A thousands mark can be misread. `1.234` in a table with commas, or `1,234` in one with semicolons, is a little over one peso. Unquoted thousands marks also pass in a row with spare columns, so under `city,month,revenue,,` the row `A,2026-11,1,234,567` is one peso.
+- A spreadsheet's rounding noise breaks a tie, so 887420.2500000001 has the sole lead over 887420.25.
+
+### In the word list
+- The wrong decimal mark is missed if a figure doesn't show it. With `point`, "$980 millones" can become "$1,250 millones", and "1.250%" is a little over one percent.
+- A ranking with no `needs` or `assumes` row suits any tag, so a list without them lets "fastest-growing" rank by total, and "smallest" go with `among=all`.
+- If you comment out a place in a ranking, the later ones move up, so the second city can be called "third largest".
+- A note at the end of a row is part of its last word, so "was flat  # ask Ana" goes into your text. Give a comment a line of its own.
+
+### In a tag
+- A `vs=` stays put when you move the default month on, so move it too.
+- A `defaults` tag counts even in code, a quotation or a Markdown comment such as `[//]: # (…)`.
+- A `cities` tag overwrites whatever it holds, including bold marks and links, and even in code or a comment.
+- An edit to a tag that has `like=` is replaced, and listed like any other change. Delete the `like=` to keep your style.
+- A capital is lost after a phrase such as "2nd biggest", so "Biggest" comes back as "biggest".
+
+### In rankings and direction words
+- Losses rank and move as signed numbers. The largest loss comes last, and a loss that deepens "shrank".
+- "Highest" is allowed with `among=down`, where it means the biggest fall. A `cities`, `tie` or `why` tag may always have `among=all`, so check your words around it.
+- Growth from zero or a negative base is given in words, and that city stays out of rankings by growth. So another city is "fastest-growing" in the month of a launch.
+
+### Around a figure
+- A minus that's left outside a loss looks just like a cost, so `-<fig total>$5</fig>` reads "-$7" once there's a profit of 7. Keep a loss's minus inside the tag.
+- A sign outside a tag is missed if it's joined to the word before it, has a space after it, or comes before a bracket or an unlisted currency. So are the word "minus" and brackets that mean a loss.
+- A scale outside a tag is missed if it isn't under `[units]`, or if it's in round brackets, after a currency or a `<br>`, in a table's heading or shared with a later figure. So is a percent sign after a peso tag.
+- An article is missed if it's further from its tag, as in `a $<fig …>` or `a [<fig …>`. Move it inside.
+- An article goes by the number even if a label comes between them, so if "further" is a label, you can get "an further 8%". Keep both words outside the tag.
+- Words that replace a figure may not fit your sentence, so "saw a 6.4% rise" can become "saw from zero rise".
+
+### In a flagged explanation
+- An old or edited flag never clears. That happens to `[CHECK]` once your list's flag is `[REVISAR]`, and to one that you've changed to `[CHECK]:`.
+- A flag after markup, such as `**`, `&nbsp;` or a quotation's ">", counts as one of your own words, and isn't cleared.
+- If a quotation wraps just after a flag, clearing the flag joins the two lines, and leaves the ">" in your sentence.
 
 ## How sure it is
 These are proved for any commentary that's refreshed, whatever the table and the word list.
