@@ -1,32 +1,79 @@
 # Monthly commentary figure refresher
 
-Refreshes the figures in your commentary from a table of results, and corrects the words that depend on them, such as rose, fell and largest. It flags explanations that the new numbers no longer support.
+Late adjustments keep changing the numbers after you've written your monthly commentary. This command refreshes its figures from a table of results by city and month, and corrects the words that depend on them, such as rose, fell and largest. It also flags any explanation that the new numbers no longer support. You mark those parts with tags that readers don't see, and write in English or Spanish.
+
+It's proved that your untagged prose never changes, and that each direction word and ranking is chosen from the unrounded data. Reading your files and writing in your format are only tested. [How sure it is](#how-sure-it-is) has the full list.
+
+## Try the example
+Run these commands in this folder. They build the program as tmp/main, and refresh a copy of the example.
 
     stet build
     cp example/commentary.md tmp/november.md
     cat words/en.txt example/ratios.txt > tmp/words.txt
     tmp/main tmp/november.md example/results.csv tmp/words.txt
 
-That rewrites the commentary in place, and lists what changed:
+The last one rewrites tmp/november.md in place, and lists what changed:
 
+    line 4: by 6.4% → by 5.1%
     line 4: MX$91.4 million → MX$90.2 million
+    line 5: Monterrey → Guadalajara
     line 7: second largest → third largest
     line 8: grew → shrank
+    line 8: by $689,100 → by $512,480
+    line 9: thanks to the new grocery partners → [CHECK] thanks to the new grocery partners
     line 9: FLAG: this explanation assumes up, but the result is down
     line 11: by 1,184.6% → from zero
     line 12: Ciudad de México → Ciudad de México and Monterrey (tied)
+    line 14: rose → fell
+    line 14: by 40 bps → by 133 bps
     line 14: 13.6% → 11.9%
-    …
+    line 15: 52.9% → 53.6%
+    13 updated, 1 flagged
 
-Add `--check` to see that list and change nothing. The exit code is 1 if something is flagged or a check finds something out of date, 2 if the commentary couldn't be refreshed, and otherwise 0. For Spanish, try example/comentario.md with words/es.txt in place of words/en.txt. All three files have to be UTF-8.
+A FLAG line is something for you to look at. Here Monterrey no longer grew, so the reason that was given for its growth now starts with `[CHECK]`.
 
-## The commentary
-Write in Markdown or HTML, where readers don't see the tags:
+For Spanish, use example/comentario.md and words/es.txt in place of the English files.
+
+## Your first commentary
+You need three files, all in UTF-8: the results, a word list and the commentary.
+
+### 1. Export the results
+The results are a CSV file with the columns `city` and `month` (or `ciudad` and `mes`), and one for each measure:
+
+    city,month,revenue
+    Guadalajara,2026-10,18950000.00
+    Guadalajara,2026-11,20415300.75
+    Monterrey,2026-10,20630900.00
+    Monterrey,2026-11,20118420.10
+
+Amounts are plain pesos with any number of decimals and no thousands marks. Write `1234.56`, or `1234,56` if the file is separated by semicolons. Each city needs one row for every month that a tag uses, so give a new city a 0 for the month before its launch. Leave out totals, and work out margins and averages as [ratios](#ratios-and-shares).
+
+### 2. Copy a word list
+Copy words/en.txt or words/es.txt, and add your own verbs, rankings, currency labels and scales. If you write 1.234,56, set its `decimal mark` to `comma`. Then list your cities at the end, with bars or line breaks between them:
+
+    [cities]
+    Guadalajara | Monterrey
+
+A table is then refused, with the city's name, if it has one that you haven't listed or no row at all for one that you have. Without the list, a subtotal called "Nacional" counts as a city, and a table that has lost a city just gives a smaller total.
+
+### 3. Tag the commentary
+Write in Markdown or HTML. Start with a `defaults` tag for the month and the measure, and put a tag around each figure or word that depends on the results:
 
     <fig defaults month=2026-11 measure=revenue></fig>
     Revenue <fig direction>rose</fig> <fig growth unsigned>by 6.4%</fig> to <fig total>MX$91.4 million</fig>.
 
 What you put in a tag sets its style: the symbol, scale, decimals and sign of a figure, or the family and capitals of a word. So keep the whole figure inside, including its sign and "million", and keep punctuation and bold marks outside.
+
+### 4. Refresh it
+
+    tmp/main commentary.md results.csv words.txt
+
+With the files above, a reader now sees "Revenue rose by 2.4% to MX$40.5 million." Run it again after each adjustment, or add `--check` to see the list of changes without making them.
+
+If any tag is wrong, as when its word or scale isn't in your list, the program says which and writes nothing. The exit code is then 2, as it is whenever the commentary couldn't be refreshed. It's 1 if something is flagged or a check finds something out of date, and otherwise 0.
+
+## The tags
+There are nine kinds of tag.
 
 | Tag | Holds | Also takes |
 |-|-|-|
@@ -39,6 +86,7 @@ What you put in a tag sets its style: the symbol, scale, decimals and sign of a 
 | `tie` | a word that agrees with those names, such as was or were | the same as `cities` |
 | `why` | an explanation, or its first words if it has tags of its own | `assumes` (required), `city`, `by`, `among`, `vs` |
 
+These attributes say what a tag is about.
 - `month=2026-11` or `month=2026-01..2026-11` is the period, and `measure` is a column of the table, or one of your ratios.
 - `city="San Luis Potosí"` picks a city. Without it, a tag is about all cities together.
 - `share` makes any tag but `defaults` about the city's share of the measure.
@@ -52,28 +100,45 @@ What you put in a tag sets its style: the symbol, scale, decimals and sign of a 
 
 A tag may wrap, but its opening `<fig …>` can't end at a ">" that's first on its line, since that may belong to a quotation. That's refused, in HTML too. An explanation's own words may still wrap in a quotation.
 
-## Beside a tag
-A sign or a scale that's left outside a tag would be read with the new figure, so these are refused:
-- **A plus or any minus before a `total`, `change` or `growth`,** including an en dash. One of your labels may come between, as in `-MXN <fig …>`, and a quote or a bracket may come first. To show a cost, you may put a minus before a `total` in pesos, while that amount isn't negative.
-- **A scale from your `[units]` after a `total` or `change`,** past any spaces and one line break, or joined by a hyphen. That includes "M/month".
+## Ratios and shares
+Don't keep a column of margins or averages, since a column is added up. Name the ratio in your word list instead:
 
-Both checks look past bold and italic marks, a link's brackets and address, comments, and HTML within a line, such as `<small>` or `</a>`. They read `&minus;`, `&#160;` and `\-` as a reader sees them, and pass over the ">" of a wrapped quotation.
+    [ratios]
+    # name | column | divided by column | percent or amount
+    margin        | profit  | revenue | percent
+    average order | revenue | orders  | amount
 
-These stay prose: a bullet, a range such as `2–<fig …>`, an em dash, a dash with a space after it, "M.N.", "M&A", a slash between single letters ("m/m"), and anything in another cell or paragraph. [Limits](#limits) says what's still missed.
+    [points]
+    # how many make a percentage point | singular | plural
+    1   | pp | pp
+    100 | bp | bps
 
-## The results and the word list
-The results are a CSV file with columns `city` and `month` (or `ciudad` and `mes`), and one for each measure. Amounts are plain pesos with any number of decimals and no thousands marks: `1234.56`, or `1234,56` if the file is separated by semicolons. Each city needs one row for every month that a tag uses, so give a new city a 0 for the month before its launch.
+The shipped lists already have `[points]`. Any tag can then use the ratio, and a share needs no row:
 
-Copy words/en.txt or words/es.txt, and add your own verbs, rankings, currency labels and scales. If you write 1.234,56, set its `decimal mark` to `comma`. A peso figure with exactly three decimals, such as "$1.250 millones", is refused, since that usually means the wrong mark. Percentages and points may have three.
+    The margin <fig direction measure=margin>fell</fig> <fig change measure=margin unsigned>133 bps</fig>.
+    The average order was <fig total measure="average order">$234.38</fig>.
+    Monterrey had <fig total share city=Monterrey measure=revenue>22.3%</fig> of revenue.
 
+Each of a ratio's two columns is added up over the tag's cities and months, and only then divided. A ratio beats a column of the same name, but its own two parts are always columns.
+
+A share is a percent ratio: the city's measure divided by that of all cities, in the same period. It may be negative or over 100%. Its measure has to be a column, and it needs `city` on any tag but `cities` and `tie`.
+
+| Tag | For a percent ratio or a share | For an amount ratio |
+|-|-|-|
+| `total` | a percentage | an amount |
+| `change` | points, so 20% to 21% is 1 pp | an amount |
+| `growth` | a percentage, so 20% to 21% is 5% | a percentage |
+
+Any other style is refused. Direction words, rankings and explanations go by the exact ratio.
+
+Where the divisor adds up to zero or less, as before a launch, there's no ratio. A figure or a direction word that uses that period becomes your flag, and returns in your style once there's a ratio. An explanation that assumes up, down or flat is flagged, and the city takes no part in a ranking. Its numbers still count towards the ratio for all cities.
+
+## More about the word list
 `[settings]` has only these rows, and any other is refused: `decimal mark`, `and`, `tied`, `flag`, `from zero`, `still zero`, `from negative` and the optional `articles`.
 
-**List your cities there too.** Then a table is refused, with the city's name, if it has one that you haven't listed or no row at all for one that you have. Without the list, a subtotal called "Nacional" counts as a city, and a table that has lost a city just gives a smaller total. Names match whatever their case and accents, and their spelling and order in the commentary come from the table.
+A peso figure with exactly three decimals, such as "$1.250 millones", is refused, since that usually means the wrong decimal mark. Percentages and points may have three.
 
-    [cities]
-    Ciudad de México | Guadalajara
-    Monterrey
-    Mérida
+Cities' names match whatever their case and accents, and their spelling and order in the commentary come from the table.
 
 If a ranking's words say what it's by, give its section a `needs` row, and a `rank` tag that ranks by anything else is refused. If they say which way the city moved, add an `assumes` row, and a city that didn't move that way gets the flag. Without those rows, the words suit any ranking. So if your list has "fastest-growing", it should have these:
 
@@ -109,38 +174,14 @@ An article just before the tag is your prose, so it's never changed. If it doesn
 
 That looks past only spaces, one line break, and bold and italic marks. There's no such line if the tag shows no number, or has its own article.
 
-## Ratios and shares
-Don't keep a column of margins or averages, since a column is added up. Name the ratio in your word list instead:
+## Beside a tag
+A sign or a scale that's left outside a tag would be read with the new figure, so the tag is refused.
+- **A sign can't come before a `total`, `change` or `growth`.** That means a plus or any minus, including an en dash. One of your labels may come between, as in `-MXN <fig …>`, and a quote or a bracket may come first. To show a cost, you may put a minus before a `total` in pesos, while that amount isn't negative.
+- **A scale from your `[units]` can't follow a `total` or `change`.** It's found past any spaces and one line break, or joined by a hyphen. That includes "M/month".
 
-    [ratios]
-    # name | column | divided by column | percent or amount
-    margin        | profit  | revenue | percent
-    average order | revenue | orders  | amount
+Both checks look past bold and italic marks, a link's brackets and address, comments, and HTML within a line, such as `<small>` or `</a>`. They read `&minus;`, `&#160;` and `\-` as a reader sees them, and pass over the ">" of a wrapped quotation.
 
-    [points]
-    # how many make a percentage point | singular | plural
-    1   | pp | pp
-    100 | bp | bps
-
-The shipped lists already have `[points]`. Any tag can then use the ratio, and a share needs no row:
-
-    The margin <fig direction measure=margin>fell</fig> <fig change measure=margin unsigned>133 bps</fig>.
-    The average order was <fig total measure="average order">$234.38</fig>.
-    Monterrey had <fig total share city=Monterrey measure=revenue>22.3%</fig> of revenue.
-
-Each of a ratio's two columns is added up over the tag's cities and months, and only then divided. A ratio beats a column of the same name, but its own two parts are always columns.
-
-A share is a percent ratio: the city's measure divided by that of all cities, in the same period. It may be negative or over 100%. Its measure has to be a column, and it needs `city` on any tag but `cities` and `tie`.
-
-| Tag | For a percent ratio or a share | For an amount ratio |
-|-|-|-|
-| `total` | a percentage | an amount |
-| `change` | points, so 20% to 21% is 1 pp | an amount |
-| `growth` | a percentage, so 20% to 21% is 5% | a percentage |
-
-Any other style is refused. Direction words, rankings and explanations go by the exact ratio.
-
-Where the divisor adds up to zero or less, as before a launch, there's no ratio. A figure or a direction word that uses that period becomes your flag, and returns in your style once there's a ratio. An explanation that assumes up, down or flat is flagged, and the city takes no part in a ranking. Its numbers still count towards the ratio for all cities.
+These stay prose: a bullet, a range such as `2–<fig …>`, an em dash, a dash with a space after it, "M.N.", "M&A", a slash between single letters ("m/m"), and anything in another cell or paragraph. [Limits](#limits) says what's still missed.
 
 ## Limits
 The program reads Markdown and HTML, but not Word files. A league table of hundreds of `cities` tags is slow, whereas one of `rank` tags isn't.
@@ -218,4 +259,11 @@ Totals, ratios, shares, rankings, figures and articles are also compared with se
 
 The program can't tell what a word means. Tests check each phrase's column and each unit's size in words/en.txt and words/es.txt, but nothing checks that in your own list, or that your untagged words suit the tag beside them.
 
-The rules for each tag are in src/promises.stet and src/truth.stet. `stet prove` checks the proofs, and `stet test --scripts` runs the tests.
+## Working on the program
+`stet prove` checks the proofs, and `stet test --scripts` runs the tests. NOTES.md has the rules that must always hold, and the smaller ones that this page leaves out.
+
+src/main.stet is the command, and src/refresh.stet walks over the tags. For each one, src/stray.stet checks what stands beside it, src/choice.stet looks up its facts, and src/wording.stet writes its words.
+
+What each tag has to say is stated in src/promises.stet and src/truth.stet. They repeat the code on purpose, as do src/model.tests and src/vocabulary.tests, so that one slip can't change both.
+
+A rule's tests are beside its module, as in src/article.tests, src/ranking.tests and src/ratio.tests. Those of explanations are in src/premise.tests. They share src/helpers.tests, and the helpers in src/main.tests that run the whole command.

@@ -27,6 +27,9 @@ Our margin fell by 133 bps to 11.9%.
 Ciudad de México brought in 53.6% of revenue.
 END
 
+# README.md shows the whole of that report.
+sed -n '/^    line 4: by/,/ flagged$/s/^    //p' "$project/README.md" | diff - report
+
 expect_refreshed comentario.md es.txt <<'END'
 # Resultados de noviembre
 Los ingresos subieron un 5.1% y sumaron 90.2 millones de pesos.
